@@ -1,0 +1,3 @@
+# Spectacle Lens Thickness
+
+`lens` finds the thinnest lens for a prescription and a frame. SPEC.md has the brief.
