@@ -1,0 +1,92 @@
+// An outline with a pupil in it. The blank and the optical center are both centered on the pupil.
+import ./millimeters { Mm }
+import ./outline { Outline, Point }
+
+// The edge is measured at every corner, and at least this often between them, in millimeters.
+pub const spot_spacing = 0.1
+
+// A place on the edge, in millimeters from the pupil.
+pub data Spot { x: F64, y: F64 }
+
+pub fn Spot.radius(self) -> F64 { (@x * @x + @y * @y).sqrt() }
+
+// `edge` goes once around the outline.
+pub type Frame {
+  pub readonly outline: Outline,
+  pub readonly pupil: Point,
+  pub readonly edge: List<Spot>,
+}
+
+// Returns none unless the pupil is inside the outline.
+pub fn Frame.of(take outline: Outline, pupil: Point) -> Frame? {
+  if not outline.surrounds(pupil) { return none }
+
+  var edge = List<Spot>()
+  for side in outline.sides() {
+    start = spot_at(side.start, pupil)
+    run = Spot { x: F64(side.end.x - side.start.x), y: F64(side.end.y - side.start.y) }
+    steps = (run.radius() / spot_spacing).ceil().to_int() else panic("a side's length is in range")
+    for step in 0..steps {
+      part = F64(step) / F64(steps)
+      edge.push(Spot { x: start.x + run.x * part, y: start.y + run.y * part })
+    }
+  }
+
+  Frame { outline, pupil, edge }
+}
+
+fn spot_at(point: Point, pupil: Point) -> Spot {
+  Spot { x: F64(point.x - pupil.x), y: F64(point.y - pupil.y) }
+}
+
+// Whether a circle around the origin holds the point (x, y), all in one unit.
+spec fn circle_holds(diameter: Int, x: Int, y: Int) -> Bool {
+  diameter >= 0 and 4 * (x * x + y * y) <= diameter * diameter
+}
+
+pub spec fn Frame.is_covered_by(self, diameter: Mm) -> Bool {
+  every corner in @outline.points {
+    circle_holds(diameter.units, corner.x.units - @pupil.x.units, corner.y.units - @pupil.y.units)
+  }
+}
+
+// The smallest blank that covers the outline once it's centered on the pupil.
+pub fn Frame.least_diameter(self) -> Mm {
+  claim every diameter: Mm { (diameter >= result) == @is_covered_by(diameter) }
+
+  var least: Mm = 0
+  for corner in @outline.points { least = max(least, diameter_to_reach(corner, @pupil)) }
+  least
+}
+
+fn diameter_to_reach(corner: Point, pupil: Point) -> Mm {
+  claim every diameter: Int {
+    (diameter >= result.units)
+      == circle_holds(diameter, corner.x.units - pupil.x.units, corner.y.units - pupil.y.units)
+  }
+
+  x = corner.x.units - pupil.x.units
+  y = corner.y.units - pupil.y.units
+  square = 4 * (x * x + y * y)
+  root = square.isqrt()
+  Mm.units(if root * root == square { root } else { root + 1 })
+}
+
+// Covering the corners is enough: a circle that holds both ends of a side holds the point that
+// divides it in any ratio. Everything is scaled by the sum of the weights, to stay whole.
+pub proof fn no_side_leaves_the_blank(diameter: Int, a: (Int, Int), b: (Int, Int), m: Int, n: Int) {
+  require circle_holds(diameter, a.0, a.1), circle_holds(diameter, b.0, b.1), m >= 0, n >= 0
+  claim circle_holds((m + n) * diameter, m * a.0 + n * b.0, m * a.1 + n * b.1)
+
+  a_squared = a.0 * a.0 + a.1 * a.1
+  b_squared = b.0 * b.0 + b.1 * b.1
+  apart = (a.0 - b.0) * (a.0 - b.0) + (a.1 - b.1) * (a.1 - b.1)
+  x = m * a.0 + n * b.0
+  y = m * a.1 + n * b.1
+
+  // This is Stewart's theorem.
+  prove x * x + y * y == (m + n) * (m * a_squared + n * b_squared) - m * n * apart
+  prove m * n * apart >= 0
+  prove 4 * (m * a_squared + n * b_squared) <= (m + n) * diameter * diameter
+  prove 4 * (m + n) * (m * a_squared + n * b_squared) <= (m + n) * (m + n) * diameter * diameter
+}
