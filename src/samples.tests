@@ -1,5 +1,9 @@
 // Prescriptions, blanks and frames that the tests share.
+import math { tau }
 import ./catalog { Blank }
+import ./frame { Frame }
+import ./millimeters { Mm }
+import ./outline { Outline, Point }
 import ./prescription { Axis, Form, Power, Prescription }
 
 pub fn rx(sphere: Str, cylinder: Str = "0", axis: Axis = 180) -> Prescription {
@@ -22,4 +26,32 @@ pub fn plain_blank() -> Blank {
     min_edge: 1,
     price: 20,
   }
+}
+
+pub fn point_at(radius: F64, angle: F64) -> Point {
+  Point { x: nearest(radius * angle.cos()), y: nearest(radius * angle.sin()) }
+}
+
+fn nearest(length: F64) -> Mm { Mm.from_float(length, :half_even) else panic("it's finite") }
+
+pub fn frame_of(take points: List<Point>, pupil: Point = Point { x: 0, y: 0 }) -> Frame {
+  outline = Outline.of(points) catch _ { panic("the sample is an outline") }
+  Frame.of(outline, pupil) else panic("the sample's pupil is inside")
+}
+
+pub fn round_frame(radius: F64) -> Frame {
+  frame_of(List.filled_by(720, step => point_at(radius, tau * F64(step) / 720.0)))
+}
+
+// 48 by 36 mm, so its corners are 30 mm from the middle.
+pub fn box_frame(pupil: Point = Point { x: 0, y: 0 }) -> Frame {
+  frame_of(
+    [
+      Point { x: -24, y: -18 },
+      Point { x: 24, y: -18 },
+      Point { x: 24, y: 18 },
+      Point { x: -24, y: 18 },
+    ],
+    pupil,
+  )
 }
