@@ -9,6 +9,13 @@ pub const spot_spacing = 0.1
 pub data Spot { x: F64, y: F64 }
 
 pub fn Spot.radius(self) -> F64 { (@x * @x + @y * @y).sqrt() }
+pub fn Spot.dot(self, other: Spot) -> F64 { @x * other.x + @y * other.y }
+pub fn Spot.cross(self, other: Spot) -> F64 { @x * other.y - @y * other.x }
+
+// The place that's this part of the way to the other spot.
+pub fn Spot.toward(self, other: Spot, part: F64) -> Spot {
+  Spot { x: @x + (other.x - @x) * part, y: @y + (other.y - @y) * part }
+}
 
 // `edge` goes once around the outline.
 pub type Frame {
@@ -24,12 +31,10 @@ pub fn Frame.of(take outline: Outline, pupil: Point) -> Frame? {
   var edge = List<Spot>()
   for side in outline.sides() {
     start = spot_at(side.start, pupil)
-    run = Spot { x: F64(side.end.x - side.start.x), y: F64(side.end.y - side.start.y) }
-    steps = (run.radius() / spot_spacing).ceil().to_int() else panic("a side's length is in range")
-    for step in 0..steps {
-      part = F64(step) / F64(steps)
-      edge.push(Spot { x: start.x + run.x * part, y: start.y + run.y * part })
-    }
+    end = spot_at(side.end, pupil)
+    length = (end.x - start.x).hypot(end.y - start.y)
+    steps = (length / spot_spacing).ceil().to_int() else panic("a side's length is in range")
+    for step in 0..steps { edge.push(start.toward(end, F64(step) / F64(steps))) }
   }
 
   Frame { outline, pupil, edge }

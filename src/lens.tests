@@ -3,12 +3,7 @@ import random
 import ./catalog { BaseCurve, Minimum, RefractiveIndex }
 import ./outline { Point }
 import ./prescription { Form, Power }
-import ./samples { box_frame, frame_of, plain_blank, point_at, round_frame, rx }
-
-fn made(prescription: Prescription, frame: Frame, blank: Blank = plain_blank()) -> Lens {
-  :made(lens) = cut(Job { prescription, frame }, blank) else panic("the blank should do")
-  lens
-}
+import ./samples { box_frame, frame_of, made, plain_blank, point_at, round_frame, rx }
 
 test "a minus lens has the blank's least center" {
   lens = made(rx("-5"), box_frame())

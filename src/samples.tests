@@ -2,6 +2,7 @@
 import math { tau }
 import ./catalog { Blank }
 import ./frame { Frame }
+import ./lens { Job, Lens, cut }
 import ./millimeters { Mm }
 import ./outline { Outline, Point }
 import ./prescription { Axis, Form, Power, Prescription }
@@ -54,4 +55,9 @@ pub fn box_frame(pupil: Point = Point { x: 0, y: 0 }) -> Frame {
     ],
     pupil,
   )
+}
+
+pub fn made(prescription: Prescription, frame: Frame, blank: Blank = plain_blank()) -> Lens {
+  :made(lens) = cut(Job { prescription, frame }, blank) else panic("the blank should do")
+  lens
 }
