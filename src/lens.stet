@@ -17,6 +17,15 @@ pub type Lens {
   claim @surfaces.center >= @blank.min_center
   claim every thickness in @edge { thickness >= @blank.min_edge }
 
+// The thickest that the lens is anywhere, which is what "thinnest lens" compares.
+pub fn Lens.thickest(self) -> Mm {
+  claim result >= @surfaces.center and every thickness in @edge { result >= thickness }
+  claim result == @surfaces.center or @edge.has(result)
+
+  edge = @edge.max() else return @surfaces.center
+  max(@surfaces.center, edge)
+}
+
 pub type Refusal = too_small | convex_back | too_steep
 pub type Outcome = made(Lens) | refused(Refusal)
 

@@ -1,0 +1,83 @@
+// Tries every blank in the catalog, and keeps the thinnest lens of each material.
+import ./catalog { Blank }
+import ./lens { Job, Lens, Refusal, cut }
+import ./millimeters { Mm, as_shown }
+
+pub data Refused { blank: Blank, reason: Refusal }
+
+// `offers` has one lens for each material that can make one, thinnest first.
+pub type Comparison { pub readonly offers: List<Lens>, pub readonly refused: List<Refused> }
+
+pub fn compare(job: Job, blanks: [Blank]) -> Comparison {
+  // Each offer is cut from a blank in the catalog, which covers the outline.
+  claim every offer in result.offers {
+    blanks.has(offer.blank) and job.frame.is_covered_by(offer.blank.diameter)
+  }
+
+  claim every offer in result.offers {
+    cut(job, offer.blank) is :made(lens) and identical(lens, offer)
+  }
+
+  // No blank makes a lens that's thinner than its material's offer, or than the first offer.
+  claim every blank in blanks {
+    if cut(job, blank) is :made(lens) { has_rival(result.offers, lens) }
+  }
+
+  claim every i in 0..result.offers.size, j in 0..i {
+    result.offers[j].thickest() <= result.offers[i].thickest()
+  }
+
+  claim every material: Text {
+    result.offers.count(offer => offer.blank.material == material) <= 1
+  }
+
+  var offers = List<Lens>(), refused = List<Refused>()
+  for blank in blanks {
+    match cut(job, blank) {
+      :made(lens) => keep_if_best(edit offers, lens)
+      :refused(reason) => refused.push(Refused { blank, reason })
+    }
+  }
+
+  offers.sort_by(offer => rank(offer))
+  Comparison { offers, refused }
+}
+
+spec fn has_rival(offers: [Lens], lens: Lens) -> Bool {
+  any offer in offers {
+    offer.blank.material == lens.blank.material and offer.thickest() <= lens.thickest()
+  }
+}
+
+// Of two equally thin lenses, the cheaper is better.
+fn rank(lens: Lens) -> (Int, Int) { (lens.thickest().units, lens.blank.price.units) }
+
+fn keep_if_best(edit offers: List<Lens>, take lens: Lens) {
+  if offers.find_where(offer => offer.blank.material == lens.blank.material) is some(index) {
+    if rank(lens) < rank(offers[index]) { offers[index] = lens }
+  } else {
+    offers.push(lens)
+  }
+}
+
+// The offer that the costlier ones are judged against. Of equally cheap ones, it's the thinnest.
+pub fn Comparison.cheapest(self) -> read Lens? { @offers.min_by(offer => offer.blank.price) }
+
+// It goes by the figures that are shown, so that a reader who subtracts them gets the same answer.
+pub fn thickness_saved(lens: Lens, cheapest: Lens) -> Mm {
+  as_shown(cheapest.thickest()) - as_shown(lens.thickest())
+}
+
+pub type Difference = visibly_thinner | not_visible | visibly_thicker
+
+// How a lens looks beside the cheapest, if `visible` is the least difference that anyone notices.
+pub fn difference(lens: Lens, cheapest: Lens, visible: Mm) -> Difference {
+  saved = thickness_saved(lens, cheapest)
+  if saved.abs() < visible {
+    :not_visible
+  } else if saved > 0 {
+    :visibly_thinner
+  } else {
+    :visibly_thicker
+  }
+}

@@ -1,0 +1,45 @@
+import ./catalog { Price, RefractiveIndex }
+import ./samples { box_frame, made, plain_blank, rx }
+
+fn blank(name: Str, material: Str, index: RefractiveIndex, price: Price) -> Blank {
+  Blank { ..plain_blank(), name, material, index, price }
+}
+
+fn offered(sphere: Str, blanks: [Blank]) -> Text {
+  comparison = compare(Job { prescription: rx(sphere), frame: box_frame() }, blanks)
+  comparison.offers.map(offer => offer.blank.name).join(" ")
+}
+
+test "each material offers its thinnest blank, and the thinnest material comes first" {
+  blanks = [
+    blank("steep", "Low", 1.5, 10),
+    Blank { ..blank("flat", "Low", 1.5, 12), base_curve: 1 },
+    blank("high", "High", 1.74, 90),
+  ]
+  expect offered("-6", blanks) == "high flat"
+  expect offered("-6", blanks.reversed()) == "high flat"
+}
+
+test "a tie goes to the cheaper blank, and then to the first" {
+  blanks = [blank("a", "M", 1.6, 30), blank("b", "M", 1.6, 20), blank("c", "M", 1.6, 20)]
+  expect offered("+2", blanks) == "b"
+}
+
+test "a blank that's too small isn't offered, however thin it would be" {
+  small = Blank { ..blank("small", "High", 1.74, 1), diameter: 55 }
+  comparison = compare(Job { prescription: rx("-6"), frame: box_frame() }, [small, plain_blank()])
+  expect comparison.offers.map(offer => offer.blank) == [plain_blank()]
+  expect comparison.refused == [Refused { blank: small, reason: :too_small }]
+  expect comparison.cheapest()?.blank == plain_blank()
+  expect offered("-6", [small]) == ""
+}
+
+test "a difference is visible from the threshold up, in either direction" {
+  usual = made(rx("-5"), box_frame())
+  thin = made(rx("-5"), box_frame(), blank("high", "High", 1.74, 90))
+  saved = thickness_saved(thin, usual)
+  expect saved == 1.91  // 7.435 mm is shown as 7.44, and 5.530 mm as 5.53.
+  expect difference(thin, usual, saved) == :visibly_thinner
+  expect difference(usual, thin, saved) == :visibly_thicker
+  expect difference(thin, usual, saved + 0.001) == :not_visible
+}
