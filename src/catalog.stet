@@ -2,7 +2,10 @@
 import csv
 import ./millimeters { Mm }
 
-pub type Name = Text where not it.is_empty(), "can't be blank"
+pub type Name = Text
+  where not it.is_empty() and not it.chars.any(c => c.is_unsafe_to_print()),
+    "can't be blank or hold control characters"
+
 pub type RefractiveIndex = Decimal(4) where 1.3 <= it <= 2.2
 pub type Density = Decimal(3) where 0.5 <= it <= 8  // in grams per cubic centimeter
 pub type Diameter = Mm where 10 <= it <= 200

@@ -15,6 +15,7 @@ test "a row is a blank, and other columns are ignored" {
 test "an impossible blank is refused, with its line" {
   row = each(
     ",Poly,1.586,1.2,70,4,1.5,1,45",
+    "P,Po\u{1b}ly,1.586,1.2,70,4,1.5,1,45",
     "P,Poly,1,1.2,70,4,1.5,1,45",
     "P,Poly,1.586,0,70,4,1.5,1,45",
     "P,Poly,1.586,1.2,0,4,1.5,1,45",

@@ -2,21 +2,40 @@
 import cli
 import io
 import system
+import ./catalog { Blank, read_blanks }
+import ./comparison { compare }
+import ./frame { Frame }
+import ./lens { Job }
+import ./millimeters { Mm }
+import ./outline { Outline, Point }
 import ./prescription { Axis, Form, Power, Prescription }
+import ./report { report }
 
 // Finds the thinnest lens for a prescription and a frame, and compares materials.
+// Lengths are in millimeters, as seen facing the wearer, with x to the right and y upward.
 data Options {
   sphere: Power,     // in diopters, in steps of 0.25
   cylinder: Power?,  // in plus or minus form
-  axis: Axis?,       // the cylinder's axis, in degrees
+  axis: Axis?,       // the cylinder's axis
+  frame: cli.File,   // the outline: a CSV file with the columns x and y
+  pupil: Point,      // where the pupil is, in the outline's coordinates
+  // the blanks: a CSV file with the columns name, material, index, density, diameter, base_curve,
+  // min_center, min_edge and price
+  catalog: cli.File,
+  visible: Visible = 0.5,  // the least difference in thickness that counts as visible
 }
+
+type Visible = Mm where it > 0, "must be more than 0"
 
 Options is cli.Cli {
-  sphere as "--sphere D", cylinder as "--cylinder D", axis as "--axis DEGREES"
+  sphere as "--sphere D"
+  cylinder as "--cylinder D"
+  axis as "--axis DEGREES"
+  pupil as "--pupil X,Y"
+  visible as "--visible MM"
 }
 
-// Each case holds the message for the user.
-type Failure = bad_input(Text) | write_failed(Text)
+type Failure = no_lens | bad_input(Text) | write_failed(Text)
 
 fn read_prescription(options: Options) -> Prescription {
   form = match (options.cylinder, options.axis) {
@@ -31,13 +50,34 @@ fn read_prescription(options: Options) -> Prescription {
   Prescription.of(form) else fail Failure.bad_input("no meridian may be stronger than 40 diopters")
 }
 
+fn read_file(path: Path) -> Text {
+  io.read_text(path) catch e { fail Failure.bad_input("{e}") }
+}
+
+fn read_frame(options: Options) -> Frame {
+  text = read_file(options.frame.path())
+  outline = Outline.read(text) catch e { fail Failure.bad_input("{options.frame}: {e}") }
+  Frame.of(outline, options.pupil)
+    else fail Failure.bad_input("the pupil at {options.pupil} isn't inside the outline")
+}
+
+fn read_catalog(options: Options) -> List<Blank> {
+  text = read_file(options.catalog.path())
+  read_blanks(text) catch e { fail Failure.bad_input("{options.catalog}: {e}") }
+}
+
 fn print(text: Str) {
   io.with_stdout(add => add(text)) catch e {
     fail Failure.write_failed("the output is incomplete: {e}")
   }
 }
 
-fn run(options: Options) { print("Prescription: {read_prescription(options)}\n") }
+fn run(options: Options) {
+  job = Job { prescription: read_prescription(options), frame: read_frame(options) }
+  comparison = compare(job, read_catalog(options))
+  print(report(job, comparison, options.visible))
+  if comparison.offers.is_empty() { fail Failure.no_lens }
+}
 
 fn report_error(exit_code: u8, message: Str) -> u8 {
   io.report(exit_code, "lens: {system.unquoted_line(message)}")
@@ -47,6 +87,7 @@ fn main() -> u8 {
   options = cli.read<Options>("lens") catch e { return cli.report(e) }
   run(options) catch failure {
     return match failure {
+      :no_lens => report_error(1, "no blank in the catalog can make this lens")
       :bad_input(message) => report_error(2, message)
       :write_failed(message) => report_error(3, message)
     }

@@ -1,26 +1,95 @@
 // These tests run the real main on a simulated machine.
-import server/scenarios { CommandResult, run_command }
+import server/scenarios { CommandResult, run_command, write_file }
 
-fn with_tool(scene: fn()) { scenarios.run(main, autostart: false, scene) }
+const box = "x,y\n-24,-18\n24,-18\n24,18\n-24,18\n"
+
+const blanks = """
+  name,material,index,density,diameter,base_curve,min_center,min_edge,price
+  plain,Plain,1.5,1.25,70,5.3,2,1,20
+  mid,Middle,1.53,1.1,70,5.3,2,1,35
+  high,High,1.74,1.47,70,5.3,2,1,90
+  small,High,1.74,1.47,55,1,1,1,80
+  """
+
+fn with_tool(scene: fn()) {
+  scenarios.run(main, autostart: false, files: [("box.csv", box), ("blanks.csv", blanks)], scene)
+}
+
+fn lens_for(options: Str, pupil: Str = "0,0") -> CommandResult {
+  run_command("--frame box.csv --catalog blanks.csv --pupil {pupil} {options}")
+}
 
 fn refused(message: Str) -> CommandResult {
   CommandResult { exit_code: 2, stderr: "lens: {message}\n" }
 }
 
-test "the prescription is shown in both forms" with scenarios {
+const box_report: Str = embed "../test/box.out"
+
+// surfaces.tests works out Plain's curves and thickest edge by hand.
+test "the whole report" with scenarios {
   with_tool(() => {
-    expect run_command("--sphere -5.25 --cylinder +1.25 --axis 110").stdout
-      == "Prescription: -4.00 -1.25 x 20 (or -5.25 +1.25 x 110)\n"
+    expect lens_for("--sphere -5") == CommandResult { stdout: box_report }
+  })
+}
+
+type Mild = Int where -24 <= it <= 24
+
+test "both cylinder forms print the same report" (sphere: Mild, cylinder: Mild, axis: Axis)
+    with scenarios {
+  with_tool(() => {
+    written = lens_for(options_for(sphere, cylinder, axis), pupil: "-3,1.5")
+    transposed = options_for(sphere + cylinder, -cylinder, (axis + 90) % 180)
+    expect written.stdout.starts_with("Prescription")
+    expect lens_for(transposed, pupil: "-3,1.5") == written
+  })
+}
+
+fn options_for(sphere: Int, cylinder: Int, axis: Int) -> Text {
+  "--sphere {F64(sphere) / 4.0} --cylinder {F64(cylinder) / 4.0} --axis {axis}"
+}
+
+test "the threshold decides what's visible" with scenarios {
+  with_tool(() => {
+    expect not lens_for("--sphere -5 --visible 0.1").stdout.contains("no visible difference")
+    expect not lens_for("--sphere -5 --visible 2").stdout.contains("visibly thinner")
+    expect lens_for("--sphere -5 --visible 0").exit_code == 2
+  })
+}
+
+test "if no blank will do, it says why and exits with 1" with scenarios {
+  with_tool(() => {
+    result = lens_for("--sphere -1", pupil: "20,0")
+    expect result.exit_code == 1
+    expect result.stdout.count("too small") == 4 and not result.stdout.contains("Weight")
+    expect lens_for("--sphere +9").stdout.count("too flat") == 3
+    expect lens_for("--sphere -20").stdout.count("too steep") == 3
   })
 }
 
 test "a mistake in the prescription is refused" with scenarios {
   with_tool(() => {
-    expect run_command("--sphere -1 --cylinder -1") == refused("--cylinder needs --axis")
-    expect run_command("--sphere -1 --axis 90") == refused("--axis needs --cylinder")
-    expect run_command("--sphere -40 --cylinder -0.25 --axis 90")
+    expect lens_for("--sphere -1 --cylinder -1") == refused("--cylinder needs --axis")
+    expect lens_for("--sphere -1 --axis 90") == refused("--axis needs --cylinder")
+    expect lens_for("--sphere -40 --cylinder -0.25 --axis 90")
       == refused("no meridian may be stronger than 40 diopters")
-    expect run_command("--sphere -1.3").stderr.contains("steps of 0.25")
-    expect run_command("--sphere -1 --cylinder -1 --axis 181").exit_code == 2
+    expect lens_for("--sphere -1.3").stderr.contains("steps of 0.25")
+    expect lens_for("--sphere -1 --cylinder -1 --axis 181").exit_code == 2
+  })
+}
+
+test "a mistake in the pupil or a file is refused" with scenarios {
+  with_tool(() => {
+    expect lens_for("--sphere -1", pupil: "31,0")
+      == refused("the pupil at 31,0 isn't inside the outline")
+    expect lens_for("--sphere -1", pupil: "3").stderr.contains("must be X,Y")
+    expect run_command("--frame no.csv --catalog blanks.csv --pupil 0,0 --sphere 0")
+      == refused("\"no.csv\": no such file or folder")
+
+    write_file("blanks.csv", blanks.replace("1.53", "153"))
+    expect lens_for("--sphere -1") == refused("blanks.csv: index: must be 1.3 to 2.2, on line 3")
+
+    write_file("box.csv", "x,y\n0,0\n9,9\n9,0\n0,9\n")
+    expect lens_for("--sphere -1")
+      == refused("box.csv: the side from 0,0 to 9,9 meets the side from 9,0 to 0,9")
   })
 }

@@ -7,13 +7,20 @@ pub type Coordinate = Mm where -1000 <= it <= 1000
 
 pub data Point { x: Coordinate, y: Coordinate }
 
-Point is csv.Csv
+pub Point is Shown, FromText {
+  misfit = "must be X,Y in millimeters, such as 3,-1.5"
 
-pub Point is Shown {
+  fn read(text: Str) -> Point? {
+    (x, y) = text.cut(',')
+    Point { x: try read_coordinate(x), y: try read_coordinate(try y) }
+  }
+
   fn text(self) -> Text {
     "{@x.text().without_trailing_zeros()},{@y.text().without_trailing_zeros()}"
   }
 }
+
+fn read_coordinate(text: Str) -> Coordinate? { Coordinate.of(try Mm.read(text.trim())) }
 
 // Points in order, in either direction, joined by straight sides that don't cross or touch.
 pub type Outline { pub readonly points: List<Point> }
@@ -32,8 +39,14 @@ pub OutlineError is Shown {
   }
 }
 
+// A Point is read from one piece of text, so a row with two cells needs a type of its own.
+data Row { x: Coordinate, y: Coordinate }
+
+Row is csv.Csv
+
 pub fn Outline.read(text: Str) -> Outline {
-  Outline.of(csv.decode<Point>(text, ',', csv.RecordOptions { trim_cells: true }))
+  rows = csv.decode<Row>(text, ',', csv.RecordOptions { trim_cells: true })
+  Outline.of(rows.map(row => Point { x: row.x, y: row.y }))
 }
 
 // A point may be repeated at once, and the first may be repeated at the end, as tracers write them.

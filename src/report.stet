@@ -1,0 +1,125 @@
+// The text that the command prints.
+import unicode
+import ./catalog { one_diopter_radius }
+import ./comparison { Comparison, Refused }
+import ./frame { Frame }
+import ./lens { Job, Lens }
+import ./measures { thickest_edge, thinnest_edge }
+import ./millimeters { Mm }
+import ./prescription { across }
+import ./wording { exactly, hundredths, thickness_change, verdict, weight, weight_change }
+
+pub fn report(job: Job, comparison: Comparison, visible: Mm) -> Text {
+  var sections: List<Text> = [heading(job, comparison)]
+  if comparison.cheapest() is some(cheapest) {
+    sections.push(materials(job.frame, comparison.offers))
+    if comparison.offers.size > 1 {
+      sections.push(verdicts(job.frame, comparison.offers, cheapest, visible))
+    }
+
+    sections.push(curves(job, comparison.offers))
+  }
+
+  if not comparison.refused.is_empty() { sections.push(refusals(comparison.refused)) }
+  sections.join("\n")
+}
+
+fn heading(job: Job, comparison: Comparison) -> Text {
+  thinnest = if comparison.offers.first() is some(lens) {
+    "{lens.blank.material}, from blank {lens.blank.name}: {hundredths(lens.thickest())} mm at most"
+  } else {
+    "none, as no blank in the catalog can make it"
+  }
+
+  """
+    Prescription   {job.prescription}
+    Blank needed   {exactly(job.frame.least_diameter())} mm across, with the pupil at {job.frame.pupil}
+    Thinnest lens  {thinnest}
+
+    """
+}
+
+// A table under a title. Its first columns hold words, and the rest hold numbers.
+fn section(title: Str, rows: [List<Text>], word_columns: Int) -> Text {
+  alignments = List.filled_by(rows[0].size, column => {
+    if column < word_columns { unicode.Align.left } else { unicode.Align.right }
+  })
+
+  lines = unicode.format_table(rows, alignments).lines().map(line => "  {line}\n")
+  "{title}\n{lines.join("")}"
+}
+
+fn materials(frame: Frame, offers: [Lens]) -> Text {
+  var rows: List<List<Text>> = [
+    ["Material", "Blank", "Center", "Thinnest edge", "Thickest edge", "Weight", "Price"],
+  ]
+  for lens in offers {
+    rows.push([
+      lens.blank.material,
+      lens.blank.name,
+      hundredths(lens.surfaces.center),
+      hundredths(thinnest_edge(lens)),
+      hundredths(thickest_edge(lens, frame).thickness),
+      "{weight(lens, frame)} g",
+      "{lens.blank.price}",
+    ])
+  }
+
+  section("The thinnest lens in each material (mm)", rows, 2)
+}
+
+fn verdicts(frame: Frame, offers: [Lens], cheapest: Lens, visible: Mm) -> Text {
+  var rows = List<List<Text>>()
+  for lens in offers {
+    if lens.blank.material == cheapest.blank.material { continue }
+    rows.push([
+      lens.blank.material,
+      verdict(lens, cheapest, visible),
+      thickness_change(lens, cheapest),
+      weight_change(lens, cheapest, frame),
+      "+{lens.blank.price - cheapest.blank.price}",
+    ])
+  }
+
+  title = "Against {cheapest.blank.material}, the cheapest"
+  section("{title} ({exactly(visible)} mm at the thickest point counts as visible)", rows, 2)
+}
+
+fn curves(job: Job, offers: [Lens]) -> Text {
+  axis = job.prescription.axis
+  var rows: List<List<Text>> = [
+    ["Material", "Front", "Back at {axis}°", "Radius", "Back at {across(axis)}°", "Radius"],
+  ]
+  for lens in offers {
+    front: List<Text> = [lens.blank.material, "{lens.blank.base_curve}"]
+    rows.push(
+      front + back_curve(lens.surfaces.back_along_axis) + back_curve(lens.surfaces.back_across_axis)
+    )
+  }
+
+  section("Curves (diopters at index 1.530, and radii in mm)", rows, 1)
+}
+
+fn back_curve(curvature: F64) -> List<Text> {
+  diopters = (curvature * F64(one_diopter_radius)).to_fixed(2)
+  if diopters == "0.00" {
+    [diopters, "flat"]
+  } else {
+    ["-{diopters}", (1.0 / curvature).to_fixed(2)]
+  }
+}
+
+fn refusals(refused: [Refused]) -> Text {
+  var rows = List<List<Text>>()
+  for Refused { blank, reason } in refused {
+    why: Text = match reason {
+      :too_small => "too small to cover the outline: {exactly(blank.diameter)} mm across"
+      :convex_back => "too flat: its back would be convex"
+      :too_steep => "its back would be too steep to reach the edge"
+    }
+
+    rows.push([blank.material, blank.name, why])
+  }
+
+  section("Blanks that can't make this lens", rows, 3)
+}

@@ -1,0 +1,36 @@
+// How figures and verdicts are put, in the report and in the picture.
+import ./comparison { difference, thickness_saved }
+import ./frame { Frame }
+import ./lens { Lens }
+import ./measures { grams }
+import ./millimeters { Mm, as_shown }
+
+pub fn hundredths(length: Mm) -> Text { F64(as_shown(length)).to_fixed(2) }
+
+pub fn exactly(length: Mm) -> Text { length.text().without_trailing_zeros() }
+
+type Grams = Decimal(1)
+
+pub fn weight(lens: Lens, frame: Frame) -> Grams {
+  Grams.from_float(grams(lens, frame), :half_up) else panic("a lens has a finite weight")
+}
+
+pub fn verdict(lens: Lens, cheapest: Lens, visible: Mm) -> Str {
+  match difference(lens, cheapest, visible) {
+    :visibly_thinner => "visibly thinner"
+    :not_visible => "no visible difference"
+    :visibly_thicker => "visibly thicker"
+  }
+}
+
+pub fn thickness_change(lens: Lens, cheapest: Lens) -> Text {
+  saved = thickness_saved(lens, cheapest)
+  if saved == 0 { return "as thick" }
+  "{hundredths(saved.abs())} mm {if saved > 0 { "thinner" } else { "thicker" }}"
+}
+
+pub fn weight_change(lens: Lens, cheapest: Lens, frame: Frame) -> Text {
+  saved = weight(cheapest, frame) - weight(lens, frame)
+  if saved == 0 { return "as heavy" }
+  "{saved.abs()} g {if saved > 0 { "lighter" } else { "heavier" }}"
+}

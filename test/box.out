@@ -1,0 +1,22 @@
+Prescription   -5.00 sphere
+Blank needed   60 mm across, with the pupil at 0,0
+Thinnest lens  High, from blank high: 5.53 mm at most
+
+The thinnest lens in each material (mm)
+  Material  Blank  Center  Thinnest edge  Thickest edge  Weight  Price
+  High      high     2.00           3.16           5.53   7.9 g  90.00
+  Middle    mid      2.00           3.63           7.09   6.7 g  35.00
+  Plain     plain    2.00           3.73           7.44   7.9 g  20.00
+
+Against Plain, the cheapest (0.5 mm at the thickest point counts as visible)
+  High    visibly thinner        1.91 mm thinner       as heavy  +70.00
+  Middle  no visible difference  0.35 mm thinner  1.2 g lighter  +15.00
+
+Curves (diopters at index 1.530, and radii in mm)
+  Material  Front  Back at 180°  Radius  Back at 90°  Radius
+  High       5.30         -8.93   59.37        -8.93   59.37
+  Middle     5.30        -10.34   51.27       -10.34   51.27
+  Plain      5.30        -10.64   49.83       -10.64   49.83
+
+Blanks that can't make this lens
+  High  small  too small to cover the outline: 55 mm across
