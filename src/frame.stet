@@ -1,4 +1,5 @@
 // An outline with a pupil in it. The blank and the optical center are both centered on the pupil.
+import ./eye { Degrees }
 import ./millimeters { Mm }
 import ./outline { Outline, Point }
 
@@ -11,6 +12,11 @@ pub data Spot { x: F64, y: F64 }
 pub fn Spot.radius(self) -> F64 { (@x * @x + @y * @y).sqrt() }
 pub fn Spot.dot(self, other: Spot) -> F64 { @x * other.x + @y * other.y }
 pub fn Spot.cross(self, other: Spot) -> F64 { @x * other.y - @y * other.x }
+
+pub fn Spot.degrees(self) -> Degrees {
+  nearest = @y.atan2(@x).to_degrees().round().to_int() else panic("an angle is finite")
+  nearest.floor_mod(360)
+}
 
 // The place that's this part of the way to the other spot.
 pub fn Spot.toward(self, other: Spot, part: F64) -> Spot {

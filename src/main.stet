@@ -4,6 +4,7 @@ import io
 import system
 import ./catalog { Blank, read_blanks }
 import ./comparison { compare }
+import ./eye { Eye }
 import ./frame { Frame }
 import ./lens { Job }
 import ./millimeters { Mm }
@@ -22,6 +23,7 @@ data Options {
   // the blanks: a CSV file with the columns name, material, index, density, diameter, base_curve,
   // min_center, min_edge and price
   catalog: cli.File,
+  eye: Eye = :right,       // which eye it is, to name the nasal and temporal sides
   visible: Visible = 0.5,  // the least difference in thickness that counts as visible
 }
 
@@ -32,6 +34,7 @@ Options is cli.Cli {
   cylinder as "--cylinder D"
   axis as "--axis DEGREES"
   pupil as "--pupil X,Y"
+  eye as "--eye"
   visible as "--visible MM"
 }
 
@@ -75,7 +78,7 @@ fn print(text: Str) {
 fn run(options: Options) {
   job = Job { prescription: read_prescription(options), frame: read_frame(options) }
   comparison = compare(job, read_catalog(options))
-  print(report(job, comparison, options.visible))
+  print(report(job, comparison, options.eye, options.visible))
   if comparison.offers.is_empty() { fail Failure.no_lens }
 }
 

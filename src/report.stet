@@ -2,14 +2,17 @@
 import unicode
 import ./catalog { one_diopter_radius }
 import ./comparison { Comparison, Refused }
+import ./eye { Eye }
 import ./frame { Frame }
 import ./lens { Job, Lens }
-import ./measures { thickest_edge, thinnest_edge }
+import ./measures { edge_toward, thickest_edge, thinnest_edge }
 import ./millimeters { Mm }
 import ./prescription { across }
-import ./wording { exactly, hundredths, thickness_change, verdict, weight, weight_change }
+import ./wording {
+  exactly, hundredths, thickness_change, verdict, weight, weight_change, where_thickest,
+}
 
-pub fn report(job: Job, comparison: Comparison, visible: Mm) -> Text {
+pub fn report(job: Job, comparison: Comparison, eye: Eye, visible: Mm) -> Text {
   var sections: List<Text> = [heading(job, comparison)]
   if comparison.cheapest() is some(cheapest) {
     sections.push(materials(job.frame, comparison.offers))
@@ -17,6 +20,8 @@ pub fn report(job: Job, comparison: Comparison, visible: Mm) -> Text {
       sections.push(verdicts(job.frame, comparison.offers, cheapest, visible))
     }
 
+    sections.push(thickest_edges(job.frame, comparison.offers, eye))
+    sections.push(edges(job.frame, comparison.offers, eye))
     sections.push(curves(job, comparison.offers))
   }
 
@@ -83,6 +88,35 @@ fn verdicts(frame: Frame, offers: [Lens], cheapest: Lens, visible: Mm) -> Text {
 
   title = "Against {cheapest.blank.material}, the cheapest"
   section("{title} ({exactly(visible)} mm at the thickest point counts as visible)", rows, 2)
+}
+
+fn edges(frame: Frame, offers: [Lens], eye: Eye) -> Text {
+  var header: List<Text> = ["Angle", "Toward"]
+  header.append(offers.map(lens => lens.blank.material))
+  var rows: List<List<Text>> = [header]
+  for degrees in 0..360 by 15 {
+    var row: List<Text> = [
+      "{degrees}°".pad_start(5),
+      if degrees % 45 == 0 { eye.direction(degrees) } else { "" },
+    ]
+    for lens in offers {
+      row.push(hundredths(edge_toward(lens, frame, F64(degrees)).thickness))
+    }
+
+    rows.push(row)
+  }
+
+  section("Edge thickness all the way around the {eye.name} lens (mm)", rows, 2)
+}
+
+fn thickest_edges(frame: Frame, offers: [Lens], eye: Eye) -> Text {
+  var rows = List<List<Text>>()
+  for lens in offers {
+    thickness = hundredths(thickest_edge(lens, frame).thickness)
+    rows.push([lens.blank.material, "{thickness} mm {where_thickest(lens, frame, eye)}"])
+  }
+
+  section("Where the thickest edge falls", rows, 2)
 }
 
 fn curves(job: Job, offers: [Lens]) -> Text {

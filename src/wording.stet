@@ -1,8 +1,9 @@
 // How figures and verdicts are put, in the report and in the picture.
 import ./comparison { difference, thickness_saved }
+import ./eye { Eye }
 import ./frame { Frame }
 import ./lens { Lens }
-import ./measures { grams }
+import ./measures { grams, thickest_edge, thinnest_edge }
 import ./millimeters { Mm, as_shown }
 
 pub fn hundredths(length: Mm) -> Text { F64(as_shown(length)).to_fixed(2) }
@@ -13,6 +14,17 @@ type Grams = Decimal(1)
 
 pub fn weight(lens: Lens, frame: Frame) -> Grams {
   Grams.from_float(grams(lens, frame), :half_up) else panic("a lens has a finite weight")
+}
+
+// Whether the edge varies by less than the hundredth that thicknesses are shown to.
+pub fn has_even_edge(lens: Lens, frame: Frame) -> Bool {
+  thickest_edge(lens, frame).thickness - thinnest_edge(lens) < 0.01
+}
+
+pub fn where_thickest(lens: Lens, frame: Frame, eye: Eye) -> Text {
+  if has_even_edge(lens, frame) { return "all around" }
+  degrees = thickest_edge(lens, frame).spot.degrees()
+  "at {degrees}°, {eye.direction(degrees)}"
 }
 
 pub fn verdict(lens: Lens, cheapest: Lens, visible: Mm) -> Str {

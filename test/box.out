@@ -12,6 +12,38 @@ Against Plain, the cheapest (0.5 mm at the thickest point counts as visible)
   High    visibly thinner        1.91 mm thinner       as heavy  +70.00
   Middle  no visible difference  0.35 mm thinner  1.2 g lighter  +15.00
 
+Where the thickest edge falls
+  High    5.53 mm at 217°, lower temporal
+  Middle  7.09 mm at 217°, lower temporal
+  Plain   7.44 mm at 217°, lower temporal
+
+Edge thickness all the way around the right lens (mm)
+  Angle  Toward          High  Middle  Plain
+     0°  nasal           4.14    5.04   5.24
+    15°                  4.31    5.29   5.50
+    30°                  4.95    6.22   6.50
+    45°  upper nasal     4.44    5.47   5.70
+    60°                  3.57    4.22   4.36
+    75°                  3.25    3.75   3.86
+    90°  top             3.16    3.63   3.73
+   105°                  3.25    3.75   3.86
+   120°                  3.57    4.22   4.36
+   135°  upper temporal  4.44    5.47   5.70
+   150°                  4.95    6.22   6.50
+   165°                  4.31    5.29   5.50
+   180°  temporal        4.14    5.04   5.24
+   195°                  4.31    5.29   5.50
+   210°                  4.95    6.22   6.50
+   225°  lower temporal  4.44    5.47   5.70
+   240°                  3.57    4.22   4.36
+   255°                  3.25    3.75   3.86
+   270°  bottom          3.16    3.63   3.73
+   285°                  3.25    3.75   3.86
+   300°                  3.57    4.22   4.36
+   315°  lower nasal     4.44    5.47   5.70
+   330°                  4.95    6.22   6.50
+   345°                  4.31    5.29   5.50
+
 Curves (diopters at index 1.530, and radii in mm)
   Material  Front  Back at 180°  Radius  Back at 90°  Radius
   High       5.30         -8.93   59.37        -8.93   59.37
