@@ -50,6 +50,26 @@ fn spot_at(point: Point, pupil: Point) -> Spot {
   Spot { x: F64(point.x - pupil.x), y: F64(point.y - pupil.y) }
 }
 
+// The box around the outline, in millimeters from the pupil.
+pub data Bounds { left: F64, right: F64, bottom: F64, top: F64 }
+
+pub fn Bounds.width(self) -> F64 { @right - @left }
+pub fn Bounds.height(self) -> F64 { @top - @bottom }
+
+pub fn Frame.bounds(self) -> Bounds {
+  var bounds = Bounds { left: 0.0, right: 0.0, bottom: 0.0, top: 0.0 }  // The pupil is inside.
+  for spot in @edge {
+    bounds = Bounds {
+      left: min(bounds.left, spot.x),
+      right: max(bounds.right, spot.x),
+      bottom: min(bounds.bottom, spot.y),
+      top: max(bounds.top, spot.y),
+    }
+  }
+
+  bounds
+}
+
 // Whether a circle around the origin holds the point (x, y), all in one unit.
 spec fn circle_holds(diameter: Int, x: Int, y: Int) -> Bool {
   diameter >= 0 and 4 * (x * x + y * y) <= diameter * diameter

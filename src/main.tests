@@ -48,19 +48,20 @@ fn options_for(sphere: Int, cylinder: Int, axis: Int) -> Text {
   "--sphere {F64(sphere) / 4.0} --cylinder {F64(cylinder) / 4.0} --axis {axis}"
 }
 
+// Each of the three materials has a line for it, and so does the drawing.
 test "a pupil toward the nose puts the thickest edge toward the temple" with scenarios {
   with_tool(() => {
-    expect lens_for("--sphere -5", pupil: "3,2").stdout.count("mm at 217°, lower temporal") == 3
+    expect lens_for("--sphere -5", pupil: "3,2").stdout.count("mm at 217°, lower temporal") == 4
     expect lens_for("--sphere -5 --eye left", pupil: "-3,2").stdout
         .count("mm at 323°, lower temporal")
-      == 3
+      == 4
   })
 }
 
 test "an edge that's even has no thickest place" with scenarios {
   with_tool(() => {
     write_file("blanks.csv", blanks.replace("5.3", "0"))
-    expect lens_for("--sphere 0").stdout.count("2.00 mm all around") == 3
+    expect lens_for("--sphere 0").stdout.count("2.00 mm all around") == 4
   })
 }
 

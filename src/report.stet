@@ -8,6 +8,7 @@ import ./lens { Job, Lens }
 import ./measures { edge_toward, thickest_edge, thinnest_edge }
 import ./millimeters { Mm }
 import ./prescription { across }
+import ./sketch { sketch }
 import ./wording {
   exactly, hundredths, thickness_change, verdict, weight, weight_change, where_thickest,
 }
@@ -20,6 +21,7 @@ pub fn report(job: Job, comparison: Comparison, eye: Eye, visible: Mm) -> Text {
       sections.push(verdicts(job.frame, comparison.offers, cheapest, visible))
     }
 
+    sections.push(sketch(comparison.offers[0], job.frame, eye))
     sections.push(thickest_edges(job.frame, comparison.offers, eye))
     sections.push(edges(job.frame, comparison.offers, eye))
     sections.push(curves(job, comparison.offers))

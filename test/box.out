@@ -12,6 +12,31 @@ Against Plain, the cheapest (0.5 mm at the thickest point counts as visible)
   High    visibly thinner        1.91 mm thinner       as heavy  +70.00
   Middle  no visible difference  0.35 mm thinner  1.2 g lighter  +15.00
 
+The right lens in High, facing the wearer (nasal side on the right)
+           4.44                   3.16                  4.44
+          #####oooooo.............................oooooo#####
+          #                                                 #
+          #                                                 #
+          #                                                 #
+          o                                                 o
+          o                                                 o
+          o                                                 o
+          o                                                 o
+          o                                                 o
+     4.14 o                        +                        o 4.14
+          o                                                 o
+          o                                                 o
+          o                                                 o
+          o                                                 o
+          o                                                 o
+          o                                                 o
+          #                                                 #
+          #                                                 #
+          #                                                 #
+          X####oooooo.............................oooooo#####
+           4.44                   3.16                  4.44
+  + pupil   . o # thin to thick   X thickest: 5.53 mm at 217°, lower temporal
+
 Where the thickest edge falls
   High    5.53 mm at 217°, lower temporal
   Middle  7.09 mm at 217°, lower temporal
