@@ -63,16 +63,25 @@ fn keep_if_best(edit offers: List<Lens>, take lens: Lens) {
 // The offer that the costlier ones are judged against. Of equally cheap ones, it's the thinnest.
 pub fn Comparison.cheapest(self) -> read Lens? { @offers.min_by(offer => offer.blank.price) }
 
+// The cheapest offer that nobody could tell from the thinnest. Paying more than this doesn't show.
+pub fn Comparison.best_value(self, visible: Mm) -> read Lens? {
+  thinnest = try @offers.first()
+
+  // The offers are in order of thickness, so the ones that look as thin come first.
+  count = @offers.count(offer => difference(thinnest, offer, visible) == :not_visible)
+  @offers[..count].min_by(offer => offer.blank.price)
+}
+
 // It goes by the figures that are shown, so that a reader who subtracts them gets the same answer.
-pub fn thickness_saved(lens: Lens, cheapest: Lens) -> Mm {
-  as_shown(cheapest.thickest()) - as_shown(lens.thickest())
+pub fn thickness_saved(lens: Lens, other: Lens) -> Mm {
+  as_shown(other.thickest()) - as_shown(lens.thickest())
 }
 
 pub type Difference = visibly_thinner | not_visible | visibly_thicker
 
-// How a lens looks beside the cheapest, if `visible` is the least difference that anyone notices.
-pub fn difference(lens: Lens, cheapest: Lens, visible: Mm) -> Difference {
-  saved = thickness_saved(lens, cheapest)
+// How a lens looks beside another, if `visible` is the least difference that anyone notices.
+pub fn difference(lens: Lens, other: Lens, visible: Mm) -> Difference {
+  saved = thickness_saved(lens, other)
   if saved.abs() < visible {
     :not_visible
   } else if saved > 0 {

@@ -43,3 +43,12 @@ test "a difference is visible from the threshold up, in either direction" {
   expect difference(usual, thin, saved) == :visibly_thicker
   expect difference(thin, usual, saved + 0.001) == :not_visible
 }
+
+test "the best value is the cheapest that looks as thin as the thinnest" {
+  // Their thickest edges are 7.44, 5.80 and 5.53 mm.
+  blanks = [plain_blank(), blank("mid", "Mid", 1.69, 50), blank("high", "High", 1.74, 90)]
+  comparison = compare(Job { prescription: rx("-5"), frame: box_frame() }, blanks)
+  expect comparison.best_value(0.1)?.blank.name == "high"
+  expect comparison.best_value(0.5)?.blank.name == "mid"
+  expect comparison.best_value(2)?.blank.name == "plain"
+}

@@ -14,7 +14,7 @@ import ./wording {
 }
 
 pub fn report(job: Job, comparison: Comparison, eye: Eye, visible: Mm) -> Text {
-  var sections: List<Text> = [heading(job, comparison)]
+  var sections: List<Text> = [heading(job, comparison, visible)]
   if comparison.cheapest() is some(cheapest) {
     sections.push(materials(job.frame, comparison.offers))
     if comparison.offers.size > 1 {
@@ -31,19 +31,20 @@ pub fn report(job: Job, comparison: Comparison, eye: Eye, visible: Mm) -> Text {
   sections.join("\n")
 }
 
-fn heading(job: Job, comparison: Comparison) -> Text {
-  thinnest = if comparison.offers.first() is some(lens) {
-    "{lens.blank.material}, from blank {lens.blank.name}: {hundredths(lens.thickest())} mm at most"
-  } else {
-    "none, as no blank in the catalog can make it"
+fn heading(job: Job, comparison: Comparison, visible: Mm) -> Text {
+  diameter = exactly(job.frame.least_diameter())
+  var text = "Prescription   {job.prescription}\n"
+  text += "Blank needed   {diameter} mm across, with the pupil at {job.frame.pupil}\n"
+  if comparison.offers.first() is some(lens) {
+    text += "Thinnest lens  {lens.blank.material}, from blank {lens.blank.name}: "
+    text += "{hundredths(lens.thickest())} mm at its thickest\n"
   }
 
-  """
-    Prescription   {job.prescription}
-    Blank needed   {exactly(job.frame.least_diameter())} mm across, with the pupil at {job.frame.pupil}
-    Thinnest lens  {thinnest}
+  if comparison.best_value(visible) is some(lens) {
+    text += "Best value     {lens.blank.material}: the cheapest that looks as thin as that\n"
+  }
 
-    """
+  text
 }
 
 // A table under a title. Its first columns hold words, and the rest hold numbers.

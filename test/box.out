@@ -1,6 +1,7 @@
 Prescription   -5.00 sphere
 Blank needed   60 mm across, with the pupil at 0,0
-Thinnest lens  High, from blank high: 5.53 mm at most
+Thinnest lens  High, from blank high: 5.53 mm at its thickest
+Best value     High: the cheapest that looks as thin as that
 
 The thinnest lens in each material (mm)
   Material  Blank  Center  Thinnest edge  Thickest edge  Weight  Price
