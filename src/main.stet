@@ -9,6 +9,7 @@ import ./frame { Frame }
 import ./lens { Job }
 import ./millimeters { Mm }
 import ./outline { Outline, Point }
+import ./picture { picture }
 import ./prescription { Axis, Form, Power, Prescription }
 import ./report { report }
 
@@ -25,6 +26,7 @@ data Options {
   catalog: cli.File,
   eye: Eye = :right,       // which eye it is, to name the nasal and temporal sides
   visible: Visible = 0.5,  // the least difference in thickness that counts as visible
+  svg: cli.File?,          // also save a picture of each material's lens
 }
 
 type Visible = Mm where it > 0, "must be more than 0"
@@ -53,19 +55,19 @@ fn read_prescription(options: Options) -> Prescription {
   Prescription.of(form) else fail Failure.bad_input("no meridian may be stronger than 40 diopters")
 }
 
-fn read_file(path: Path) -> Text {
+fn read_input(path: Path) -> Text {
   io.read_text(path) catch e { fail Failure.bad_input("{e}") }
 }
 
 fn read_frame(options: Options) -> Frame {
-  text = read_file(options.frame.path())
+  text = read_input(options.frame.path())
   outline = Outline.read(text) catch e { fail Failure.bad_input("{options.frame}: {e}") }
   Frame.of(outline, options.pupil)
     else fail Failure.bad_input("the pupil at {options.pupil} isn't inside the outline")
 }
 
 fn read_catalog(options: Options) -> List<Blank> {
-  text = read_file(options.catalog.path())
+  text = read_input(options.catalog.path())
   read_blanks(text) catch e { fail Failure.bad_input("{options.catalog}: {e}") }
 }
 
@@ -75,9 +77,26 @@ fn print(text: Str) {
   }
 }
 
+fn save_picture(path: Path, svg: Str) {
+  io.save_or_print(path, add => add(svg)) catch e { fail Failure.write_failed("{e}") }
+}
+
+fn refuse_to_overwrite(output: Path, input: Path) {
+  is_same = io.is_same_file(output, input) catch e { fail Failure.write_failed("{e}") }
+  if is_same { fail Failure.bad_input("--svg would overwrite an input") }
+}
+
 fn run(options: Options) {
   job = Job { prescription: read_prescription(options), frame: read_frame(options) }
   comparison = compare(job, read_catalog(options))
+  if options.svg is some(file) {
+    refuse_to_overwrite(file.path(), options.frame.path())
+    refuse_to_overwrite(file.path(), options.catalog.path())
+    if picture(job, comparison, options.eye, options.visible) is some(svg) {
+      save_picture(file.path(), svg)
+    }
+  }
+
   print(report(job, comparison, options.eye, options.visible))
   if comparison.offers.is_empty() { fail Failure.no_lens }
 }

@@ -1,5 +1,5 @@
 // These tests run the real main on a simulated machine.
-import server/scenarios { CommandResult, run_command, write_file }
+import server/scenarios { CommandResult, read_file, run_command, write_file }
 
 const box = "x,y\n-24,-18\n24,-18\n24,18\n-24,18\n"
 
@@ -62,6 +62,24 @@ test "an edge that's even has no thickest place" with scenarios {
   with_tool(() => {
     write_file("blanks.csv", blanks.replace("5.3", "0"))
     expect lens_for("--sphere 0").stdout.count("2.00 mm all around") == 4
+  })
+}
+
+test "--svg saves a picture, and leaves the report as it was" with scenarios {
+  with_tool(() => {
+    expect lens_for("--sphere -5 --svg out.svg") == CommandResult { stdout: box_report }
+    expect (read_file("out.svg") else "").count("Thickest edge") == 3
+  })
+}
+
+test "--svg never replaces an input, and saves nothing if there's no lens" with scenarios {
+  with_tool(() => {
+    expect lens_for("--sphere -5 --svg box.csv") == refused("--svg would overwrite an input")
+    expect lens_for("--sphere -5 --svg ./blanks.csv") == refused("--svg would overwrite an input")
+    expect read_file("box.csv") == box and read_file("blanks.csv") == blanks
+    expect lens_for("--sphere +9 --svg out.svg").exit_code == 1
+    expect read_file("out.svg") is none
+    expect lens_for("--sphere -5 --svg missing/out.svg").exit_code == 3
   })
 }
 

@@ -10,7 +10,7 @@ pub fn hundredths(length: Mm) -> Text { F64(as_shown(length)).to_fixed(2) }
 
 pub fn exactly(length: Mm) -> Text { length.text().without_trailing_zeros() }
 
-type Grams = Decimal(1)
+pub type Grams = Decimal(1)
 
 pub fn weight(lens: Lens, frame: Frame) -> Grams {
   Grams.from_float(grams(lens, frame), :half_up) else panic("a lens has a finite weight")

@@ -29,6 +29,9 @@ mv out minus
 expect_exit 0 lens --pupil 3,2 --sphere -5.25 --cylinder +1.25 --axis 110
 diff minus out
 
+expect_exit 0 lens --pupil 3,2 --sphere -4 --svg lens.svg
+expect_text lens.svg '</svg>'
+
 expect_exit 1 lens --pupil 15,0 --sphere -4
 expect_text err 'no blank'
 

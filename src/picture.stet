@@ -1,0 +1,184 @@
+// An SVG picture to show the patient: each material's lens from the front and in cross section.
+import markup
+import ./comparison { Comparison }
+import ./eye { Eye }
+import ./frame { Bounds, Frame, Spot }
+import ./lens { Job, Lens }
+import ./measures { edge_toward, thickest_edge }
+import ./millimeters { Mm }
+import ./wording { has_even_edge, hundredths, thickness_change, verdict, weight, where_thickest }
+
+// Sizes are in pixels.
+const columns = 3
+const header_height = 84.0
+const panel_width = 400.0
+const face_width = 270.0
+const face_height = 200.0
+const face_top = 120.0
+const section_top = 372.0
+
+// What the panels share, so that they can be compared by eye.
+type Scale { bounds: Bounds, pixels_per_mm: F64, thickest_edge: Mm }
+
+// Returns none if there's no lens to draw.
+pub fn picture(job: Job, comparison: Comparison, eye: Eye, visible: Mm) -> Text? {
+  cheapest = try comparison.cheapest()
+  offers = comparison.offers[..]
+  bounds = job.frame.bounds()
+  scale = Scale {
+    bounds,
+    pixels_per_mm: min(5.5, min(face_width / bounds.width(), face_height / bounds.height())),
+    thickest_edge: try offers.map(lens => thickest_edge(lens, job.frame).thickness).max(),
+  }
+
+  sections = offers.map(lens => cross_section(lens, job.frame))
+  depth = try sections.flat_map(section => section.map(point => point.y)).max_by(y => y)
+  panel_height = section_top + depth * scale.pixels_per_mm + 70.0
+  var panels = List<Html>()
+  for index, lens in offers {
+    x = panel_width * F64(index % columns)
+    y = header_height + panel_height * F64(index / columns)
+    panels.push("""
+      <g transform="translate({px(x)} {px(y)})">
+      <rect x="8" y="8" width="{px(panel_width - 16.0)}" height="{px(panel_height - 16.0)}" rx="10" fill="#ffffff" stroke="#d5dbe1"/>
+      {title(lens, cheapest, job.frame, visible)}
+      {face(lens, job.frame, scale)}
+      {side_view(sections[index], scale)}
+      {caption(lens, job.frame, eye, panel_height - 42.0)}
+      </g>
+
+      """)
+  }
+
+  width = px(panel_width * F64(offers.size.clamp(2, columns)))
+  height = px(header_height + panel_height * F64(offers.size.ceil_div(columns)))
+  svg: Html = """
+    <svg xmlns="http://www.w3.org/2000/svg" viewBox="0 0 {width} {height}" width="{width}" height="{height}" font-family="sans-serif" font-size="13" fill="#1d2730" text-anchor="middle">
+    <rect width="{width}" height="{height}" fill="#f1f4f7"/>
+    <text x="16" y="32" font-size="20" text-anchor="start">The {eye.name} eye: {job.prescription.text()}</text>
+    <text x="16" y="55" text-anchor="start">Facing the wearer, with the {eye.rightward} side on the right. A wider, redder rim is a thicker edge, in mm.</text>
+    <text x="16" y="73" text-anchor="start">Below each lens is a cut through its pupil (+) and its thickest edge, to the same scale.</text>
+    {panels}</svg>
+
+    """
+  svg.xml()
+}
+
+fn px(length: F64) -> Text { length.to_fixed(1) }
+
+fn title(lens: Lens, cheapest: Lens, frame: Frame, visible: Mm) -> Html {
+  judgment: Text = if lens.blank.material == cheapest.blank.material {
+    "The cheapest"
+  } else {
+    "{thickness_change(lens, cheapest)}: {verdict(lens, cheapest, visible)}"
+  }
+
+  """
+    <text x="200" y="34" font-size="17" font-weight="bold">{lens.blank.material}</text>
+    <text x="200" y="54">{weight(lens, frame).text()} g, price {lens.blank.price.text()}</text>
+    <text x="200" y="72">{judgment}</text>
+    """
+}
+
+fn caption(lens: Lens, frame: Frame, eye: Eye, y: F64) -> Html {
+  thickest = hundredths(thickest_edge(lens, frame).thickness)
+  """
+    <text x="200" y="{px(y)}">Thickest edge {thickest} mm {where_thickest(lens, frame, eye)}</text>
+    <text x="200" y="{px(y + 18.0)}">Center {hundredths(lens.surfaces.center)} mm, blank {lens.blank.name}</text>
+    """
+}
+
+// A place in a panel, with y downward.
+data Pixel { x: F64, y: F64 }
+
+fn Scale.place(self, spot: Spot) -> Pixel {
+  Pixel {
+    x: panel_width / 2.0 + (spot.x - (@bounds.left + @bounds.right) / 2.0) * @pixels_per_mm,
+    y: face_top
+      + face_height / 2.0
+      - (spot.y - (@bounds.bottom + @bounds.top) / 2.0) * @pixels_per_mm,
+  }
+}
+
+fn polygon(corners: [Pixel]) -> Html {
+  points = corners.map(corner => "{px(corner.x)},{px(corner.y)}").join(" ")
+  "<polygon points='{points}' fill='#dcecf7' stroke='#34566f'/>"
+}
+
+fn face(lens: Lens, frame: Frame, scale: Scale) -> Html {
+  // The spots are far finer than a screen, so this keeps one every three pixels.
+  var corners = List<Pixel>(), thicknesses = List<Mm>()
+  for index, spot in frame.edge {
+    pixel = scale.place(spot)
+    if corners.last() is some(last) and (pixel.x - last.x).hypot(pixel.y - last.y) < 3.0 {
+      continue
+    }
+
+    corners.push(pixel)
+    thicknesses.push(lens.edge[index])
+  }
+
+  var parts: List<Html> = [polygon(corners)]
+  for index, start in corners {
+    end = corners[(index + 1) % corners.size]
+    parts.push(rim(start, end, F64(thicknesses[index]) / F64(scale.thickest_edge)))
+  }
+
+  for degrees in 0..360 by 45 {
+    place = edge_toward(lens, frame, F64(degrees))
+    at = scale.place(place.spot)
+    x = at.x + 32.0 * F64(degrees).to_radians().cos()
+    y = at.y - 24.0 * F64(degrees).to_radians().sin() + 4.0
+    parts.push("<text x='{px(x)}' y='{px(y)}'>{hundredths(place.thickness)}</text>")
+  }
+
+  pupil = scale.place(Spot { x: 0.0, y: 0.0 })
+  parts.push("<text x='{px(pupil.x)}' y='{px(pupil.y + 6.0)}' font-size='20'>+</text>")
+  if not has_even_edge(lens, frame) {
+    at = scale.place(thickest_edge(lens, frame).spot)
+    parts.push(
+      "<circle cx='{px(at.x)}' cy='{px(at.y)}' r='13' fill='none' stroke='#1d2730' stroke-width='2.5'/>"
+    )
+  }
+
+  Html.join(parts)
+}
+
+// `share` is the thickness as a part of the greatest in the picture. Yellow darkens to red with it.
+fn rim(start: Pixel, end: Pixel, share: F64) -> Html {
+  red = (255.0 - 85.0 * share * share).to_int_clamped(0, 255)
+  green = (245.0 - 225.0 * share * share).to_int_clamped(0, 255)
+  blue = (140.0 - 110.0 * share).to_int_clamped(0, 255)
+  color = "#{red.hex(2)}{green.hex(2)}{blue.hex(2)}"
+  """
+    <line x1="{px(start.x)}" y1="{px(start.y)}" x2="{px(end.x)}" y2="{px(end.y)}" stroke="{color}" stroke-width="{px(18.0 * share)}" stroke-linecap="round"/>
+    """
+}
+
+// The outline of a cut through the pupil and the thickest edge, in millimeters. x runs along the
+// cut from its middle, in the same sense as in the front view, and y runs back from the front
+// vertex.
+fn cross_section(lens: Lens, frame: Frame) -> List<Spot> {
+  thickest = thickest_edge(lens, frame).spot
+  opposite = edge_toward(lens, frame, thickest.y.atan2(thickest.x).to_degrees() + 180.0).spot
+  (left, right) = if thickest.x < opposite.x { (thickest, opposite) } else { (opposite, thickest) }
+  var front = List<Spot>(), back = List<Spot>()
+  for step in 0..=60 {
+    part = F64(step) / 60.0
+
+    // A back that only just reaches the spots may fall short at an end, which lies between two.
+    sags = lens.surfaces.sags_at(left.toward(right, part)) else continue
+    x = (part - 0.5) * (left.radius() + right.radius())
+    front.push(Spot { x, y: sags.front })
+    back.push(Spot { x, y: F64(lens.surfaces.center) + sags.back })
+  }
+
+  front + back.reversed()
+}
+
+fn side_view(section: [Spot], scale: Scale) -> Html {
+  polygon(section.map(point => Pixel {
+    x: panel_width / 2.0 + point.x * scale.pixels_per_mm,
+    y: section_top + point.y * scale.pixels_per_mm,
+  }))
+}
