@@ -119,5 +119,4 @@ pub proof fn no_side_leaves_the_blank(diameter: Int, a: (Int, Int), b: (Int, Int
   prove x * x + y * y == (m + n) * (m * a_squared + n * b_squared) - m * n * apart
   prove m * n * apart >= 0
   prove 4 * (m * a_squared + n * b_squared) <= (m + n) * diameter * diameter
-  prove 4 * (m + n) * (m * a_squared + n * b_squared) <= (m + n) * (m + n) * diameter * diameter
 }
