@@ -19,7 +19,30 @@ SPEC.md is a short brief. These are the answers that the program takes for now.
 2. The plus-cylinder and minus-cylinder forms of a prescription give the same lens.
 3. I'm never offered a blank that can't cover the outline once it's centered on the pupil.
 4. No lens is thinner than its blank's minimums, at the center or anywhere on the edge.
-5. No lens is thicker than it has to be: with 0.01 mm less at the center, it would break rule 4.
+5. No lens is thicker than it has to be: with 0.01 mm less at the center, it would break rule 4,
+   or leave under 0.001 mm of edge to spare.
 6. The lens has the power that I prescribed, in both meridians, at the thickness that's shown.
 7. The lens that's called thinnest is the thinnest that the catalog can make, and so is the one
    that's shown for each material.
+
+## Other rules
+- The optical center is on the pupil. There's no prism, tilt, wrap, bevel or aspheric surface.
+- Powers are back vertex powers, up to 40 D either way in each meridian. An axis of 0 is 180.
+- Each meridian of the back is a circle, by the sine-squared rule. Between the principal meridians,
+  a lab's true torus differs a little: by about 0.03 mm at 30 mm out, for -2.00 -2.00 on a 5.30 base.
+- Thickness is measured parallel to the optical axis.
+- The center is solved in steps of 0.01 mm, and leaves the edge 0.001 mm to spare. So a flat plate
+  whose two minimums are both 2.00 mm is 2.01 mm thick.
+- A blank is turned down if its back would be too steep to reach some part of the edge.
+- Of equally thin lenses, the cheaper is offered, and then the first in the catalog.
+- Materials are told apart by their exact names. Each is priced by its thinnest blank, even if a
+  thicker one is cheaper.
+- Differences are taken between the figures as they're shown, to 0.01 mm and 0.1 g.
+- Directions are from the pupil. If one crosses the outline more than once, it shows the outer edge.
+- If several places tie for the thickest edge, the first in the outline's order is marked. An edge
+  that varies by less than 0.01 mm has no mark.
+- An outline may run either way and may be concave, but can't cross or touch itself. Its coordinates
+  are within 1,000 mm of its origin, and the pupil has to be strictly inside it.
+- One bad row refuses the whole catalog. So does a repeated name, or a base curve whose sphere is no
+  wider than its blank. Extra columns are ignored.
+- `--svg` replaces its file, unless that's one of the inputs. With no lens, it leaves the file alone.
