@@ -1,8 +1,6 @@
-import math { tau }
 import random
-import ./catalog { BaseCurve, Minimum, RefractiveIndex }
+import ./model { Order, Place, random_blank, random_order }
 import ./outline { Point }
-import ./prescription { Form, Power }
 import ./samples { box_frame, frame_of, made, plain_blank, point_at, round_frame, rx }
 
 test "a minus lens has the blank's least center" {
@@ -61,55 +59,8 @@ test "any prescription on any blank ends in a lens or a refusal" (
   expect cut(Job { prescription, frame }, blank) is not :refused(:too_small)
 }
 
-// The textbook's way, in meters and diopters, with nothing of the program's. x and y are in mm.
-fn model_thickness(form: Form, blank: Blank, center: F64, x: F64, y: F64) -> F64 {
-  n = F64(blank.index)
-  front = F64(blank.base_curve) * (n - 1.0) / 0.53
-  turn = y.atan2(x) - F64(form.axis).to_radians()
-  power = form.sphere.diopters() + form.cylinder.diopters() * turn.sin().powi(2)
-  back = power - front / (1.0 - center / 1000.0 / n * front)
-  center + model_sag(-back, n, x.hypot(y)) - model_sag(front, n, x.hypot(y))
-}
-
-fn model_sag(power: F64, n: F64, distance: F64) -> F64 {
-  if power == 0.0 { return 0.0 }
-  radius = 1000.0 * (n - 1.0) / power
-  radius - radius.sign() * (radius * radius - distance * distance).sqrt()
-}
-
-// Measures at 2,000 places on each side, which is far finer than the program's spots.
-fn model_thinnest_edge(form: Form, blank: Blank, center: Mm, frame: Frame) -> F64 {
-  var thinnest = F64.infinity()
-  for side in frame.outline.sides() {
-    for step in 0..2000 {
-      part = F64(step) / 2000.0
-      x = F64(side.start.x) * (1.0 - part) + F64(side.end.x) * part - F64(frame.pupil.x)
-      y = F64(side.start.y) * (1.0 - part) + F64(side.end.y) * part - F64(frame.pupil.y)
-      thinnest = min(thinnest, model_thickness(form, blank, F64(center), x, y))
-    }
-  }
-
-  thinnest
-}
-
-// A lopsided shape that's often concave, with the pupil off center.
-fn random_frame(edit rng: random.Rng) -> Frame {
-  var corners = List<Point>()
-  for step in 0..7 {
-    corners.push(point_at(12.0 + 18.0 * rng.float(), tau * (F64(step) + 0.6 * rng.float()) / 7.0))
-  }
-
-  frame_of(corners, point_at(4.0 * rng.float(), tau * rng.float()))
-}
-
-fn random_blank(edit rng: random.Rng) -> Blank {
-  Blank {
-    ..plain_blank(),
-    index: RefractiveIndex.units(rng.between(14_900, 19_000)),
-    base_curve: BaseCurve.units(rng.between(0, 1400)),
-    min_center: Minimum.units(10 * rng.between(80, 250)),
-    min_edge: Minimum.units(10 * rng.between(50, 300)),
-  }
+fn thinnest_edge(order: Order, blank: Blank, center: Mm) -> F64 {
+  order.edge(blank, F64(center)).min() else panic("an outline has an edge")
 }
 
 // Whether a thin-lens estimate bears a refusal out. Thickness adds under 15% to these fronts.
@@ -129,30 +80,24 @@ fn has_cause(reason: Refusal, prescription: Prescription, blank: Blank, frame: F
 test "the model finds enough edge everywhere, and too little with a thinner center" {
   var rng = random.new(7), made_count = 0, thickened_count = 0
   for _ in 0..300 {
-    form = Form {
-      sphere: Power { quarters: rng.between(-48, 32) },
-      cylinder: Power { quarters: rng.between(-24, 24) },
-      axis: rng.between(0, 180),
-    }
-
-    prescription = Prescription.of(form) else panic("it's in range")
-    frame = random_frame(edit rng)
+    order = random_order(edit rng)
+    job = order.job()
     blank = random_blank(edit rng)
-    outcome = cut(Job { prescription, frame }, blank)
-    if outcome is :refused(reason) { expect has_cause(reason, prescription, blank, frame) }
+    outcome = cut(job, blank)
+    if outcome is :refused(reason) { expect has_cause(reason, job.prescription, blank, job.frame) }
     :made(lens) = outcome else continue
     made_count += 1
 
     center = lens.surfaces.center
-    for index, spot in frame.edge {
-      error = model_thickness(form, blank, F64(center), spot.x, spot.y) - F64(lens.edge[index])
-      expect -1e-8 <= error <= 0.001 + 1e-8
+    for index, spot in job.frame.edge {
+      exact = order.thickness(blank, F64(center), Place { x: spot.x, y: spot.y })
+      expect -1e-8 <= exact - F64(lens.edge[index]) <= 0.001 + 1e-8
     }
 
-    expect model_thinnest_edge(form, blank, center, frame) >= F64(blank.min_edge)
+    expect thinnest_edge(order, blank, center) >= F64(blank.min_edge)
     if center > blank.min_center {
       thickened_count += 1
-      expect model_thinnest_edge(form, blank, center - 0.01, frame) < F64(blank.min_edge) + 0.001
+      expect thinnest_edge(order, blank, center - 0.01) < F64(blank.min_edge) + 0.001
     }
   }
 

@@ -51,11 +51,20 @@ pub fn edge_toward(lens: Lens, frame: Frame, degrees: F64) -> EdgePlace {
     end_offset = direction.cross(end)
     if (start_offset > 0.0) == (end_offset > 0.0) { continue }
 
-    part = start_offset / (start_offset - end_offset)
-    gain = Mm.from_float(F64(lens.edge[next] - lens.edge[index]) * part, :half_even)
-      else panic("it's part of a length")
-    crossings.push(EdgePlace { spot: start.toward(end, part), thickness: lens.edge[index] + gain })
+    spot = start.toward(end, start_offset / (start_offset - end_offset))
+    thickness = thickness_between(lens, spot, lens.edge[index], lens.edge[next])
+    crossings.push(EdgePlace { spot, thickness })
   }
 
   crossings.max_by(place => place.spot.dot(direction)) else panic("the edge surrounds the pupil")
+}
+
+// The thickness at a place between two spots. It's held between theirs, so that no figure is shown
+// that's beyond the thinnest or the thickest edge.
+fn thickness_between(lens: Lens, place: Spot, before: Mm, after: Mm) -> Mm {
+  claim min(before, after) <= result <= max(before, after)
+
+  // A back that only just reaches the spots may fall short between them.
+  exact = lens.surfaces.thickness_at(place) else return max(before, after)
+  exact.clamp(min(before, after), max(before, after))
 }

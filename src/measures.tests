@@ -64,3 +64,11 @@ test "a direction that crosses a notch gives the outer edge" {
   frame = notched_frame()
   expect edge_toward(made(rx("-5"), frame), frame, 90.0).spot.y == 20.0
 }
+
+test "the edge in a direction is exact even where the back is nearly a hemisphere" {
+  // The back's radius is 25 mm. At 45°, the edge is 24.9962 mm out, where the sag is 24.5655 mm.
+  corners = [(-10_000, -10_000), (17_675, -10_000), (17_675, 17_679), (-10_000, 17_679)]
+  frame = frame_of(corners.map(((x, y)) => Point { x: Mm.units(x), y: Mm.units(y) }))
+  lens = made(rx("-20"), frame, Blank { ..plain_blank(), base_curve: 0 })
+  expect edge_toward(lens, frame, 45.0).thickness == 26.565
+}

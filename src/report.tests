@@ -1,0 +1,134 @@
+// These tests read the figures back out of the report, and hold them to the model.
+import random
+import ./catalog { Blank, Price }
+import ./comparison { compare }
+import ./model { Order, Place, random_blank, random_order }
+
+// The cells of the table whose title starts this way. An empty cell is left out.
+fn table_in(text: Str, title: Str) -> List<List<Text>> {
+  found = text.split_text("\n\n").first_where(part => part.starts_with(title)) else return []
+  found.lines()[1..].map(line => {
+    line.split_text("  ").filter(cell => not cell.is_blank()).map(cell => Text(cell.trim()))
+  })
+}
+
+// The first number in a cell.
+fn figure(cell: Str) -> F64 {
+  numbers = cell.words().filter_map(word => word.trim_suffix(",").trim_suffix("°").to_float())
+  numbers.first() else panic("there's no number in {cell}")
+}
+
+// Half of the last digit that's shown, and 0.002 mm for measuring in thousandths at spots.
+const thickness_tolerance = 0.007
+
+// A lens as the table of materials gives it.
+data Printed { blank: Blank, center: F64, thinnest: F64, thickest: F64, grams: F64 }
+
+fn printed_lenses(text: Str, blanks: [Blank]) -> List<Printed> {
+  rows = table_in(text, "The thinnest lens in each material")
+  if rows.is_empty() { return [] }
+  expect rows[0].join(",") == "Material,Blank,Center,Thinnest edge,Thickest edge,Weight,Price"
+  rows[1..].map(row => {
+    blank = blanks.first_where(listed => listed.name == row[1]) else panic("it's in the catalog")
+    expect row[0] == blank.material and figure(row[6]) == F64(blank.price)
+    Printed {
+      blank,
+      center: figure(row[2]),
+      thinnest: figure(row[3]),
+      thickest: figure(row[4]),
+      grams: figure(row[5]),
+    }
+  })
+}
+
+fn check_measures(order: Order, lens: Printed) {
+  edge = order.edge(lens.blank, lens.center)
+  expect lens.center >= F64(lens.blank.min_center) and lens.thinnest >= F64(lens.blank.min_edge)
+  expect lens.thinnest.is_near(edge.min() else 0.0, thickness_tolerance)
+  expect lens.thickest.is_near(edge.max() else 0.0, thickness_tolerance)
+  expect lens.grams.is_near(order.grams(lens.blank, lens.center), 0.05 + lens.grams / 1000.0)
+}
+
+// The angle is rounded, so the thickest edge lies within half a degree of it.
+fn check_thickest_edges(text: Str, order: Order, lenses: [Printed]) {
+  rows = table_in(text, "Where the thickest edge falls")
+  expect rows.map(row => row[0]) == lenses.map(lens => lens.blank.material)
+  for index, lens in lenses {
+    (thickness, some(direction)) = rows[index][1].cut_text(" mm ") else panic("it has a unit")
+    expect figure(thickness) == lens.thickest
+    if direction == "all around" {
+      expect lens.thickest - lens.thinnest <= 0.0101
+      continue
+    }
+
+    degrees = figure(direction)
+    nearby = order.rim(2000).filter(place => degrees_apart(place, degrees) <= 0.55)
+    thickest = nearby.map(place => order.thickness(lens.blank, lens.center, place)).max()
+    expect lens.thickest.is_near(thickest else 0.0, thickness_tolerance)
+  }
+}
+
+fn degrees_apart(place: Place, degrees: F64) -> F64 {
+  ((place.y.atan2(place.x).to_degrees() - degrees + 180.0).floor_mod(360.0) - 180.0).abs()
+}
+
+fn check_edges(text: Str, order: Order, lenses: [Printed]) {
+  rows = table_in(text, "Edge thickness all the way around")
+  expect rows.size == 25 and rows[0][2..] == lenses.map(lens => lens.blank.material)
+  for step, row in rows[1..] {
+    expect row[0] == "{15 * step}°"
+    for index, cell in row.last_items(lenses.size) {
+      lens = lenses[index]
+      exact = order.thickness(lens.blank, lens.center, order.rim_toward(15 * step))
+      expect figure(cell).is_near(exact, thickness_tolerance)
+      expect lens.thinnest <= figure(cell) <= lens.thickest
+    }
+  }
+}
+
+// Each back curve has to give the written power in the meridian that heads its column.
+fn check_curves(text: Str, order: Order, lenses: [Printed]) {
+  rows = table_in(text, "Curves")
+  expect rows[1..].map(row => row[0]) == lenses.map(lens => lens.blank.material)
+  expect (figure(rows[0][2]) - figure(rows[0][4])).abs() == 90.0
+  for index, lens in lenses {
+    row = rows[index + 1]
+    expect figure(row[1]) == F64(lens.blank.base_curve)
+    for column in [2, 4] {
+      power = order.back_power(lens.blank, lens.center, figure(rows[0][column]))
+      radius = -1000.0 * (F64(lens.blank.index) - 1.0) / power
+      expect figure(row[column]).is_near(-530.0 / radius, 0.00501)
+      if figure(row[column]) == 0.0 {
+        expect row[column + 1] == "flat"
+      } else {
+        expect figure(row[column + 1]).is_near(radius, 0.00501)
+      }
+    }
+  }
+}
+
+fn random_catalog(edit rng: random.Rng) -> List<Blank> {
+  var blanks = List<Blank>()
+  for number in 0..6 {
+    price = Price.units(1000 * rng.between(1, 4))
+    material: Text = "M{rng.below(4)}"
+    blanks.push(Blank { ..random_blank(edit rng), name: "B{number}", material, price })
+  }
+
+  blanks
+}
+
+test "the printed figures are the model's, for any prescription in a lopsided frame" (seed: u64) {
+  var rng = random.new(seed)
+  order = random_order(edit rng)
+  blanks = random_catalog(edit rng)
+  job = order.job()
+  text = report(job, compare(job, blanks), :right, 0.5)
+  lenses = printed_lenses(text, blanks)
+  if lenses.is_empty() { return }
+
+  for lens in lenses { check_measures(order, lens) }
+  check_thickest_edges(text, order, lenses)
+  check_edges(text, order, lenses)
+  check_curves(text, order, lenses)
+}
