@@ -38,7 +38,7 @@ SPEC.md is a short brief. These are the answers that the program takes for now.
 - Materials are told apart by their exact names. Each is priced by its thinnest blank, even if a
   thicker one is cheaper.
 - Differences are taken between the figures as they're shown, to 0.01 mm and 0.1 g.
-- Directions are from the pupil. If one crosses the outline more than once, it shows the outer edge.
+- Directions are from the pupil. If one meets the outline more than once, it shows the outer edge.
 - If several places tie for the thickest edge, the first in the outline's order is marked. An edge
   that varies by less than 0.01 mm has no mark.
 - An outline may run either way and may be concave, but can't cross or touch itself. Its coordinates

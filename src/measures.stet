@@ -39,8 +39,11 @@ pub fn thickest_edge(lens: Lens, frame: Frame) -> EdgePlace {
 
 pub fn thinnest_edge(lens: Lens) -> Mm { lens.edge.min() else panic("an outline has an edge") }
 
+// How far from a line a spot that's on it may be found, in millimeters.
+const rounding_error = 1e-9
+
 // The edge in a direction from the pupil, in degrees counterclockwise from the right. A concave
-// outline may be crossed more than once that way, and then it's the outermost crossing.
+// outline may be met more than once that way, and then it's the outermost place.
 pub fn edge_toward(lens: Lens, frame: Frame, degrees: F64) -> EdgePlace {
   direction = Spot { x: degrees.to_radians().cos(), y: degrees.to_radians().sin() }
   var crossings = List<EdgePlace>()
@@ -49,6 +52,12 @@ pub fn edge_toward(lens: Lens, frame: Frame, degrees: F64) -> EdgePlace {
     end = frame.edge[next]
     start_offset = direction.cross(start)
     end_offset = direction.cross(end)
+
+    // A corner or a side may lie right on the line, without crossing it.
+    if start_offset.abs() <= rounding_error {
+      crossings.push(EdgePlace { spot: start, thickness: lens.edge[index] })
+    }
+
     if (start_offset > 0.0) == (end_offset > 0.0) { continue }
 
     spot = start.toward(end, start_offset / (start_offset - end_offset))

@@ -72,3 +72,12 @@ test "the edge in a direction is exact even where the back is nearly a hemispher
   lens = made(rx("-20"), frame, Blank { ..plain_blank(), base_curve: 0 })
   expect edge_toward(lens, frame, 45.0).thickness == 26.565
 }
+
+test "a side that points at the pupil gives its outer end, whichever way the outline faces" {
+  corners = [(-20, -15), (25, -15), (25, 0), (15, 0), (15, 15), (-20, 15)]
+  flip_x = each(1, -1)
+  flip_y = each(1, -1)
+  frame = frame_of(corners.map(((x, y)) => Point { x: Mm(flip_x * x), y: Mm(flip_y * y) }))
+  place = edge_toward(made(rx("-4"), frame), frame, if flip_x == 1 { 0.0 } else { 180.0 })
+  expect place.spot.radius().is_near(25.0, 1e-9)
+}
