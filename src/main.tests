@@ -32,6 +32,45 @@ test "the whole report" with scenarios {
   })
 }
 
+const lopsided = "x,y\n-22,-16\n10,-19\n25,-4\n16,3\n23,15\n-26,18\n"
+
+const mixed_blanks = """
+  name,material,index,density,diameter,base_curve,min_center,min_edge,price
+  plain,Plain,1.5,1.25,70,5.3,2,1,20
+  flat,Plain,1.5,1.25,70,0.5,2,1,20
+  mid,Middle,1.53,1.1,70,9,3.4,1.5,35
+  high,High,1.74,1.47,70,4,1.5,1,90
+  deep,Middle,1.53,1.47,70,15.1,1.5,1,90
+  small,High,1.74,1.47,55,1,1,1,80
+  """
+
+const lopsided_report: Str = embed "../test/lopsided.out"
+
+// Nothing here is symmetric or left to a default, so a figure in the wrong place shows.
+test "the whole report, for a toric left lens in a lopsided frame" with scenarios {
+  scenarios.run(
+    main,
+    autostart: false,
+    files: [("f.csv", lopsided), ("c.csv", mixed_blanks)],
+    () => {
+      inputs =
+        "--frame f.csv --catalog c.csv --pupil -3,1.5 --sphere -4.5 --cylinder +6.25 --axis 125"
+      expect run_command("{inputs} --eye left --visible 1.7 --svg out.svg")
+        == CommandResult { stdout: lopsided_report }
+
+      svg = read_file("out.svg") else ""
+      for words in [
+        "The left eye: +1.75 -6.25 x 35 (or -4.50 +6.25 x 125)",
+        "Facing the wearer, with the temporal side on the right.",
+        "1.78 mm thinner: visibly thinner",
+        "1.61 mm thicker: no visible difference",
+      ] {
+        expect svg.count(">{words}") == 1
+      }
+    },
+  )
+}
+
 type Mild = Int where -24 <= it <= 24
 
 test "both cylinder forms print the same report" (sphere: Mild, cylinder: Mild, axis: Axis)

@@ -1,7 +1,8 @@
 import ./catalog { Blank }
 import ./comparison { compare }
+import ./model { Order, Place }
 import ./outline { Point }
-import ./prescription { Prescription }
+import ./prescription { Form, Power, Prescription }
 import ./samples { box_frame, frame_of, made, plain_blank, point_at, rx }
 
 fn drawn(job: Job, blank: Blank) -> Text? { picture(job, compare(job, [blank]), :right, 0.5) }
@@ -33,4 +34,91 @@ test "any lens that can be made can be drawn" (prescription: Prescription, blank
   svg = drawn(Job { prescription, frame }, blank) else return
   expect svg.ends_with("</svg>\n")
   expect svg.count("NaN") == blank.name.count("NaN") + blank.material.count("NaN")
+}
+
+// The outline is 280.5 by 203.5 pixels at full scale, so it's shrunk to 270 pixels across.
+fn lopsided_order() -> Order {
+  corners = [(-22, -16), (10, -19), (25, -4), (16, 3), (23, 15), (-26, 18)]
+  Order {
+    form: Form { sphere: Power { quarters: 7 }, cylinder: Power { quarters: -25 }, axis: 35 },
+    corners: corners.map(((x, y)) => Point { x: Mm(x), y: Mm(y) }),
+    pupil: Point { x: -3, y: 1.5 },
+  }
+}
+
+const lopsided_scale = 270.0 / 51.0
+
+// Where a pixel of the front view is, from the pupil. The middle of the outline is at (200, 220).
+fn lopsided_place(x: F64, y: F64) -> Place {
+  Place { x: (x - 200.0) / lopsided_scale + 2.5, y: (220.0 - y) / lopsided_scale - 2.0 }
+}
+
+// Each element of this kind, up to the next tag.
+fn elements(svg: Str, tag: Str) -> List<Text> {
+  svg.replace("'", "\"")
+    .split('<')
+    .filter(part => part.starts_with("{tag} "))
+    .map(part => Text(part))
+}
+
+fn attribute(element: Str, name: Str) -> F64 {
+  (_, some(rest)) = element.cut_text(" {name}=\"") else panic("{element} has no {name}")
+  rest.cut('"').0.to_float() else panic("{name} isn't a number")
+}
+
+fn words_in(element: Str) -> Str { element.cut('>').1 else "" }
+
+test "each panel has its own material's words and figures" {
+  job = lopsided_order().job()
+  high = Blank {
+    ..plain_blank(),
+    name: "h",
+    material: "High",
+    index: 1.74,
+    density: 1.47,
+    price: 90,
+  }
+
+  blanks = [plain_blank(), Blank { ..high, base_curve: 4, min_center: 1.5 }]
+  svg = picture(job, compare(job, blanks), :left, 0.5) else ""
+  panels = svg.split_text("<g ").list()[1..].map(panel => {
+    elements(panel, "text").map(element => Text(words_in(element))).join(" | ")
+  })
+
+  // These are the figures of test/lopsided.out.
+  expect panels == [
+    "High | 4.8 g, price 90.00 | 1.78 mm thinner: visibly thinner | "
+      + "2.06 | 1.54 | 2.35 | 3.55 | 2.06 | 1.31 | 2.60 | 3.69 | + | "
+      + "Thickest edge 4.19 mm at 144°, upper nasal | Center 1.96 mm, blank h",
+    "Plain | 5.2 g, price 20.00 | The cheapest | "
+      + "2.61 | 1.82 | 3.03 | 4.91 | 2.61 | 1.47 | 3.42 | 5.14 | + | "
+      + "Thickest edge 5.97 mm at 144°, upper nasal | Center 2.45 mm, blank plain",
+  ]
+}
+
+test "each label is beside its edge, and the rim is as wide as the edge is thick" {
+  order = lopsided_order()
+  svg = drawn(order.job(), plain_blank()) else ""
+  labels = elements(svg, "text").filter(element => words_in(element).to_float() is not none)
+  expect labels.size == 8
+  for step, label in labels {
+    at = lopsided_place(attribute(label, "x"), attribute(label, "y"))
+    edge = order.rim_toward(45 * step)
+    expect (at.x - edge.x).hypot(at.y - edge.y) < 7.0 and at.x.hypot(at.y) > edge.x.hypot(edge.y)
+  }
+
+  strokes = elements(svg, "line")
+  expect strokes.size > 200
+  for stroke in strokes {
+    at = lopsided_place(attribute(stroke, "x1"), attribute(stroke, "y1"))
+    share = order.thickness(plain_blank(), 2.45, at) / 5.97
+    expect attribute(stroke, "stroke-width").is_near(18.0 * share, 0.1)
+  }
+}
+
+test "the cross section has the thickest edge on the side where the front view has it" {
+  frame = box_frame(Point { x: each(-3, 3), y: 2 })
+  section = cross_section(made(rx("-5"), frame), frame)
+  is_thicker_on_left = section[121].y - section[0].y > section[61].y - section[60].y
+  expect is_thicker_on_left == (frame.pupil.x > 0)
 }
