@@ -1,10 +1,10 @@
 // An outline with a pupil in it. The blank and the optical center are both centered on the pupil.
 import ./eye { Degrees }
 import ./millimeters { Mm }
-import ./outline { Outline, Point }
+import ./outline { Outline, Point, Side }
 
-// The edge is measured at every corner, and at least this often between them, in millimeters.
-pub const spot_spacing = 0.1
+// The edge is measured at every corner, and at least this often between them.
+const spot_spacing: Mm = 0.1
 
 // A place on the edge, in millimeters from the pupil.
 pub data Spot { x: F64, y: F64 }
@@ -29,21 +29,55 @@ pub type Frame {
   pub readonly pupil: Point,
   pub readonly edge: List<Spot>,
 }
+  claim @edge.size > 0
 
 // Returns none unless the pupil is inside the outline.
 pub fn Frame.of(take outline: Outline, pupil: Point) -> Frame? {
-  if not outline.surrounds(pupil) { return none }
+  claim (result is not none) == (old outline).surrounds(pupil)
+  claim if result is some(frame) { frame.outline == old outline and frame.pupil == pupil }
 
-  var edge = List<Spot>()
-  for side in outline.sides() {
-    start = spot_at(side.start, pupil)
-    end = spot_at(side.end, pupil)
-    length = (end.x - start.x).hypot(end.y - start.y)
-    steps = (length / spot_spacing).ceil().to_int() else panic("a side's length is in range")
-    for step in 0..steps { edge.push(start.toward(end, F64(step) / F64(steps))) }
+  // The edge has the spots of each side in turn, and no others.
+  claim if result is some(frame) {
+    identical(frame.edge, frame.outline.sides().flat_map(side => spots_along(side, pupil)))
   }
 
+  if not outline.surrounds(pupil) { return none }
+
+  edge = outline.sides().flat_map(side => spots_along(side, pupil))
   Frame { outline, pupil, edge }
+}
+
+// The side's end is left to the next side.
+fn spots_along(side: Side, pupil: Point) -> List<Spot> {
+  // The spots begin at the corner, and divide the side into equal steps of at most 0.1 mm.
+  claim result.size > 0
+  claim circle_holds(
+    200 * result.size,
+    side.end.x.units - side.start.x.units,
+    side.end.y.units - side.start.y.units,
+  )
+
+  claim every step, spot in result { is_on_side(spot, side, F64(step) / F64(result.size), pupil) }
+
+  run = side.end.x.units - side.start.x.units
+  rise = side.end.y.units - side.start.y.units
+  steps = max(1, root_rounded_up(run * run + rise * rise).ceil_div(spot_spacing.units))
+  List.filled_by(steps, step => spot_on(side, F64(step) / F64(steps), pupil))
+}
+
+// Whether the spot is this part of the way along the side, to within a nanometer in x and in y.
+spec fn is_on_side(spot: Spot, side: Side, part: F64, pupil: Point) -> Bool {
+  opaque
+  x = F64(side.start.x) * (1.0 - part) + F64(side.end.x) * part
+  y = F64(side.start.y) * (1.0 - part) + F64(side.end.y) * part
+  (F64(pupil.x) + spot.x - x).abs() <= 1e-6 and (F64(pupil.y) + spot.y - y).abs() <= 1e-6
+}
+
+fn spot_on(side: Side, part: F64, pupil: Point) -> Spot {
+  require 0.0 <= part <= 1.0
+  claim is_on_side(result, side, part, pupil)
+
+  spot_at(side.start, pupil).toward(spot_at(side.end, pupil), part)
 }
 
 fn spot_at(point: Point, pupil: Point) -> Spot {
@@ -98,9 +132,12 @@ fn diameter_to_reach(corner: Point, pupil: Point) -> Mm {
 
   x = corner.x.units - pupil.x.units
   y = corner.y.units - pupil.y.units
-  square = 4 * (x * x + y * y)
+  Mm.units(root_rounded_up(4 * (x * x + y * y)))
+}
+
+fn root_rounded_up(square: Size) -> Int {
   root = square.isqrt()
-  Mm.units(if root * root == square { root } else { root + 1 })
+  if root * root == square { root } else { root + 1 }
 }
 
 // Covering the corners is enough: a circle that holds both ends of a side holds the point that

@@ -21,6 +21,6 @@ test "the spots go all the way around, through each corner, with no gap" {
   expect frame.edge.has(Spot { x: each(-30.0, 18.0), y: each(-20.0, 16.0) })
   for index, spot in frame.edge {
     next = frame.edge[(index + 1) % frame.edge.size]
-    expect (next.x - spot.x).hypot(next.y - spot.y) <= spot_spacing + 1e-9
+    expect (next.x - spot.x).hypot(next.y - spot.y) <= 0.1 + 1e-9
   }
 }

@@ -51,6 +51,13 @@ pub fn Outline.read(text: Str) -> Outline {
 
 // A point may be repeated at once, and the first may be repeated at the end, as tracers write them.
 pub fn Outline.of(take points: List<Point>) -> Outline {
+  // No point is lost or added, and they stay in order.
+  claim if succeeds {
+    every point in old points { result.points.has(point) }
+  }
+
+  claim if succeeds { result.points.is_prefix_of((old points).deduped()) }
+
   points.dedup()
   if points.size > 1 and points[0] == points[points.size - 1] { points.truncate(points.size - 1) }
   if points.size < 3 { fail OutlineError.no_area }
@@ -68,7 +75,15 @@ pub fn Outline.side(self, index: Int) -> Side {
   Side { start: @points[index], end: @points[(index + 1) % @points.size] }
 }
 
-pub fn Outline.sides(self) -> List<Side> { List.filled_by(@points.size, index => @side(index)) }
+pub fn Outline.sides(self) -> List<Side> {
+  // A side runs from each point to the next, and the last one closes the outline.
+  claim result.size == @points.size
+  claim every i, side in result {
+    side.start == @points[i] and side.end == @points[if i + 1 < @points.size { i + 1 } else { 0 }]
+  }
+
+  List.filled_by(@points.size, index => @side(index))
+}
 
 // Returns two sides that meet and aren't neighbors. It sweeps from left to right, so that a finely
 // traced outline doesn't compare every pair.

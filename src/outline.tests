@@ -1,3 +1,6 @@
+import math { pi, tau }
+import random
+
 const notched = "x,y\n0,0\n40,0\n40,30\n20,10\n0,30\n"
 
 test "an outline may be closed, spaced out or have a repeated point" {
@@ -50,4 +53,57 @@ test "the sweep finds a crossing whenever trying every pair does" (
   }
 
   expect (outline.crossing() is not none) == is_crossed
+}
+
+fn grid_point(x: Int, y: Int) -> Point { Point { x: Mm(x), y: Mm(y) } }
+
+// A place is on a side if going by way of it is no detour.
+fn is_on(side: Side, x: F64, y: F64) -> Bool {
+  first = (x - F64(side.start.x)).hypot(y - F64(side.start.y))
+  second = (F64(side.end.x) - x).hypot(F64(side.end.y) - y)
+  (first + second).is_near(
+    F64(side.end.x - side.start.x).hypot(F64(side.end.y - side.start.y)),
+    1e-9,
+  )
+}
+
+test "two sides meet if some place is on both" {
+  // On a grid of 3 by 3, sides can only meet at a fraction whose denominator is at most 8.
+  points = List.filled_by(9, index => grid_point(index % 3, index / 3))
+  sides = points.flat_map(start => points.map(end => Side { start, end }))
+  parts = List.filled_by(8, n => n + 1).flat_map(n => List.filled_by(n + 1, k => F64(k) / F64(n)))
+  for side in sides {
+    for other in sides {
+      has_shared_place = parts.any(part => {
+        x = F64(side.start.x) + F64(side.end.x - side.start.x) * part
+        y = F64(side.start.y) + F64(side.end.y - side.start.y) * part
+        is_on(other, x, y)
+      })
+
+      expect side.meets(other) == has_shared_place
+    }
+  }
+}
+
+// How far the head turns, in radians, to follow the side from this place.
+fn turn_along(side: Side, x: F64, y: F64) -> F64 {
+  start = (F64(side.start.y) - y).atan2(F64(side.start.x) - x)
+  end = (F64(side.end.y) - y).atan2(F64(side.end.x) - x)
+  (end - start + pi).floor_mod(tau) - pi
+}
+
+test "a point is inside if the outline winds around it without touching it" (seed: u64) {
+  var rng = random.new(seed)
+  for _ in 0..30 {
+    corners = List.filled_by(rng.between(3, 7), _ => grid_point(rng.below(5), rng.below(5)))
+    outline = Outline.of(corners) catch _ { continue }
+    sides = outline.sides()
+    for x in 0..=4 {
+      for y in 0..=4 {
+        is_touched = sides.any(side => is_on(side, F64(x), F64(y)))
+        winds = sides.map(side => turn_along(side, F64(x), F64(y))).sum().abs() > pi
+        expect outline.surrounds(grid_point(x, y)) == (winds and not is_touched)
+      }
+    }
+  }
 }
