@@ -33,6 +33,8 @@ SPEC.md is a short brief. These are the answers that the program takes for now.
 - Thickness is measured parallel to the optical axis.
 - The center is solved in steps of 0.01 mm, and leaves the edge 0.001 mm to spare. So a flat plate
   whose two minimums are both 2.00 mm is 2.01 mm thick.
+- The edge is measured at spots at most 0.1 mm apart, and the minimum is also checked every 0.001 mm
+  where a very steep back comes close to it.
 - A blank is turned down if its back would be too steep to reach some part of the edge.
 - Of equally thin lenses, the cheaper is offered, and then the first in the catalog.
 - Materials are told apart by their exact names. Each is priced by its thinnest blank, even if a

@@ -31,8 +31,13 @@ pub type Outcome = made(Lens) | refused(Refusal)
 
 const center_step: Mm = 0.01
 
-// The edge can dip between two spots, though by far less than this, so each spot has this to spare.
+// The edge can dip between two spots, so each has this to spare.
 const dip_allowance: Mm = 0.001
+
+// On a steep back it can dip further. So if a spot there has less than this to spare, the way to
+// the next one is measured too, in this many steps.
+const steep_dip_allowance: Mm = 1
+const fine_steps = 100
 
 pub fn cut(job: Job, blank: Blank) -> Outcome {
   claim (result is :refused(:too_small)) == not job.frame.is_covered_by(blank.diameter)
@@ -65,14 +70,14 @@ pub fn cut(job: Job, blank: Blank) -> Outcome {
 spec fn nothing_thinner_will_do(job: Job, blank: Blank, center: Mm) -> Bool {
   center.units % 10 == 0 and every thinner: Mm {
     if blank.min_center <= thinner < center and thinner.units % 10 == 0 {
-      any spot in job.frame.edge { is_too_thin(job.prescription, blank, thinner, spot) }
+      any at in 0..job.frame.edge.size { is_too_thin(job, blank, thinner, at) }
     }
   }
 }
 
 fn least_center(job: Job, blank: Blank) -> Mm {
   claim result >= blank.min_center
-  claim every spot in job.frame.edge { not is_too_thin(job.prescription, blank, result, spot) }
+  claim every at in 0..job.frame.edge.size { not is_too_thin(job, blank, result, at) }
   claim nothing_thinner_will_do(job, blank, result)
 
   // The back is solved again for each center. A thicker center thickens the whole edge, so the
@@ -80,23 +85,52 @@ fn least_center(job: Job, blank: Blank) -> Mm {
   var center: Mm = blank.min_center
   loop {
     before = center
-    for at, spot in job.frame.edge {
+    for at in 0..job.frame.edge.size {
       invariant center >= before
       invariant if center == before {
-        every i in 0..at {
-          not is_too_thin(job.prescription, blank, before, job.frame.edge[i])
-        }
+        every i in 0..at { not is_too_thin(job, blank, before, i) }
       }
 
-      while is_too_thin(job.prescription, blank, center, spot) { center += center_step }
+      while is_too_thin(job, blank, center, at) { center += center_step }
     }
 
     if center == before { return center }
   }
 }
 
-// A spot that the surfaces can't reach has no thickness to judge. `cut` refuses such a lens.
-fn is_too_thin(prescription: Prescription, blank: Blank, center: Mm, spot: Spot) -> Bool {
-  Surfaces.solve(prescription, blank, center).thickness_at(spot) is some(thickness)
-    and thickness < blank.min_edge + dip_allowance
+// Judges the edge from the spot at this index up to the next one.
+fn is_too_thin(job: Job, blank: Blank, center: Mm, at: Int) -> Bool {
+  require 0 <= at < job.frame.edge.size
+  spec solved = Surfaces.solve(job.prescription, blank, center)
+  claim if has_too_little(solved, blank, job.frame.edge[at]) { result }
+  claim if result {
+    has_too_little(solved, blank, job.frame.edge[at]) or any step in 1..fine_steps {
+      has_too_little(solved, blank, fine_spot(job.frame, at, step))
+    }
+  }
+
+  surfaces = Surfaces.solve(job.prescription, blank, center)
+  spot = job.frame.edge[at]
+
+  // A spot that the surfaces can't reach has no thickness to judge. `cut` refuses such a lens.
+  spare = (surfaces.thickness_at(spot) else return false) - blank.min_edge
+  if spare < dip_allowance { return true }
+  if spare >= steep_dip_allowance or not surfaces.is_steep_at(spot) { return false }
+
+  for step in 1..fine_steps {
+    thickness = surfaces.thickness_at(fine_spot(job.frame, at, step)) else continue
+    if thickness - blank.min_edge < dip_allowance { return true }
+  }
+
+  false
+}
+
+spec fn has_too_little(surfaces: Surfaces, blank: Blank, spot: Spot) -> Bool {
+  surfaces.thickness_at(spot) is some(thickness) and thickness.units < blank.min_edge.units + 1
+}
+
+fn fine_spot(frame: Frame, at: Int, step: Int) -> Spot {
+  require 0 <= at < frame.edge.size
+
+  frame.edge[at].toward(frame.edge[(at + 1) % frame.edge.size], F64(step) / F64(fine_steps))
 }

@@ -1,6 +1,8 @@
+import math { tau }
 import random
 import ./model { Order, Place, random_blank, random_order }
 import ./outline { Point }
+import ./prescription { Form, Power }
 import ./samples { box_frame, frame_of, made, plain_blank, point_at, round_frame, rx }
 
 test "a minus lens has the blank's least center" {
@@ -102,4 +104,20 @@ test "the model finds enough edge everywhere, and too little with a thinner cent
   }
 
   expect made_count >= 200 and thickened_count >= 100
+}
+
+// The back's radius is 12.5 mm. Between two spots, such an edge once fell 0.002 mm short.
+test "a back that's nearly a hemisphere keeps the minimum between the spots" {
+  count = each(61, 115, 160, 281)
+  radius = each(12.498, 12.499)
+  order = Order {
+    form: Form { sphere: Power { quarters: -160 }, cylinder: Power { quarters: 0 }, axis: 180 },
+    corners: List.filled_by(count, step => point_at(radius, tau * F64(step) / F64(count))),
+    pupil: Point { x: 0, y: 0 },
+  }
+
+  blank = Blank { ..plain_blank(), base_curve: 0, min_center: 1, min_edge: 15 }
+  :made(lens) = cut(order.job(), blank) else panic("the back reaches the corners")
+  expect thinnest_edge(order, blank, lens.surfaces.center) >= 15.0
+  expect thinnest_edge(order, blank, lens.surfaces.center - 0.01) < 15.001
 }

@@ -48,10 +48,17 @@ pub fn Surfaces.sags_at(self, spot: Spot) -> Sags? {
   radius = spot.radius()
   if radius == 0.0 { return Sags { front: 0.0, back: 0.0 } }
 
-  sine = (spot.y * @axis_direction.x - spot.x * @axis_direction.y) / radius
-  back = @back_along_axis + (@back_across_axis - @back_along_axis) * sine * sine
-  Sags { front: try sag(@front, radius), back: try sag(back, radius) }
+  Sags { front: try sag(@front, radius), back: try sag(@back_toward(spot), radius) }
 }
+
+// The back's curvature in the meridian through a spot, which can't be the center.
+fn Surfaces.back_toward(self, spot: Spot) -> F64 {
+  sine = (spot.y * @axis_direction.x - spot.x * @axis_direction.y) / spot.radius()
+  @back_along_axis + (@back_across_axis - @back_along_axis) * sine * sine
+}
+
+// Whether the back has turned by nearly 60 degrees, or more, on its way out to a spot.
+pub fn Surfaces.is_steep_at(self, spot: Spot) -> Bool { @back_toward(spot) * spot.radius() > 0.85 }
 
 // This form of the sag formula also holds for a flat surface.
 fn sag(curvature: F64, radius: F64) -> F64? {
