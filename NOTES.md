@@ -8,6 +8,9 @@ SPEC.md is a short brief. These are the answers that the program takes for now.
   thumb, so `--visible` changes it.
 - **May the back be convex?** No. A biconvex lens would often be thinnest for a plus prescription,
   but it isn't what gets dispensed, so that blank is turned down as too flat.
+- **May a lens be thickened to make its back concave?** No, by rule 5. That can cost a little in
+  rule 7: +8.25 on an 8.48 base at index 1.5, in a round frame 46.8 mm across, is turned down as too
+  flat, though a center about 0.15 mm thicker would do, and would beat a 12.00 base by 0.05 mm.
 - **Is every base curve in the catalog acceptable?** Yes. Off-axis optics aren't judged.
 - **Is a blank always thick enough to grind the lens from?** Yes. The catalog doesn't give a blank's
   own thickness.

@@ -15,6 +15,7 @@ pub type Lens {
   pub readonly edge: List<Mm>,
 }
   claim @surfaces.center >= @blank.min_center
+  claim @edge.size > 0
   claim every thickness in @edge { thickness >= @blank.min_edge }
 
 // The thickest that the lens is anywhere, which is what "thinnest lens" compares.
@@ -51,19 +52,69 @@ pub fn cut(job: Job, blank: Blank) -> Outcome {
       and every i, spot in job.frame.edge { lens.surfaces.thickness_at(spot) == lens.edge[i] }
   }
 
-  claim if result is :made(lens) { nothing_thinner_will_do(job, blank, lens.surfaces.center) }
+  claim if result is :made(lens) {
+    is_least_center(job, blank, lens.surfaces.center) and not lens.surfaces.has_convex_back()
+  }
+
+  // A blank that covers the outline is only turned down for a fault that the thinnest lens would
+  // have.
+  claim if result is :refused(:convex_back) {
+    any center: Mm {
+      is_least_center(job, blank, center)
+        and Surfaces.solve(job.prescription, blank, center).has_convex_back()
+    }
+  }
+
+  claim if result is :refused(:too_steep) {
+    any center: Mm {
+      is_least_center(job, blank, center)
+        and falls_short(Surfaces.solve(job.prescription, blank, center), job.frame)
+    }
+  }
+
+  // So no blank that can make the lens is lost.
+  claim every center: Mm {
+    if can_make(job, blank, center) { result is :made(lens) and lens.surfaces.center == center }
+  }
 
   if blank.diameter < job.frame.least_diameter() { return :refused(:too_small) }
 
   surfaces = Surfaces.solve(job.prescription, blank, least_center(job, blank))
   if surfaces.has_convex_back() { return :refused(:convex_back) }
 
-  var edge = List<Mm>()
-  for spot in job.frame.edge {
-    edge.push(surfaces.thickness_at(spot) else return :refused(:too_steep))
+  edge = edge_of(surfaces, job.frame) else return :refused(:too_steep)
+  :made(Lens { blank, surfaces, edge })
+}
+
+// Returns none if the surfaces don't reach every spot.
+fn edge_of(surfaces: Surfaces, frame: Frame) -> List<Mm>? {
+  claim if result is none { falls_short(surfaces, frame) }
+  claim if result is some(edge) {
+    edge.size == frame.edge.size
+      and every i, spot in frame.edge { surfaces.thickness_at(spot) == edge[i] }
   }
 
-  :made(Lens { blank, surfaces, edge })
+  var edge = List<Mm>()
+  for spot in frame.edge { edge.push(try surfaces.thickness_at(spot)) }
+  edge
+}
+
+spec fn falls_short(surfaces: Surfaces, frame: Frame) -> Bool {
+  any spot in frame.edge { surfaces.thickness_at(spot) is none }
+}
+
+spec fn can_make(job: Job, blank: Blank, center: Mm) -> Bool {
+  surfaces = Surfaces.solve(job.prescription, blank, center)
+  job.frame.is_covered_by(blank.diameter)
+    and is_least_center(job, blank, center)
+    and not surfaces.has_convex_back()
+    and not falls_short(surfaces, job.frame)
+}
+
+spec fn is_least_center(job: Job, blank: Blank, center: Mm) -> Bool {
+  center >= blank.min_center
+    and nothing_thinner_will_do(job, blank, center)
+    and every at in 0..job.frame.edge.size { not is_too_thin(job, blank, center, at) }
 }
 
 // Every allowed center below this one, in steps of 0.01 mm, leaves too little edge somewhere.
@@ -79,6 +130,9 @@ fn least_center(job: Job, blank: Blank) -> Mm {
   claim result >= blank.min_center
   claim every at in 0..job.frame.edge.size { not is_too_thin(job, blank, result, at) }
   claim nothing_thinner_will_do(job, blank, result)
+  claim every spot in job.frame.edge {
+    not has_too_little(Surfaces.solve(job.prescription, blank, result), blank, spot)
+  }
 
   // The back is solved again for each center. A thicker center thickens the whole edge, so the
   // second time around only confirms the first.

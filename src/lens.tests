@@ -1,7 +1,7 @@
 import math { tau }
 import random
 import ./model { Order, Place, random_blank, random_order }
-import ./outline { Point }
+import ./outline { Coordinate, Point }
 import ./prescription { Form, Power }
 import ./samples { box_frame, frame_of, made, plain_blank, point_at, round_frame, rx }
 
@@ -41,6 +41,36 @@ test "a back that's convex, or that can't reach the edge, is refused" {
   expect cut(Job { prescription: rx("-12"), frame }, plain_blank()) is :refused(:too_steep)
 }
 
+test "a back that's flat will do, and one that's the least bit convex won't" {
+  // This front has 8.00 D, which grows to 8.25 D over 5.682 mm.
+  job = Job { prescription: rx("+8.25"), frame: round_frame(10.0) }
+  blank = Blank { ..plain_blank(), base_curve: 8.48 }
+  expect cut(job, Blank { ..blank, min_center: 5.69 }) is :made(_)
+  expect cut(job, Blank { ..blank, min_center: 5.68 }) is :refused(:convex_back)
+  expect cut(Job { ..job, prescription: rx("0") }, Blank { ..blank, base_curve: 0 }) is :made(_)
+}
+
+fn spike(length: Mm) -> Frame {
+  tip = Coordinate.of(length) else panic("it's in range")
+  frame_of([Point { x: -9, y: -9 }, Point { x: tip, y: 0 }, Point { x: -9, y: 9 }])
+}
+
+test "the back is judged at the center that the edge needs" {
+  // With the blank's least center, the back would be convex in both frames. At 24 mm the front's
+  // sag is 4.7917 mm, and a center of 5.79 mm gives a back with 0.0028 mm, which leaves 1.0011 mm.
+  prescription = rx("+8.25")
+  blank = Blank { ..plain_blank(), base_curve: 8.48 }
+  expect made(prescription, spike(24), blank).surfaces.center == 5.79
+  expect cut(Job { prescription, frame: spike(23.4) }, blank) is :refused(:convex_back)
+}
+
+test "a back that only just reaches the farthest corner will do" {
+  // The back's radius is 25 mm.
+  blank = Blank { ..plain_blank(), base_curve: 0 }
+  expect cut(Job { prescription: rx("-20"), frame: spike(24.999) }, blank) is :made(_)
+  expect cut(Job { prescription: rx("-20"), frame: spike(25.001) }, blank) is :refused(:too_steep)
+}
+
 test "a steep meridian only has to reach the edge in its own direction" {
   frame = frame_of([
     Point { x: -30, y: 0 },
@@ -65,32 +95,34 @@ fn thinnest_edge(order: Order, blank: Blank, center: Mm) -> F64 {
   order.edge(blank, F64(center)).min() else panic("an outline has an edge")
 }
 
-// Whether a thin-lens estimate bears a refusal out. Thickness adds under 15% to these fronts.
-fn has_cause(reason: Refusal, prescription: Prescription, blank: Blank, frame: Frame) -> Bool {
-  n = F64(blank.index)
-  front = F64(blank.base_curve) * (n - 1.0) / 0.53
+// Whether the model finds the same fault. It measures at other places than the program does, so
+// its center may be one step off.
+fn has_cause(reason: Refusal, order: Order, blank: Blank) -> Bool {
+  center = order.least_center(blank)
   match reason {
     :too_small => false
-    :convex_back => F64(prescription.high) / 4.0 > front
-    :too_steep => {
-      steepest_back = 1.15 * front - F64(prescription.low) / 4.0
-      frame.edge.any(spot => spot.radius() >= 1000.0 * (n - 1.0) / steepest_back)
-    }
+    :convex_back => order.has_convex_back(blank, center - 0.01)
+    :too_steep => order.edge(blank, center + 0.01).any(thickness => thickness.is_nan())
   }
 }
 
 test "the model finds enough edge everywhere, and too little with a thinner center" {
-  var rng = random.new(7), made_count = 0, thickened_count = 0
+  var rng = random.new(7), made_count = 0, thickened_count = 0, reasons = List<Refusal>()
   for _ in 0..300 {
     order = random_order(edit rng)
     job = order.job()
     blank = random_blank(edit rng)
     outcome = cut(job, blank)
-    if outcome is :refused(reason) { expect has_cause(reason, job.prescription, blank, job.frame) }
+    if outcome is :refused(reason) {
+      expect has_cause(reason, order, blank)
+      reasons.push(reason)
+    }
+
     :made(lens) = outcome else continue
     made_count += 1
 
     center = lens.surfaces.center
+    expect not order.has_convex_back(blank, F64(center))
     for index, spot in job.frame.edge {
       exact = order.thickness(blank, F64(center), Place { x: spot.x, y: spot.y })
       expect -1e-8 <= exact - F64(lens.edge[index]) <= 0.001 + 1e-8
@@ -104,6 +136,8 @@ test "the model finds enough edge everywhere, and too little with a thinner cent
   }
 
   expect made_count >= 200 and thickened_count >= 100
+  expect reasons.count(reason => reason == :convex_back) >= 20
+  expect reasons.count(reason => reason == :too_steep) >= 10
 }
 
 // The back's radius is 12.5 mm. Between two spots, such an edge once fell 0.002 mm short.

@@ -74,6 +74,20 @@ pub fn Order.edge(self, blank: Blank, center: F64) -> List<F64> {
   @rim(2000).map(place => @thickness(blank, center, place))
 }
 
+// The least center that leaves 0.001 mm of edge to spare, wherever the surfaces reach.
+pub fn Order.least_center(self, blank: Blank) -> F64 {
+  var center = F64(blank.min_center)
+  for place in @rim(200) {
+    while @thickness(blank, center, place) < F64(blank.min_edge) + 0.001 { center += 0.01 }
+  }
+
+  center
+}
+
+pub fn Order.has_convex_back(self, blank: Blank, center: F64) -> Bool {
+  [0, 90].any(turn => @back_power(blank, center, F64(@form.axis + turn)) > 0.0)
+}
+
 // Adds up small columns, in the triangle between the pupil and each side.
 pub fn Order.grams(self, blank: Blank, center: F64) -> F64 {
   var cubic_mm = 0.0
