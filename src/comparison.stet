@@ -7,6 +7,7 @@ pub data Refused { blank: Blank, reason: Refusal }
 
 // `offers` has one lens for each material that can make one, thinnest first.
 pub type Comparison { pub readonly offers: List<Lens>, pub readonly refused: List<Refused> }
+  claim every i in 0..@offers.size, j in 0..i { is_no_worse(@offers[j], @offers[i]) }
 
 pub fn compare(job: Job, blanks: [Blank]) -> Comparison {
   // Each offer is cut from a blank in the catalog, which covers the outline.
@@ -18,13 +19,18 @@ pub fn compare(job: Job, blanks: [Blank]) -> Comparison {
     cut(job, offer.blank) is :made(lens) and identical(lens, offer)
   }
 
-  // No blank makes a lens that's thinner than its material's offer, or than the first offer.
+  // No blank makes a better lens than its material's offer, or than the first offer.
   claim every blank in blanks {
     if cut(job, blank) is :made(lens) { has_rival(result.offers, lens) }
   }
 
-  claim every i in 0..result.offers.size, j in 0..i {
-    result.offers[j].thickest() <= result.offers[i].thickest()
+  // Each blank that's turned down is listed with its reason, and no other is.
+  claim every blank in blanks {
+    if cut(job, blank) is :refused(reason) { result.refused.has(Refused { blank, reason }) }
+  }
+
+  claim every entry in result.refused {
+    blanks.has(entry.blank) and cut(job, entry.blank) is :refused(reason) and reason == entry.reason
   }
 
   claim every material: Text {
@@ -45,19 +51,26 @@ pub fn compare(job: Job, blanks: [Blank]) -> Comparison {
 
 spec fn has_rival(offers: [Lens], lens: Lens) -> Bool {
   any offer in offers {
-    offer.blank.material == lens.blank.material and offer.thickest() <= lens.thickest()
+    offer.blank.material == lens.blank.material and is_no_worse(offer, lens)
   }
+}
+
+spec fn is_no_worse(lens: Lens, other: Lens) -> Bool {
+  lens.thickest() < other.thickest()
+    or (lens.thickest() == other.thickest() and lens.blank.price <= other.blank.price)
 }
 
 // Of two equally thin lenses, the cheaper is better.
 fn rank(lens: Lens) -> (Int, Int) { (lens.thickest().units, lens.blank.price.units) }
 
+// The offers stay in the catalog's order, which the sort keeps for those that tie.
 fn keep_if_best(edit offers: List<Lens>, take lens: Lens) {
   if offers.find_where(offer => offer.blank.material == lens.blank.material) is some(index) {
-    if rank(lens) < rank(offers[index]) { offers[index] = lens }
-  } else {
-    offers.push(lens)
+    if rank(offers[index]) <= rank(lens) { return }
+    offers.remove(index)
   }
+
+  offers.push(lens)
 }
 
 // The offer that the costlier ones are judged against. Of equally cheap ones, it's the thinnest.

@@ -1,4 +1,4 @@
-import ./catalog { Price, RefractiveIndex }
+import ./catalog { BaseCurve, Price, RefractiveIndex }
 import ./samples { box_frame, made, plain_blank, rx }
 
 fn blank(name: Str, material: Str, index: RefractiveIndex, price: Price) -> Blank {
@@ -23,6 +23,11 @@ test "each material offers its thinnest blank, and the thinnest material comes f
 test "a tie goes to the cheaper blank, and then to the first" {
   blanks = [blank("a", "M", 1.6, 30), blank("b", "M", 1.6, 20), blank("c", "M", 1.6, 20)]
   expect offered("+2", blanks) == "b"
+}
+
+test "a tie between materials goes to the blank that's first, wherever its material began" {
+  steep = Blank { ..blank("steep", "A", 1.5, 20), base_curve: 6 }
+  expect offered("-4", [steep, blank("b", "B", 1.5, 20), blank("a", "A", 1.5, 20)]) == "b a"
 }
 
 test "a blank that's too small isn't offered, however thin it would be" {
@@ -51,4 +56,46 @@ test "the best value is the cheapest that looks as thin as the thinnest" {
   expect comparison.best_value(0.1)?.blank.name == "high"
   expect comparison.best_value(0.5)?.blank.name == "mid"
   expect comparison.best_value(2)?.blank.name == "plain"
+}
+
+type Few = Int where 0 <= it <= 3
+data Entry { material: Few, index: Few, curve: Few, price: Few, is_small: Bool }
+type Entries = List<Entry> where it.size <= 10
+
+// With so few values, blanks often tie, and some are too small, too flat or too steep.
+fn catalog_of(entries: [Entry]) -> List<Blank> {
+  curves: List<BaseCurve> = [0, 3, 3.25, 15]
+  indexes: List<RefractiveIndex> = [1.5, 1.51, 1.6, 1.74]
+  prices: List<Price> = [0, 20, 20.01, 90]
+  List.filled_by(entries.size, at => {
+    entry = entries[at]
+    Blank {
+      ..blank("B{at}", "M{entry.material}", indexes[entry.index], prices[entry.price]),
+      base_curve: curves[entry.curve],
+      diameter: if entry.is_small { 55 } else { 70 },
+    }
+  })
+}
+
+fn toric_job() -> Job { Job { prescription: rx("+1", "-5", 30), frame: box_frame() } }
+
+test "the offers are the first of each material, once every lens is ranked" (entries: Entries) {
+  job = toric_job()
+  blanks = catalog_of(entries)
+  var lenses = List<Lens>(), refused = List<Refused>()
+  for listed in blanks {
+    match cut(job, listed) {
+      :made(lens) => lenses.push(lens)
+      :refused(reason) => refused.push(Refused { blank: listed, reason })
+    }
+  }
+
+  var expected = List<Blank>()
+  for lens in lenses.sorted_by(ranked => (ranked.thickest(), ranked.blank.price)) {
+    if not expected.any(kept => kept.material == lens.blank.material) { expected.push(lens.blank) }
+  }
+
+  comparison = compare(job, blanks)
+  expect comparison.offers.map(offer => offer.blank) == expected
+  expect comparison.refused == refused
 }
