@@ -1,7 +1,7 @@
 // Tries every blank in the catalog, and keeps the thinnest lens of each material.
 import ./catalog { Blank }
 import ./lens { Job, Lens, Refusal, cut }
-import ./millimeters { Mm, as_shown }
+import ./millimeters { Mm, as_shown, shown_units }
 
 pub data Refused { blank: Blank, reason: Refusal }
 
@@ -74,26 +74,88 @@ fn keep_if_best(edit offers: List<Lens>, take lens: Lens) {
 }
 
 // The offer that the costlier ones are judged against. Of equally cheap ones, it's the thinnest.
-pub fn Comparison.cheapest(self) -> read Lens? { @offers.min_by(offer => offer.blank.price) }
+pub fn Comparison.cheapest(self) -> read Lens? {
+  claim (result is none) == @offers.is_empty()
+  claim if result is some(chosen) {
+    @has_offer(chosen) and every offer in @offers { costs_no_more(chosen, offer) }
+  }
+
+  @offers.min_by(offer => offer.blank.price)
+}
+
+spec fn Comparison.has_offer(self, lens: Lens) -> Bool {
+  any offer in @offers { identical(offer, lens) }
+}
+
+// It's cheaper, or costs the same and is no thicker.
+spec fn costs_no_more(lens: Lens, other: Lens) -> Bool {
+  lens.blank.price < other.blank.price
+    or (lens.blank.price == other.blank.price and lens.thickest() <= other.thickest())
+}
+
+// The least difference in thickness that anyone notices.
+pub type Visible = Mm where it > 0, "must be more than 0"
+
+pub spec fn looks_thinner(lens: Lens, other: Lens, visible: Visible) -> Bool {
+  shown_units(other.thickest()) - shown_units(lens.thickest()) >= visible.units
+}
 
 // The cheapest offer that nobody could tell from the thinnest. Paying more than this doesn't show.
-pub fn Comparison.best_value(self, visible: Mm) -> read Lens? {
+pub fn Comparison.best_value(self, visible: Visible) -> read Lens? {
+  claim (result is none) == @offers.is_empty()
+  claim if result is some(best) {
+    @has_offer(best) and every offer in @offers { not looks_thinner(offer, best, visible) }
+  }
+
+  claim if result is some(best) {
+    every offer in @offers {
+      looks_thinner(@offers[0], offer, visible) or costs_no_more(best, offer)
+    }
+  }
+
   thinnest = try @offers.first()
 
   // The offers are in order of thickness, so the ones that look as thin come first.
-  count = @offers.count(offer => difference(thinnest, offer, visible) == :not_visible)
-  @offers[..count].min_by(offer => offer.blank.price)
+  count = @offers.find_where(offer => difference(thinnest, offer, visible) != :not_visible)
+  @offers[..count else @offers.size].min_by(offer => offer.blank.price)
+}
+
+// Whoever takes the best value misses nothing in the whole catalog that would look thinner.
+pub proof fn no_blank_beats_the_best_value(
+  job: Job,
+  blanks: [Blank],
+  blank: Blank,
+  visible: Visible,
+) {
+  require blanks.has(blank)
+  claim if compare(job, blanks) returns comparison {
+    if cut(job, blank) is :made(lens) {
+      if comparison.best_value(visible) returns found {
+        found is some(best) and not looks_thinner(lens, best, visible)
+      }
+    }
+  }
 }
 
 // It goes by the figures that are shown, so that a reader who subtracts them gets the same answer.
 pub fn thickness_saved(lens: Lens, other: Lens) -> Mm {
+  claim result.units == shown_units(other.thickest()) - shown_units(lens.thickest())
+
   as_shown(other.thickest()) - as_shown(lens.thickest())
 }
 
 pub type Difference = visibly_thinner | not_visible | visibly_thicker
 
-// How a lens looks beside another, if `visible` is the least difference that anyone notices.
-pub fn difference(lens: Lens, other: Lens, visible: Mm) -> Difference {
+// How a lens looks beside another.
+pub fn difference(lens: Lens, other: Lens, visible: Visible) -> Difference {
+  claim (result is :visibly_thinner) == looks_thinner(lens, other, visible)
+  claim (result is :visibly_thicker) == looks_thinner(other, lens, visible)
+
+  // Rounding never sells a lens that isn't thinner, and moves the threshold by under 0.01 mm.
+  spec gain = other.thickest().units - lens.thickest().units
+  claim if result is :visibly_thinner { gain > 0 and gain > visible.units - 10 }
+  claim if result is :not_visible { gain.abs() < visible.units + 10 }
+
   saved = thickness_saved(lens, other)
   if saved.abs() < visible {
     :not_visible

@@ -3,11 +3,10 @@ import cli
 import io
 import system
 import ./catalog { Blank, read_blanks }
-import ./comparison { compare }
+import ./comparison { Visible, compare }
 import ./eye { Eye }
 import ./frame { Frame }
 import ./lens { Job }
-import ./millimeters { Mm }
 import ./outline { Outline, Point }
 import ./picture { picture }
 import ./prescription { Axis, Form, Power, Prescription }
@@ -28,8 +27,6 @@ data Options {
   visible: Visible = 0.5,  // the least difference in thickness that counts as visible
   svg: cli.File?,          // also save a picture of each material's lens
 }
-
-type Visible = Mm where it > 0, "must be more than 0"
 
 Options is cli.Cli {
   sphere as "--sphere D"

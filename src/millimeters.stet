@@ -4,5 +4,10 @@ pub type Mm = Decimal(3)
 
 // Thicknesses are shown to a hundredth.
 pub fn as_shown(length: Mm) -> Mm {
+  claim if length >= 0 { result.units == shown_units(length) }
+
   length.round(2, :half_up) else panic("no lens is that large")
 }
+
+// The nearest hundredth, in thousandths. A half goes up.
+pub spec fn shown_units(length: Mm) -> Int { (length.units + 5) / 10 * 10 }

@@ -1,6 +1,6 @@
 // An SVG picture to show the patient: each material's lens from the front and in cross section.
 import markup
-import ./comparison { Comparison }
+import ./comparison { Comparison, Visible }
 import ./eye { Eye }
 import ./frame { Bounds, Frame, Spot }
 import ./lens { Job, Lens }
@@ -21,7 +21,7 @@ const section_top = 372.0
 type Scale { bounds: Bounds, pixels_per_mm: F64, thickest_edge: Mm }
 
 // Returns none if there's no lens to draw.
-pub fn picture(job: Job, comparison: Comparison, eye: Eye, visible: Mm) -> Text? {
+pub fn picture(job: Job, comparison: Comparison, eye: Eye, visible: Visible) -> Text? {
   cheapest = try comparison.cheapest()
   offers = comparison.offers[..]
   bounds = job.frame.bounds()
@@ -66,7 +66,7 @@ pub fn picture(job: Job, comparison: Comparison, eye: Eye, visible: Mm) -> Text?
 
 fn px(length: F64) -> Text { length.to_fixed(1) }
 
-fn title(lens: Lens, cheapest: Lens, frame: Frame, visible: Mm) -> Html {
+fn title(lens: Lens, cheapest: Lens, frame: Frame, visible: Visible) -> Html {
   judgment: Text = if lens.blank.material == cheapest.blank.material {
     "The cheapest"
   } else {

@@ -1,19 +1,18 @@
 // The text that the command prints.
 import unicode
 import ./catalog { one_diopter_radius }
-import ./comparison { Comparison, Refused }
+import ./comparison { Comparison, Refused, Visible }
 import ./eye { Eye }
 import ./frame { Frame }
 import ./lens { Job, Lens }
 import ./measures { edge_toward, thickest_edge, thinnest_edge }
-import ./millimeters { Mm }
 import ./prescription { across }
 import ./sketch { sketch }
 import ./wording {
   exactly, hundredths, thickness_change, verdict, weight, weight_change, where_thickest,
 }
 
-pub fn report(job: Job, comparison: Comparison, eye: Eye, visible: Mm) -> Text {
+pub fn report(job: Job, comparison: Comparison, eye: Eye, visible: Visible) -> Text {
   var sections: List<Text> = [heading(job, comparison, visible)]
   if comparison.cheapest() is some(cheapest) {
     sections.push(materials(job.frame, comparison.offers))
@@ -31,7 +30,7 @@ pub fn report(job: Job, comparison: Comparison, eye: Eye, visible: Mm) -> Text {
   sections.join("\n")
 }
 
-fn heading(job: Job, comparison: Comparison, visible: Mm) -> Text {
+fn heading(job: Job, comparison: Comparison, visible: Visible) -> Text {
   diameter = exactly(job.frame.least_diameter())
   var text = "Prescription   {job.prescription}\n"
   text += "Blank needed   {diameter} mm across, with the pupil at {job.frame.pupil}\n"
@@ -76,7 +75,7 @@ fn materials(frame: Frame, offers: [Lens]) -> Text {
   section("The thinnest lens in each material (mm)", rows, 2)
 }
 
-fn verdicts(frame: Frame, offers: [Lens], cheapest: Lens, visible: Mm) -> Text {
+fn verdicts(frame: Frame, offers: [Lens], cheapest: Lens, visible: Visible) -> Text {
   var rows = List<List<Text>>()
   for lens in offers {
     if lens.blank.material == cheapest.blank.material { continue }

@@ -2,6 +2,7 @@
 import random
 import ./catalog { Blank, Price }
 import ./comparison { compare }
+import ./lens { cut }
 import ./model { Order, Place, random_blank, random_order }
 
 // The cells of the table whose title starts this way. An empty cell is left out.
@@ -107,6 +108,54 @@ fn check_curves(text: Str, order: Order, lenses: [Printed]) {
   }
 }
 
+// What a reader would work out from the table of materials, in hundredths of a millimeter.
+fn Printed.bulk(self) -> Int {
+  (100.0 * max(@center, @thickest)).round().to_int() else panic("it's finite")
+}
+
+fn check_heading(text: Str, lenses: [Printed], visible: Visible) {
+  thinnest = lenses[0]
+  expect lenses.map(lens => lens.bulk()).is_sorted()
+  figures = "from blank {thinnest.blank.name}: {(F64(thinnest.bulk()) / 100.0).to_fixed(2)} mm"
+  expect text.contains("\nThinnest lens  {thinnest.blank.material}, {figures} at its thickest\n")
+
+  as_thin = lenses.filter(lens => 10 * (lens.bulk() - thinnest.bulk()) < visible.units)
+  best = as_thin.sorted_by(lens => lens.blank.price)[0]
+  expect text.contains("\nBest value     {best.blank.material}: ")
+}
+
+// Words such as "0.4 g lighter".
+fn change(saved: F64, places: Int, unit: Str, words: [Str; 3]) -> Text {
+  if saved.abs() < 0.001 { return words[1] }
+  "{saved.abs().to_fixed(places)} {unit} {if saved > 0.0 { words[0] } else { words[2] }}"
+}
+
+fn check_verdicts(text: Str, lenses: [Printed], visible: Visible) {
+  cheapest = lenses.sorted_by(lens => lens.blank.price)[0]
+  others = lenses.filter(lens => lens.blank != cheapest.blank)
+  expected: List<List<Text>> = others.map(lens => {
+    saved = cheapest.bulk() - lens.bulk()
+    judged: Text = if 10 * saved >= visible.units {
+      "visibly thinner"
+    } else if -10 * saved >= visible.units {
+      "visibly thicker"
+    } else {
+      "no visible difference"
+    }
+
+    row: List<Text> = [
+      lens.blank.material,
+      judged,
+      change(F64(saved) / 100.0, 2, "mm", ["thinner", "as thick", "thicker"]),
+      change(cheapest.grams - lens.grams, 1, "g", ["lighter", "as heavy", "heavier"]),
+      "+{lens.blank.price - cheapest.blank.price}",
+    ]
+    row
+  })
+
+  expect table_in(text, "Against {cheapest.blank.material}, the cheapest") == expected
+}
+
 fn random_catalog(edit rng: random.Rng) -> List<Blank> {
   var blanks = List<Blank>()
   for number in 0..6 {
@@ -131,4 +180,41 @@ test "the printed figures are the model's, for any prescription in a lopsided fr
   check_thickest_edges(text, order, lenses)
   check_edges(text, order, lenses)
   check_curves(text, order, lenses)
+}
+
+test "the advice follows from the printed figures and prices" (seed: u64) {
+  var rng = random.new(seed)
+  job = random_order(edit rng).job()
+  blanks = random_catalog(edit rng)
+  comparison = compare(job, blanks)
+  lenses = printed_lenses(report(job, comparison, :right, 0.5), blanks)
+
+  // These thresholds are right at each difference between two lenses, and just above it.
+  gaps = lenses.flat_map(lens => lenses.map(other => 10 * (lens.bulk() - other.bulk())))
+  for units in Set.of(gaps.flat_map(gap => [gap, gap + 1]).filter(gap => gap > 0)) {
+    visible = Visible.units(units)
+    text = report(job, comparison, :right, visible)
+    check_heading(text, lenses, visible)
+    check_verdicts(text, lenses, visible)
+  }
+}
+
+test "the report lists each blank that's turned down, with its reason" (seed: u64) {
+  var rng = random.new(seed)
+  job = random_order(edit rng).job()
+  var blanks = random_catalog(edit rng), expected = List<List<Text>>()
+  for edit blank in blanks {
+    if rng.below(4) == 0 { blank.diameter = 50 }
+    :refused(reason) = cut(job, blank) else continue
+    why: Text = match reason {
+      :too_small => "too small to cover the outline: 50 mm across"
+      :convex_back => "too flat: its back would be convex"
+      :too_steep => "its back would be too steep to reach the edge"
+    }
+
+    expected.push([blank.material, blank.name, why])
+  }
+
+  text = report(job, compare(job, blanks), :right, 0.5)
+  expect table_in(text, "Blanks that can't make this lens") == expected
 }

@@ -1,5 +1,5 @@
 // How figures and verdicts are put, in the report and in the picture.
-import ./comparison { difference, thickness_saved }
+import ./comparison { Visible, difference, looks_thinner, thickness_saved }
 import ./eye { Eye }
 import ./frame { Frame }
 import ./lens { Lens }
@@ -27,7 +27,10 @@ pub fn where_thickest(lens: Lens, frame: Frame, eye: Eye) -> Text {
   "at {degrees}°, {eye.direction(degrees)}"
 }
 
-pub fn verdict(lens: Lens, cheapest: Lens, visible: Mm) -> Str {
+pub fn verdict(lens: Lens, cheapest: Lens, visible: Visible) -> Str {
+  claim (result == "visibly thinner") == looks_thinner(lens, cheapest, visible)
+  claim (result == "visibly thicker") == looks_thinner(cheapest, lens, visible)
+
   match difference(lens, cheapest, visible) {
     :visibly_thinner => "visibly thinner"
     :not_visible => "no visible difference"
