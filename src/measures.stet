@@ -1,7 +1,7 @@
 // What's measured on a finished lens. Each function takes the frame that the lens was cut for.
 import ./frame { Frame, Spot }
 import ./lens { Lens }
-import ./millimeters { Mm }
+import ./millimeters { Mm, shown_units }
 
 // Adds up thin wedges from the pupil to the edge. Their areas are signed, so where the outline is
 // concave, the parts outside it cancel.
@@ -33,11 +33,25 @@ pub data EdgePlace { spot: Spot, thickness: Mm }
 
 // If several places tie, this is the first in the outline's order.
 pub fn thickest_edge(lens: Lens, frame: Frame) -> EdgePlace {
+  claim every thickness in lens.edge { thickness <= result.thickness }
+  claim any at, thickness in lens.edge {
+    thickness == result.thickness
+      and at < frame.edge.size
+      and identical(frame.edge[at], result.spot)
+  }
+
   index = lens.edge.find_max_by(thickness => thickness) else panic("an outline has an edge")
   EdgePlace { spot: frame.edge[index], thickness: lens.edge[index] }
 }
 
-pub fn thinnest_edge(lens: Lens) -> Mm { lens.edge.min() else panic("an outline has an edge") }
+pub fn thinnest_edge(lens: Lens) -> Mm {
+  claim lens.edge.has(result) and every thickness in lens.edge { result <= thickness }
+
+  // Rounding never makes it look thinner than the minimum.
+  claim shown_units(result) >= lens.blank.min_edge.units
+
+  lens.edge.min() else panic("an outline has an edge")
+}
 
 // How far from a line a spot that's on it may be found, in millimeters.
 const rounding_error = 1e-9
@@ -45,6 +59,8 @@ const rounding_error = 1e-9
 // The edge in a direction from the pupil, in degrees counterclockwise from the right. A concave
 // outline may be met more than once that way, and then it's the outermost place.
 pub fn edge_toward(lens: Lens, frame: Frame, degrees: F64) -> EdgePlace {
+  claim result.thickness >= lens.blank.min_edge
+
   direction = Spot { x: degrees.to_radians().cos(), y: degrees.to_radians().sin() }
   var crossings = List<EdgePlace>()
   for index, start in frame.edge {
