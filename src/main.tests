@@ -140,9 +140,17 @@ test "if no blank will do, it says why and exits with 1" with scenarios {
   })
 }
 
+test "a cylinder of 0 is a sphere, with any axis or none" with scenarios {
+  with_tool(() => {
+    expect lens_for("--sphere -5 --cylinder 0") == CommandResult { stdout: box_report }
+    expect lens_for("--sphere -5 --cylinder 0 --axis 35") == CommandResult { stdout: box_report }
+  })
+}
+
 test "a mistake in the prescription is refused" with scenarios {
   with_tool(() => {
     expect lens_for("--sphere -1 --cylinder -1") == refused("--cylinder needs --axis")
+    expect lens_for("--sphere -1 --cylinder +1") == refused("--cylinder needs --axis")
     expect lens_for("--sphere -1 --axis 90") == refused("--axis needs --cylinder")
     expect lens_for("--sphere -40 --cylinder -0.25 --axis 90")
       == refused("no meridian may be stronger than 40 diopters")

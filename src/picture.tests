@@ -1,9 +1,9 @@
-import ./catalog { Blank }
+import ./catalog { Blank, RefractiveIndex }
 import ./comparison { compare }
 import ./model { Order, Place }
 import ./outline { Point }
 import ./prescription { Form, Power, Prescription }
-import ./samples { box_frame, frame_of, made, plain_blank, point_at, rx }
+import ./samples { box_frame, frame_of, made, plain_blank, point_at, round_frame, rx }
 
 fn drawn(job: Job, blank: Blank) -> Text? { picture(job, compare(job, [blank]), :right, 0.5) }
 
@@ -121,4 +121,43 @@ test "the cross section has the thickest edge on the side where the front view h
   section = cross_section(made(rx("-5"), frame), frame)
   is_thicker_on_left = section[121].y - section[0].y > section[61].y - section[60].y
   expect is_thicker_on_left == (frame.pupil.x > 0)
+}
+
+// The corners of each polygon, in pixels.
+fn polygons(svg: Str) -> List<List<Pixel>> {
+  elements(svg, "polygon").map(element => {
+    points = element.split('"').get(1) else panic("its points come first")
+    points.words().map(point => {
+      [x, y] = point.split(',').filter_map(number => number.to_float()) else panic("it's a pair")
+      Pixel { x, y }
+    })
+  })
+}
+
+test "the panels fill rows of three, each with its own cross section, all to one scale" {
+  job = Job { prescription: rx("-5"), frame: box_frame() }
+  indexes: List<RefractiveIndex> = [1.5, 1.6, 1.7, 1.8]
+  blanks = indexes.map(index => Blank { ..plain_blank(), material: "M{index}", index })
+  comparison = compare(job, blanks)
+  panels = (picture(job, comparison, :right, 0.5) else "").split_text("<g ").list()[1..]
+  expect panels.size == 4
+  for index, lens in comparison.offers {
+    panel = panels[index]
+    expect panel.contains("translate({400 * (index % 3)}.0 ")
+    expect panel.contains(".0 84.0)") == (index < 3)
+
+    // The cut runs from corner to corner, at 5.5 pixels to the millimeter, with the front on top.
+    section = polygons(panel)[1]
+    expect (section[60].x - section[0].x).is_near(5.5 * 60.0, 0.11)
+    expect (section[121].y - section[0].y).is_near(5.5 * F64(lens.thickest()), 0.11)
+
+    // Of the four, the lowest index has the thickest edge, which is 7.435 mm.
+    widest = elements(panel, "line").map(stroke => attribute(stroke, "stroke-width")).max()
+    expect (widest else 0.0).is_near(18.0 * F64(lens.thickest()) / 7.435, 0.11)
+  }
+}
+
+test "an even edge has no ring" {
+  svg = drawn(Job { prescription: rx("-4"), frame: round_frame(25.0) }, plain_blank()) else ""
+  expect svg.contains("all around") and not svg.contains("<circle")
 }

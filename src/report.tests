@@ -4,6 +4,7 @@ import ./catalog { Blank, Price }
 import ./comparison { compare }
 import ./lens { cut }
 import ./model { Order, Place, random_blank, random_order }
+import ./samples { plain_blank, round_frame, rx }
 
 // The cells of the table whose title starts this way. An empty cell is left out.
 fn table_in(text: Str, title: Str) -> List<List<Text>> {
@@ -217,4 +218,18 @@ test "the report lists each blank that's turned down, with its reason" (seed: u6
 
   text = report(job, compare(job, blanks), :right, 0.5)
   expect table_in(text, "Blanks that can't make this lens") == expected
+}
+
+test "a plus lens is judged by its center, and a flat back has no radius" {
+  // The low index leaves a back that's flat to within 0.005 D, as in lens.tests.
+  job = Job { prescription: rx("+8.25"), frame: round_frame(10.0) }
+  low = Blank { ..plain_blank(), base_curve: 8.48, min_center: 5.69 }
+  high = Blank { ..low, name: "high", material: "High", index: 1.7, min_center: 5, price: 30 }
+  text = report(job, compare(job, [low, high]), :right, 0.5)
+  lenses = printed_lenses(text, [low, high])
+  expect lenses.map(lens => lens.center) == [5.0, 5.69]
+  expect lenses.all(lens => lens.thickest < lens.center)
+  check_heading(text, lenses, 0.5)
+  check_verdicts(text, lenses, 0.5)
+  expect table_in(text, "Curves")[2].join(" ") == "Plain 8.48 0.00 flat 0.00 flat"
 }
