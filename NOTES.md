@@ -39,7 +39,8 @@ SPEC.md is a short brief. These are the answers that the program takes for now.
 - The edge is measured at spots at most 0.1 mm apart, and the minimum is also checked every 0.001 mm
   where a very steep back comes close to it.
 - A blank is turned down if its back would be too steep to reach some part of the edge.
-- Of equally thin lenses, the cheaper is offered, and then the first in the catalog.
+- Of equally thin lenses, the cheaper is offered or ranked first, and then the first in the catalog.
+- Of equally cheap offers, the thinnest is "the cheapest" or the best value.
 - Materials are told apart by their exact names. Each is priced by its thinnest blank, even if a
   thicker one is cheaper.
 - Differences are taken between the figures as they're shown, to 0.01 mm and 0.1 g.

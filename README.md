@@ -53,22 +53,26 @@ The thinnest lens usually has the flattest base curve, so list only curves that 
 NOTES.md has the model's other assumptions.
 
 ## What's proved, and what's only tested
-Proved, for every input:
-- Once a power is read as a decimal, it's held exactly in quarter diopters or refused, never rounded.
-- The two cylinder forms become the same prescription, with the written power in each meridian.
-  That's all that the solver is given.
-- A blank is turned down as too small exactly when, centered on the pupil, it misses a corner of the
-  outline, and such a blank is never offered. One that covers the corners covers the sides too.
-- An offered lens has at least its blank's minimum center, and its computed edge has at least the
-  minimum at every spot where it's measured.
-- No thinner center, in steps of 0.01 mm, would keep both minimums with 0.001 mm of edge to spare.
-- The offers are in order of computed thickness, with one for each material that can make the lens.
-  No blank makes a lens that's thinner than its material's offer.
+Proved, for every input on which the command finishes. That it never panics or hangs is only tested.
 
-Only tested:
-- The optics that those thicknesses come from. The curves are checked by tracing rays, and the
-  thicknesses against a textbook model and cases worked by hand.
-- That the spots follow the outline at most 0.1 mm apart, and that the edge keeps its minimum
-  between them.
-- Turning a blank down as too flat or too steep.
-- Weights, verdicts, reading the options and files, the report and the drawings.
+| About | Proved | Where the proof stops |
+|-|-|-|
+| The prescription | A power is held exactly in quarter diopters or refused, never rounded. The two cylinder forms become the same prescription, with the written power in each meridian, and that's all that the solver is given. | It starts once a power has been read as a decimal. |
+| The frame | It keeps the outline's points, in order, and the pupil. Every side has spots, which begin at its corner and divide it into equal steps of at most 0.1 mm, to within a nanometer. There are no other spots. | Whether the outline crosses itself, and whether the pupil is inside, are only tested. |
+| Covering | A blank is turned down as too small exactly when, centered on the pupil, it misses a corner of the outline, and such a blank is never offered. One that covers the corners covers the sides too. | |
+| The curves | The front is the blank's, and each principal back curve gives its prescribed power at the lens's own center thickness, to a millionth of a diopter. | It's for rays near the axis, and centers up to 30 mm. |
+| Minimums | A lens has at least its blank's minimum center, and its computed edge has at least the minimum at every spot. No thinner center, in steps of 0.01 mm, would keep both with 0.001 mm of edge to spare. | The true edge between the spots is only tested. |
+| Computed thickness | A sag lies on its circle, and a thickness is what the two sags add to the center, rounded down to 0.001 mm. | It's for up to 100 mm from the pupil, on curves whose radius is at least 1 mm. Which curves apply at a spot, given the cylinder's axis, is only tested. |
+| Other refusals | A blank that covers the outline is turned down only if, at that least center, its back is found to be convex or a surface can't reach a spot. Otherwise it makes the lens. Each blank that's turned down is listed with its reason, and no other is. | The test for a convex back is taken as written, and is only tested. A thicker center isn't tried (see NOTES.md). |
+| The thinnest | There's one offer for each material that can make the lens, in order of computed thickness and then of price. No blank makes a thinner lens than its material's offer, or an equally thin one for less. | That a full tie goes to the first in the catalog is only tested. |
+| The advice | "The cheapest" is the cheapest offer. "Best value" is the cheapest offer that isn't visibly thicker than the thinnest, and no blank in the catalog makes a lens that's visibly thinner. A verdict is "visibly thinner" or "visibly thicker" exactly when the two thicknesses, rounded as they're shown, differ that way by at least `--visible`. | Prices are those of the offers. A thicker, cheaper blank of the same material isn't considered. |
+
+No proof reaches the printed text or the picture. These are only tested:
+- **The report.** Its thicknesses, angles, curves and weights are read back and compared with a
+  textbook model, for generated prescriptions in lopsided frames. Its advice is worked out again from
+  its own figures. Two whole reports are compared exactly.
+- **The optics.** Rays are traced through the curves. Thicknesses and refusals are compared with the
+  model, at 2,000 places on each side, and with cases worked by hand.
+- **The drawings,** and reading the options and files.
+
+The ranges of the inputs are checked as they're read.
