@@ -141,6 +141,8 @@ fn least_center(job: Job, blank: Blank) -> Mm {
     before = center
     for at in 0..job.frame.edge.size {
       invariant center >= before
+
+      // While the center hasn't grown, every spot so far has enough edge.
       invariant if center == before {
         every i in 0..at { not is_too_thin(job, blank, before, i) }
       }

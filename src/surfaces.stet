@@ -64,10 +64,7 @@ fn back_for(power: F64, front: F64, center: F64, index: F64) -> F64 {
   claim if is_in_range { focuses(power, front, result, center, index) }
 
   front_power = (index - 1.0) * front
-  prove if is_in_range { 0.0 <= front_power <= 0.026 * index }
-  prove if is_in_range { 0.2 <= 1.0 - center / index * front_power <= 1.0 }
   power_at_back = front_power / (1.0 - center / index * front_power)
-  prove if is_in_range { 0.0 <= power_at_back <= 0.3 }
   (power_at_back - power) / (index - 1.0)
 }
 
