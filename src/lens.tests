@@ -155,3 +155,14 @@ test "a back that's nearly a hemisphere keeps the minimum between the spots" {
   expect thinnest_edge(order, blank, lens.surfaces.center) >= 15.0
   expect thinnest_edge(order, blank, lens.surfaces.center - 0.01) < 15.001
 }
+
+test "a dip is found a quarter of the way between two spots" {
+  // The back's radius is 12.5 mm. On the first side, its sag is 12.3419 mm at the place that's
+  // nearest the pupil, and at least 12.3438 mm at both ends and in the middle.
+  corners = [(12_499, -25), (12_499, 75), (-5000, 5000), (-5000, -5000)]
+  frame = frame_of(corners.map(((x, y)) => Point { x: Mm.units(x), y: Mm.units(y) }))
+  job = Job { prescription: rx("-40"), frame }
+  blank = Blank { ..plain_blank(), base_curve: 0, min_edge: 15 }
+  expect is_too_thin(job, blank, 2.659, 0)
+  expect not is_too_thin(job, blank, 2.66, 0)
+}
