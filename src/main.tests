@@ -130,6 +130,23 @@ test "the threshold decides what's visible" with scenarios {
   })
 }
 
+// High's thickest edge is 5.53 mm. Both of Middle's are shown as 5.80, but the premium's is thinner.
+// basic.
+test "a premium blank doesn't hide its material's cheaper one from the best value" with scenarios {
+  with_tool(() => {
+    write_file(
+      "blanks.csv",
+      """
+        name,material,index,density,diameter,base_curve,min_center,min_edge,price
+        high,High,1.74,1.47,70,5.3,2,1,90
+        basic,Middle,1.69,1.3,70,5.3,2,1,35
+        premium,Middle,1.69,1.3,70,5.25,2,1,150
+        """,
+    )
+    expect lens_for("--sphere -5").stdout.contains("\nBest value     Middle")
+  })
+}
+
 test "if no blank will do, it says why and exits with 1" with scenarios {
   with_tool(() => {
     result = lens_for("--sphere -1", pupil: "20,0")
