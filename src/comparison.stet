@@ -137,6 +137,25 @@ pub proof fn no_blank_beats_the_best_value(
   }
 }
 
+// Nor does she pay too much: any blank that costs less is visibly thicker than the thinnest lens.
+pub proof fn no_cheaper_blank_looks_as_thin(
+  job: Job,
+  blanks: [Blank],
+  blank: Blank,
+  visible: Visible,
+) {
+  require blanks.has(blank)
+  claim if compare(job, blanks) returns comparison {
+    if cut(job, blank) is :made(lens) {
+      if comparison.best_value(visible) returns found {
+        if found is some(best) and blank.price < best.blank.price {
+          looks_thinner(comparison.offers[0], lens, visible)
+        }
+      }
+    }
+  }
+}
+
 // It goes by the figures that are shown, so that a reader who subtracts them gets the same answer.
 pub fn thickness_saved(lens: Lens, other: Lens) -> Mm {
   claim result.units == shown_units(other.thickest()) - shown_units(lens.thickest())
