@@ -27,6 +27,7 @@ SPEC.md is a short brief. These are the answers that the program takes for now.
 6. The lens has the power that I prescribed, in both meridians, at the thickness that's shown.
 7. The lens that's called thinnest is the thinnest that the catalog can make, and so is the one
    that's shown for each material.
+8. No blank in the catalog costs less than the best value and looks as thin as the thinnest lens.
 
 ## Other rules
 - The optical center is on the pupil. There's no prism, tilt, wrap, bevel or aspheric surface.
@@ -40,9 +41,9 @@ SPEC.md is a short brief. These are the answers that the program takes for now.
   where a very steep back comes close to it.
 - A blank is turned down if its back would be too steep to reach some part of the edge.
 - Of equally thin lenses, the cheaper is offered or ranked first, and then the first in the catalog.
-- Of equally cheap offers, the thinnest is "the cheapest" or the best value.
-- Materials are told apart by their exact names. Each is priced by its thinnest blank, even if a
-  thicker one is cheaper.
+- Of equally cheap lenses, the thinnest is "the cheapest of these" or the best value.
+- Materials are told apart by their exact names. The tables and the picture show and price each by
+  its thinnest blank, even if a thicker one is cheaper. So the best value may not be among them.
 - Differences are taken between the figures as they're shown, to 0.01 mm and 0.1 g.
 - Directions are from the pupil. If one meets the outline more than once, it shows the outer edge.
 - If several places tie for the thickest edge, the first in the outline's order is marked. An edge

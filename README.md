@@ -13,7 +13,7 @@ The report begins:
     Prescription   -4.00 -1.25 x 20 (or -5.25 +1.25 x 110)
     Blank needed   60.754 mm across, with the pupil at 3,2
     Thinnest lens  1.74 high index, from blank UH-2: 4.24 mm at its thickest
-    Best value     1.67 high index: the cheapest that looks as thin as that
+    Best value     1.67 high index, from blank HI-2: 4.66 mm for 120.00, the cheapest that looks as thin
 
     The thinnest lens in each material (mm)
       Material         Blank  Center  Thinnest edge  Thickest edge  Weight   Price
@@ -65,7 +65,7 @@ Proved, for every input on which the command finishes. That it never panics or h
 | Computed thickness | A sag lies on its circle, and a thickness is what the two sags add to the center, rounded down to 0.001 mm. | It's for up to 100 mm from the pupil, on curves whose radius is at least 1 mm. Which curves apply at a spot, given the cylinder's axis, is only tested. |
 | Other refusals | A blank that covers the outline is turned down only if, at that least center, its back is found to be convex or a surface can't reach a spot. Otherwise it makes the lens. Each blank that's turned down is listed with its reason, and no other is. | The test for a convex back is taken as written, and is only tested. A thicker center isn't tried (see NOTES.md). |
 | The thinnest | There's one offer for each material that can make the lens, in order of computed thickness and then of price. No blank makes a thinner lens than its material's offer, or an equally thin one for less. | That a full tie goes to the first in the catalog is only tested. |
-| The advice | "The cheapest" is the cheapest offer. "Best value" is the cheapest offer that isn't visibly thicker than the thinnest, and no blank in the catalog makes a lens that's visibly thinner. A verdict is "visibly thinner" or "visibly thicker" exactly when the two thicknesses, rounded as they're shown, differ that way by at least `--visible`. | Prices are those of the offers. A thicker, cheaper blank of the same material isn't considered. |
+| The advice | "The cheapest of these" is the cheapest offer. "Best value" is the cheapest blank in the whole catalog whose lens isn't visibly thicker than the thinnest, and no blank makes a lens that's visibly thinner than it. A verdict is "visibly thinner" or "visibly thicker" exactly when the two thicknesses, rounded as they're shown, differ that way by at least `--visible`. | The verdicts compare only the offers, and not a material's thicker, cheaper blanks. |
 
 No proof reaches the printed text or the picture. These are only tested:
 - **The report.** Its thicknesses, angles, curves and weights are read back and compared with a

@@ -5,9 +5,21 @@ import ./millimeters { Mm, as_shown, shown_units }
 
 pub data Refused { blank: Blank, reason: Refusal }
 
-// `offers` has one lens for each material that can make one, thinnest first.
-pub type Comparison { pub readonly offers: List<Lens>, pub readonly refused: List<Refused> }
+// A blank that can make the lens, and how thick that is at its thickest. It leaves out the edge,
+// which is too large to keep for every blank.
+pub data Candidate { blank: Blank, thickest: Mm } where thickest > 0
+
+// `offers` has one lens for each material that can make one, thinnest first. The other two lists
+// divide the whole catalog between them, in its order.
+pub type Comparison {
+  pub readonly offers: List<Lens>,
+  pub readonly candidates: List<Candidate>,
+  pub readonly refused: List<Refused>,
+}
   claim every i in 0..@offers.size, j in 0..i { is_no_worse(@offers[j], @offers[i]) }
+  claim every offer in @offers {
+    @candidates.has(Candidate { blank: offer.blank, thickest: offer.thickest() })
+  }
 
 pub fn compare(job: Job, blanks: [Blank]) -> Comparison {
   // Each offer is cut from a blank in the catalog, which covers the outline.
@@ -24,6 +36,19 @@ pub fn compare(job: Job, blanks: [Blank]) -> Comparison {
     if cut(job, blank) is :made(lens) { has_rival(result.offers, lens) }
   }
 
+  // Each blank that can make the lens is a candidate, and no other is.
+  claim every blank in blanks {
+    if cut(job, blank) is :made(lens) {
+      result.candidates.has(Candidate { blank, thickest: lens.thickest() })
+    }
+  }
+
+  claim every entry in result.candidates {
+    blanks.has(entry.blank)
+      and cut(job, entry.blank) is :made(lens)
+      and lens.thickest() == entry.thickest
+  }
+
   // Each blank that's turned down is listed with its reason, and no other is.
   claim every blank in blanks {
     if cut(job, blank) is :refused(reason) { result.refused.has(Refused { blank, reason }) }
@@ -37,16 +62,19 @@ pub fn compare(job: Job, blanks: [Blank]) -> Comparison {
     result.offers.count(offer => offer.blank.material == material) <= 1
   }
 
-  var offers = List<Lens>(), refused = List<Refused>()
+  var offers = List<Lens>(), candidates = List<Candidate>(), refused = List<Refused>()
   for blank in blanks {
     match cut(job, blank) {
-      :made(lens) => keep_if_best(edit offers, lens)
+      :made(lens) => {
+        candidates.push(Candidate { blank, thickest: lens.thickest() })
+        keep_if_best(edit offers, lens)
+      }
       :refused(reason) => refused.push(Refused { blank, reason })
     }
   }
 
   offers.sort_by(offer => rank(offer))
-  Comparison { offers, refused }
+  Comparison { offers, candidates, refused }
 }
 
 spec fn has_rival(offers: [Lens], lens: Lens) -> Bool {
@@ -96,28 +124,30 @@ spec fn costs_no_more(lens: Lens, other: Lens) -> Bool {
 // The least difference in thickness that anyone notices.
 pub type Visible = Mm where it > 0, "must be more than 0"
 
-pub spec fn looks_thinner(lens: Lens, other: Lens, visible: Visible) -> Bool {
-  shown_units(other.thickest()) - shown_units(lens.thickest()) >= visible.units
+pub spec fn looks_thinner(thickness: Mm, other: Mm, visible: Visible) -> Bool {
+  shown_units(other) - shown_units(thickness) >= visible.units
 }
 
-// The cheapest offer that nobody could tell from the thinnest. Paying more than this doesn't show.
-pub fn Comparison.best_value(self, visible: Visible) -> read Lens? {
+// The cheapest blank whose lens nobody could tell from the thinnest. Paying more than this doesn't
+// show. It needn't be its material's offer, which may be a little thinner and cost far more.
+pub fn Comparison.best_value(self, visible: Visible) -> Candidate? {
   claim (result is none) == @offers.is_empty()
   claim if result is some(best) {
-    @has_offer(best) and every offer in @offers { not looks_thinner(offer, best, visible) }
+    @candidates.has(best) and not looks_thinner(@offers[0].thickest(), best.thickest, visible)
   }
 
   claim if result is some(best) {
-    every offer in @offers {
-      looks_thinner(@offers[0], offer, visible) or costs_no_more(best, offer)
+    every other in @candidates {
+      looks_thinner(@offers[0].thickest(), other.thickest, visible)
+        or best.blank.price < other.blank.price
+        or (best.blank.price == other.blank.price and best.thickest <= other.thickest)
     }
   }
 
-  thinnest = try @offers.first()
-
-  // The offers are in order of thickness, so the ones that look as thin come first.
-  count = @offers.find_where(offer => difference(thinnest, offer, visible) != :not_visible)
-  @offers[..count else @offers.size].min_by(offer => offer.blank.price)
+  thinnest = as_shown((try @offers.first()).thickest())
+  @candidates
+    .filter(candidate => as_shown(candidate.thickest) - thinnest < visible)
+    .min_by(candidate => (candidate.blank.price.units, candidate.thickest.units))
 }
 
 // Whoever takes the best value misses nothing in the whole catalog that would look thinner.
@@ -131,7 +161,7 @@ pub proof fn no_blank_beats_the_best_value(
   claim if compare(job, blanks) returns comparison {
     if cut(job, blank) is :made(lens) {
       if comparison.best_value(visible) returns found {
-        found is some(best) and not looks_thinner(lens, best, visible)
+        found is some(best) and not looks_thinner(lens.thickest(), best.thickest, visible)
       }
     }
   }
@@ -149,7 +179,7 @@ pub proof fn no_cheaper_blank_looks_as_thin(
     if cut(job, blank) is :made(lens) {
       if comparison.best_value(visible) returns found {
         if found is some(best) and blank.price < best.blank.price {
-          looks_thinner(comparison.offers[0], lens, visible)
+          looks_thinner(comparison.offers[0].thickest(), lens.thickest(), visible)
         }
       }
     }
@@ -167,8 +197,8 @@ pub type Difference = visibly_thinner | not_visible | visibly_thicker
 
 // How a lens looks beside another.
 pub fn difference(lens: Lens, other: Lens, visible: Visible) -> Difference {
-  claim (result is :visibly_thinner) == looks_thinner(lens, other, visible)
-  claim (result is :visibly_thicker) == looks_thinner(other, lens, visible)
+  claim (result is :visibly_thinner) == looks_thinner(lens.thickest(), other.thickest(), visible)
+  claim (result is :visibly_thicker) == looks_thinner(other.thickest(), lens.thickest(), visible)
 
   // Rounding never sells a lens that isn't thinner, and moves the threshold by under 0.01 mm.
   spec gain = other.thickest().units - lens.thickest().units

@@ -130,8 +130,8 @@ test "the threshold decides what's visible" with scenarios {
   })
 }
 
-// High's thickest edge is 5.53 mm. Both of Middle's are shown as 5.80, but the premium's is thinner.
-// basic.
+// High's thickest edge is 5.53 mm. Both of Middle's are shown as 5.80, but the premium's is
+// thinner. basic.
 test "a premium blank doesn't hide its material's cheaper one from the best value" with scenarios {
   with_tool(() => {
     write_file(
@@ -143,7 +143,8 @@ test "a premium blank doesn't hide its material's cheaper one from the best valu
         premium,Middle,1.69,1.3,70,5.25,2,1,150
         """,
     )
-    expect lens_for("--sphere -5").stdout.contains("\nBest value     Middle")
+    expect lens_for("--sphere -5").stdout
+      .contains("\nBest value     Middle, from blank basic: 5.80 mm for 35.00,")
   })
 }
 

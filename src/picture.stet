@@ -68,7 +68,7 @@ fn px(length: F64) -> Text { length.to_fixed(1) }
 
 fn title(lens: Lens, cheapest: Lens, frame: Frame, visible: Visible) -> Html {
   judgment: Text = if lens.blank.material == cheapest.blank.material {
-    "The cheapest"
+    "The cheapest of these"
   } else {
     "{thickness_change(lens, cheapest)}: {verdict(lens, cheapest, visible)}"
   }

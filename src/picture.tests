@@ -90,7 +90,7 @@ test "each panel has its own material's words and figures" {
     "High | 4.8 g, price 90.00 | 1.78 mm thinner: visibly thinner | "
       + "2.06 | 1.54 | 2.35 | 3.55 | 2.06 | 1.31 | 2.60 | 3.69 | + | "
       + "Thickest edge 4.19 mm at 144°, upper nasal | Center 1.96 mm, blank h",
-    "Plain | 5.2 g, price 20.00 | The cheapest | "
+    "Plain | 5.2 g, price 20.00 | The cheapest of these | "
       + "2.61 | 1.82 | 3.03 | 4.91 | 2.61 | 1.47 | 3.42 | 5.14 | + | "
       + "Thickest edge 5.97 mm at 144°, upper nasal | Center 2.45 mm, blank plain",
   ]

@@ -39,8 +39,9 @@ fn heading(job: Job, comparison: Comparison, visible: Visible) -> Text {
     text += "{hundredths(lens.thickest())} mm at its thickest\n"
   }
 
-  if comparison.best_value(visible) is some(lens) {
-    text += "Best value     {lens.blank.material}: the cheapest that looks as thin as that\n"
+  if comparison.best_value(visible) is some(best) {
+    text += "Best value     {best.blank.material}, from blank {best.blank.name}: "
+    text += "{hundredths(best.thickest)} mm for {best.blank.price}, the cheapest that looks as thin\n"
   }
 
   text
@@ -88,7 +89,7 @@ fn verdicts(frame: Frame, offers: [Lens], cheapest: Lens, visible: Visible) -> T
     ])
   }
 
-  title = "Against {cheapest.blank.material}, the cheapest"
+  title = "Against {cheapest.blank.material}, the cheapest of these"
   section("{title} ({exactly(visible)} mm at the thickest point counts as visible)", rows, 2)
 }
 

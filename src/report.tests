@@ -114,15 +114,28 @@ fn Printed.bulk(self) -> Int {
   (100.0 * max(@center, @thickest)).round().to_int() else panic("it's finite")
 }
 
-fn check_heading(text: Str, lenses: [Printed], visible: Visible) {
+// The lens that each blank makes, as a report on that blank alone gives it, thinnest first.
+fn lenses_alone(job: Job, blanks: [Blank]) -> List<Printed> {
+  comparisons = blanks.map(blank => compare(job, [blank]))
+  comparisons
+    .sorted_by(alone => alone.offers.map(lens => lens.thickest()))
+    .flat_map(alone => printed_lenses(report(job, alone, :right, 0.5), blanks))
+}
+
+fn check_heading(text: Str, lenses: [Printed]) {
   thinnest = lenses[0]
   expect lenses.map(lens => lens.bulk()).is_sorted()
   figures = "from blank {thinnest.blank.name}: {(F64(thinnest.bulk()) / 100.0).to_fixed(2)} mm"
   expect text.contains("\nThinnest lens  {thinnest.blank.material}, {figures} at its thickest\n")
+}
 
-  as_thin = lenses.filter(lens => 10 * (lens.bulk() - thinnest.bulk()) < visible.units)
+fn check_best_value(text: Str, lenses: [Printed], visible: Visible) {
+  as_thin = lenses.filter(lens => 10 * (lens.bulk() - lenses[0].bulk()) < visible.units)
   best = as_thin.sorted_by(lens => lens.blank.price)[0]
-  expect text.contains("\nBest value     {best.blank.material}: ")
+  figures = "{(F64(best.bulk()) / 100.0).to_fixed(2)} mm for {best.blank.price}"
+  expect text.contains(
+    "\nBest value     {best.blank.material}, from blank {best.blank.name}: {figures},"
+  )
 }
 
 // Words such as "0.4 g lighter".
@@ -189,13 +202,15 @@ test "the advice follows from the printed figures and prices" (seed: u64) {
   blanks = random_catalog(edit rng)
   comparison = compare(job, blanks)
   lenses = printed_lenses(report(job, comparison, :right, 0.5), blanks)
+  every_lens = lenses_alone(job, blanks)
 
   // These thresholds are right at each difference between two lenses, and just above it.
-  gaps = lenses.flat_map(lens => lenses.map(other => 10 * (lens.bulk() - other.bulk())))
+  gaps = every_lens.flat_map(lens => lenses.map(other => 10 * (lens.bulk() - other.bulk())))
   for units in Set.of(gaps.flat_map(gap => [gap, gap + 1]).filter(gap => gap > 0)) {
     visible = Visible.units(units)
     text = report(job, comparison, :right, visible)
-    check_heading(text, lenses, visible)
+    check_heading(text, lenses)
+    check_best_value(text, every_lens, visible)
     check_verdicts(text, lenses, visible)
   }
 }
@@ -229,7 +244,8 @@ test "a plus lens is judged by its center, and a flat back has no radius" {
   lenses = printed_lenses(text, [low, high])
   expect lenses.map(lens => lens.center) == [5.0, 5.69]
   expect lenses.all(lens => lens.thickest < lens.center)
-  check_heading(text, lenses, 0.5)
+  check_heading(text, lenses)
+  check_best_value(text, lenses, 0.5)
   check_verdicts(text, lenses, 0.5)
   expect table_in(text, "Curves")[2].join(" ") == "Plain 8.48 0.00 flat 0.00 flat"
 }

@@ -28,8 +28,10 @@ pub fn where_thickest(lens: Lens, frame: Frame, eye: Eye) -> Text {
 }
 
 pub fn verdict(lens: Lens, cheapest: Lens, visible: Visible) -> Str {
-  claim (result == "visibly thinner") == looks_thinner(lens, cheapest, visible)
-  claim (result == "visibly thicker") == looks_thinner(cheapest, lens, visible)
+  claim (result == "visibly thinner")
+    == looks_thinner(lens.thickest(), cheapest.thickest(), visible)
+  claim (result == "visibly thicker")
+    == looks_thinner(cheapest.thickest(), lens.thickest(), visible)
 
   match difference(lens, cheapest, visible) {
     :visibly_thinner => "visibly thinner"

@@ -1,7 +1,7 @@
 Prescription   -5.00 sphere
 Blank needed   60 mm across, with the pupil at 0,0
 Thinnest lens  High, from blank high: 5.53 mm at its thickest
-Best value     High: the cheapest that looks as thin as that
+Best value     High, from blank high: 5.53 mm for 90.00, the cheapest that looks as thin
 
 The thinnest lens in each material (mm)
   Material  Blank  Center  Thinnest edge  Thickest edge  Weight  Price
@@ -9,7 +9,7 @@ The thinnest lens in each material (mm)
   Middle    mid      2.00           3.63           7.09   6.7 g  35.00
   Plain     plain    2.00           3.73           7.44   7.9 g  20.00
 
-Against Plain, the cheapest (0.5 mm at the thickest point counts as visible)
+Against Plain, the cheapest of these (0.5 mm at the thickest point counts as visible)
   High    visibly thinner        1.91 mm thinner       as heavy  +70.00
   Middle  no visible difference  0.35 mm thinner  1.2 g lighter  +15.00
 

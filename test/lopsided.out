@@ -1,7 +1,7 @@
 Prescription   +1.75 -6.25 x 35 (or -4.50 +6.25 x 125)
 Blank needed   58.592 mm across, with the pupil at -3,1.5
 Thinnest lens  High, from blank high: 4.19 mm at its thickest
-Best value     High: the cheapest that looks as thin as that
+Best value     High, from blank high: 4.19 mm for 90.00, the cheapest that looks as thin
 
 The thinnest lens in each material (mm)
   Material  Blank  Center  Thinnest edge  Thickest edge  Weight  Price
@@ -9,7 +9,7 @@ The thinnest lens in each material (mm)
   Plain     plain    2.45           1.01           5.97   5.2 g  20.00
   Middle    mid      3.40           1.99           7.58   6.2 g  35.00
 
-Against Plain, the cheapest (1.7 mm at the thickest point counts as visible)
+Against Plain, the cheapest of these (1.7 mm at the thickest point counts as visible)
   High    visibly thinner        1.78 mm thinner  0.4 g lighter  +70.00
   Middle  no visible difference  1.61 mm thicker  1.0 g heavier  +15.00
 
