@@ -50,6 +50,12 @@ test "a back that's flat will do, and one that's the least bit convex won't" {
   expect cut(Job { ..job, prescription: rx("0") }, Blank { ..blank, base_curve: 0 }) is :made(_)
 }
 
+test "a back that's exactly flat will do, however the arithmetic rounds" {
+  // This front has 600/53 D, which grows to exactly 12 D over 7.5 mm.
+  job = Job { prescription: rx("+12"), frame: round_frame(10.0) }
+  expect cut(job, Blank { ..plain_blank(), base_curve: 12, min_center: 7.5 }) is :made(_)
+}
+
 fn spike(length: Mm) -> Frame {
   tip = Coordinate.of(length) else panic("it's in range")
   frame_of([Point { x: -9, y: -9 }, Point { x: tip, y: 0 }, Point { x: -9, y: 9 }])
