@@ -1,3 +1,4 @@
+import ./catalog { BaseCurve, RefractiveIndex }
 import ./samples { plain_blank, rx }
 
 // Follows a ray that arrives parallel to the axis through both surfaces by Snell's law, and returns
@@ -58,4 +59,27 @@ test "the back lies between the tire and barrel forms of a true torus" {
   sags = surfaces.sags_at(spot) else panic("it reaches")
   expect sags.back >= torus_sag(flat, steep, spot.x, spot.y) - 1e-9
   expect sags.back <= torus_sag(steep, flat, spot.y, spot.x) + 1e-9
+}
+
+// A back is flat where the front's power F grows to the prescribed P, which is at a center of
+// n (1/F - 1/P) meters. This is that center in hundredths of a millimeter, as an exact fraction.
+fn flat_center(index: RefractiveIndex, base_curve: BaseCurve, quarters: Int) -> (Int, Int) {
+  front = (index.units - 10_000) * base_curve.units  // F, in 530,000ths of a diopter
+  (10 * index.units * (530_000 * quarters - 4 * front), front * quarters)
+}
+
+test "a back is convex just below the center that makes it flat, and not from there up" {
+  index = RefractiveIndex.units(100 * each(149..=190))
+  for curve in 25..=1500 by 25 {
+    blank = Blank { ..plain_blank(), index, base_curve: BaseCurve.units(curve) }
+    for quarters in 1..=160 {
+      (numerator, denominator) = flat_center(index, blank.base_curve, quarters)
+      center = Mm.units(10 * numerator.ceil_div(denominator))
+      if center <= 0 or center > 30 { continue }
+
+      prescription = rx("{F64(quarters) / 4.0}")
+      expect Surfaces.solve(prescription, blank, center - 0.01).has_convex_back()
+      expect not Surfaces.solve(prescription, blank, center).has_convex_back()
+    }
+  }
 }
