@@ -65,8 +65,12 @@ fn back_for(power: F64, front: F64, center: F64, index: F64) -> F64 {
 
   front_power = (index - 1.0) * front
   power_at_back = front_power / (1.0 - center / index * front_power)
-  (power_at_back - power) / (index - 1.0)
+  back = (power_at_back - power) / (index - 1.0)
+  if back.abs() < flat_curvature { 0.0 } else { back }
 }
+
+// Rounding can leave a flat back with this much curvature, of either sign.
+const flat_curvature = 1e-13
 
 fn per_millimeter(quarter_diopters: Int) -> F64 { F64(quarter_diopters) / 4000.0 }
 
