@@ -88,6 +88,22 @@ test "a steep meridian only has to reach the edge in its own direction" {
   expect cut(Job { prescription: rx("-6", "-8", 90), frame }, plain_blank()) is :refused(:too_steep)
 }
 
+// A box whose top side is this far above the pupil.
+fn box_corners(left: Coordinate, top: Coordinate) -> List<Point> {
+  [
+    Point { x: left, y: -5 },
+    Point { x: 10.05, y: -5 },
+    Point { x: 10.05, y: top },
+    Point { x: left, y: top },
+  ]
+}
+
+test "a back that falls short of the edge between two spots is refused" {
+  // Straight up, the back's radius is 19.80198 mm. The nearest spots are 0.05 mm to each side.
+  job = Job { prescription: rx("0", "-25.25", 180), frame: frame_of(box_corners(-10.05, 19.802)) }
+  expect cut(job, Blank { ..plain_blank(), base_curve: 0 }) is :refused(:too_steep)
+}
+
 test "any prescription on any blank ends in a lens or a refusal" (
   prescription: Prescription,
   blank: Blank,
