@@ -104,6 +104,25 @@ test "a back that falls short of the edge between two spots is refused" {
   expect cut(job, Blank { ..plain_blank(), base_curve: 0 }) is :refused(:too_steep)
 }
 
+test "a blank is too steep exactly when the model's back misses some place on the edge" {
+  blank = Blank { ..plain_blank(), base_curve: 0 }
+  quarters = each(61..=160)
+  form = Form { sphere: Power { quarters: 0 }, cylinder: Power { quarters: -quarters }, axis: 180 }
+
+  // The top side is within 0.001 mm of the back's radius, inside it and then outside it. Each width
+  // shifts the spots along it.
+  for top in [(2_000_000 - 1) / quarters, 2_000_000 / quarters + 1] {
+    for left in [-10_050, -10_030, -9985] {
+      corners = box_corners(Coordinate.units(left), Coordinate.units(top))
+      order = Order { form, corners, pupil: Point { x: 0, y: 0 } }
+      is_missed = order.thickness(blank, 2.0, order.rim_toward(90)).is_nan()
+        or order.edge(blank, 2.0).any(thickness => thickness.is_nan())
+      outcome = cut(order.job(), blank)
+      expect if is_missed { outcome is :refused(:too_steep) } else { outcome is :made(_) }
+    }
+  }
+}
+
 test "any prescription on any blank ends in a lens or a refusal" (
   prescription: Prescription,
   blank: Blank,
