@@ -39,7 +39,8 @@ SPEC.md is a short brief. These are the answers that the program takes for now.
   whose two minimums are both 2.00 mm is 2.01 mm thick.
 - The edge is measured at spots at most 0.1 mm apart, and the minimum is also checked every 0.001 mm
   where a very steep back comes close to it.
-- A blank is turned down if its back would be too steep to reach some part of the edge.
+- A blank is turned down if its back would be too steep to reach some part of the edge. Where the
+  back is very steep, that's checked every 0.001 mm.
 - Of equally thin lenses, the cheaper is offered or ranked first, and then the first in the catalog.
 - Of equally cheap lenses, the thinnest is "the cheapest of these" or the best value.
 - Materials are told apart by their exact names. The tables and the picture show and price each by

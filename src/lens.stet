@@ -40,6 +40,11 @@ const dip_allowance: Mm = 0.001
 const steep_dip_allowance: Mm = 1
 const fine_steps = 100
 
+// A back is steep once it has turned by nearly 60 degrees. Past 80, it may even reach two spots and
+// miss the edge between them.
+const steep = 0.85
+const nearly_out_of_reach = 0.99
+
 pub fn cut(job: Job, blank: Blank) -> Outcome {
   claim (result is :refused(:too_small)) == not job.frame.is_covered_by(blank.diameter)
   claim if result is :made(lens) {
@@ -86,7 +91,7 @@ pub fn cut(job: Job, blank: Blank) -> Outcome {
   :made(Lens { blank, surfaces, edge })
 }
 
-// Returns none if the surfaces don't reach every spot.
+// Returns none if the surfaces don't reach the whole edge.
 fn edge_of(surfaces: Surfaces, frame: Frame) -> List<Mm>? {
   claim if result is none { falls_short(surfaces, frame) }
   claim if result is some(edge) {
@@ -95,12 +100,22 @@ fn edge_of(surfaces: Surfaces, frame: Frame) -> List<Mm>? {
   }
 
   var edge = List<Mm>()
-  for spot in frame.edge { edge.push(try surfaces.thickness_at(spot)) }
+  for at, spot in frame.edge {
+    edge.push(try surfaces.thickness_at(spot))
+    if surfaces.steepness_at(spot) <= nearly_out_of_reach { continue }
+    for step in 1..fine_steps {
+      if surfaces.thickness_at(fine_spot(frame, at, step)) is none { return none }
+    }
+  }
+
   edge
 }
 
 spec fn falls_short(surfaces: Surfaces, frame: Frame) -> Bool {
-  any spot in frame.edge { surfaces.thickness_at(spot) is none }
+  any at, spot in frame.edge {
+    surfaces.thickness_at(spot) is none
+      or any step in 1..fine_steps { surfaces.thickness_at(fine_spot(frame, at, step)) is none }
+  }
 }
 
 spec fn can_make(job: Job, blank: Blank, center: Mm) -> Bool {
@@ -168,10 +183,10 @@ fn is_too_thin(job: Job, blank: Blank, center: Mm, at: Int) -> Bool {
   surfaces = Surfaces.solve(job.prescription, blank, center)
   spot = job.frame.edge[at]
 
-  // A spot that the surfaces can't reach has no thickness to judge. `cut` refuses such a lens.
+  // A place that the surfaces can't reach has no thickness to judge. `cut` refuses such a lens.
   spare = (surfaces.thickness_at(spot) else return false) - blank.min_edge
   if spare < dip_allowance { return true }
-  if spare >= steep_dip_allowance or not surfaces.is_steep_at(spot) { return false }
+  if spare >= steep_dip_allowance or surfaces.steepness_at(spot) <= steep { return false }
 
   for step in 1..fine_steps {
     thickness = surfaces.thickness_at(fine_spot(job.frame, at, step)) else continue

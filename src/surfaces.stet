@@ -98,8 +98,9 @@ fn Surfaces.back_toward(self, spot: Spot) -> F64 {
   @back_along_axis + (@back_across_axis - @back_along_axis) * sine * sine
 }
 
-// Whether the back has turned by nearly 60 degrees, or more, on its way out to a spot.
-pub fn Surfaces.is_steep_at(self, spot: Spot) -> Bool { @back_toward(spot) * spot.radius() > 0.85 }
+// The sine of the angle that the back has turned through on its way out to a spot. At 1, it's a
+// hemisphere, and reaches no further.
+pub fn Surfaces.steepness_at(self, spot: Spot) -> F64 { @back_toward(spot) * spot.radius() }
 
 // This form of the sag formula also holds for a flat surface.
 fn sag(curvature: F64, radius: F64) -> F64? {
