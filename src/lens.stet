@@ -23,7 +23,7 @@ pub fn Lens.thickest(self) -> Mm {
   claim result >= @surfaces.center and every thickness in @edge { result >= thickness }
   claim result == @surfaces.center or @edge.has(result)
 
-  edge = @edge.max() else return @surfaces.center
+  edge = @edge.max() else panic("an outline has an edge")
   max(@surfaces.center, edge)
 }
 

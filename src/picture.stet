@@ -25,14 +25,16 @@ pub fn picture(job: Job, comparison: Comparison, eye: Eye, visible: Visible) -> 
   cheapest = try comparison.cheapest()
   offers = comparison.offers[..]
   bounds = job.frame.bounds()
+  thickest_edges = offers.map(lens => thickest_edge(lens, job.frame).thickness)
   scale = Scale {
     bounds,
     pixels_per_mm: min(5.5, min(face_width / bounds.width(), face_height / bounds.height())),
-    thickest_edge: try offers.map(lens => thickest_edge(lens, job.frame).thickness).max(),
+    thickest_edge: thickest_edges.max() else panic("there's an offer"),
   }
 
   sections = offers.map(lens => cross_section(lens, job.frame))
-  depth = try sections.flat_map(section => section.map(point => point.y)).max_by(y => y)
+  depth = sections.flat_map(section => section.map(point => point.y)).max()
+    else panic("a lens reaches its own center")
   panel_height = section_top + depth * scale.pixels_per_mm + 70.0
   var panels = List<Html>()
   for index, lens in offers {

@@ -1,5 +1,6 @@
 import ./catalog { Blank, RefractiveIndex }
 import ./comparison { compare }
+import ./lens { cut }
 import ./model { Order, Place }
 import ./outline { Point }
 import ./prescription { Form, Power, Prescription }
@@ -31,7 +32,10 @@ test "the cross section is as thick as the lens, at its middle and its ends" {
 test "any lens that can be made can be drawn" (prescription: Prescription, blank: Blank) {
   reach = F64(blank.diameter) / 2.0 - 0.001
   frame = frame_of([point_at(reach, 0.0), point_at(reach / 2.0, 2.0), point_at(1.0, 4.0)])
-  svg = drawn(Job { prescription, frame }, blank) else return
+  job = Job { prescription, frame }
+  if cut(job, blank) is :refused(_) { return }
+
+  svg = drawn(job, blank) else ""
   expect svg.ends_with("</svg>\n")
   expect svg.count("NaN") == blank.name.count("NaN") + blank.material.count("NaN")
 }
