@@ -9,7 +9,14 @@ const spot_spacing: Mm = 0.1
 // A place on the edge, in millimeters from the pupil.
 pub data Spot { x: F64, y: F64 }
 
-pub fn Spot.radius(self) -> F64 { (@x * @x + @y * @y).sqrt() }
+pub fn Spot.radius(self) -> F64 {
+  claim if @x.abs() <= 100.0 and @y.abs() <= 100.0 {
+    result >= 0.0 and (result * result - @x * @x - @y * @y).abs() <= 1e-9
+  }
+
+  (@x * @x + @y * @y).sqrt()
+}
+
 pub fn Spot.dot(self, other: Spot) -> F64 { @x * other.x + @y * other.y }
 pub fn Spot.cross(self, other: Spot) -> F64 { @x * other.y - @y * other.x }
 

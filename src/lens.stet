@@ -203,5 +203,25 @@ spec fn has_too_little(surfaces: Surfaces, blank: Blank, spot: Spot) -> Bool {
 fn fine_spot(frame: Frame, at: Int, step: Int) -> Spot {
   require 0 <= at < frame.edge.size
 
+  // It's on the edge, this many hundredths of the way to the next spot.
+  spec next = frame.edge[if at + 1 < frame.edge.size { at + 1 } else { 0 }]
+  claim if 0 <= step <= 100 {
+    lies_between(result, frame.edge[at], next, F64(step) / 100.0)
+  }
+
   frame.edge[at].toward(frame.edge[(at + 1) % frame.edge.size], F64(step) / F64(fine_steps))
+}
+
+// To within a nanometer in x and in y. No spot is over 100 mm out on a blank.
+spec fn lies_between(place: Spot, start: Spot, end: Spot, part: F64) -> Bool {
+  opaque
+  if start.x.abs() <= 100.0
+      and start.y.abs() <= 100.0
+      and end.x.abs() <= 100.0
+      and end.y.abs() <= 100.0 {
+    (start.x * (1.0 - part) + end.x * part - place.x).abs() <= 1e-6
+      and (start.y * (1.0 - part) + end.y * part - place.y).abs() <= 1e-6
+  } else {
+    true
+  }
 }

@@ -86,6 +86,12 @@ pub fn Surfaces.sags_at(self, spot: Spot) -> Sags? {
     (@front * spot.radius()).abs() >= 1.0 or (@back_toward(spot) * spot.radius()).abs() >= 1.0
   }
 
+  // Each sag is that of its own surface, at the spot's distance from the pupil.
+  claim if result is some(found) and spot.radius() > 0.0 {
+    is_sag_of(found.front, @front, spot.radius())
+      and is_sag_of(found.back, @back_toward(spot), spot.radius())
+  }
+
   radius = spot.radius()
   if radius == 0.0 { return Sags { front: 0.0, back: 0.0 } }
 
@@ -104,16 +110,24 @@ pub fn Surfaces.steepness_at(self, spot: Spot) -> F64 { @back_toward(spot) * spo
 
 // This form of the sag formula also holds for a flat surface.
 fn sag(curvature: F64, radius: F64) -> F64? {
-  // A circle reaches as far out as its own radius, and the sag is that of its nearer half.
+  // A circle reaches as far out as its own radius.
   claim (result is none) == (curvature * radius >= 1.0 or curvature * radius <= -1.0)
-  claim if result is some(depth) and curvature.abs() <= 1.0 and 0.0 <= radius <= 100.0 {
-    (curvature * (radius * radius + depth * depth) - 2.0 * depth).abs() <= 1e-6
-      and depth.abs() <= radius + 1e-6
-  }
+  claim if result is some(depth) { is_sag_of(depth, curvature, radius) }
 
   slope = curvature * radius
   if slope.abs() >= 1.0 { return none }
   slope * radius / (1.0 + (1.0 - slope * slope).sqrt())
+}
+
+// Whether this depth lies on the nearer half of the circle, this far from its vertex.
+spec fn is_sag_of(depth: F64, curvature: F64, radius: F64) -> Bool {
+  opaque
+  if curvature.abs() <= 1.0 and 0.0 <= radius <= 100.0 {
+    (curvature * (radius * radius + depth * depth) - 2.0 * depth).abs() <= 1e-6
+      and depth.abs() <= radius + 1e-6
+  } else {
+    true
+  }
 }
 
 // The thickness parallel to the optical axis. It's rounded down, so that a lens is never taken for
