@@ -8,9 +8,21 @@ SPEC.md is a short brief. These are the answers that the program takes for now.
   thumb, so `--visible` changes it.
 - **May the back be convex?** No. A biconvex lens would often be thinnest for a plus prescription,
   but it isn't what gets dispensed, so that blank is turned down as too flat.
-- **May a lens be thickened to make its back concave?** No, by rule 5. That can cost a little in
-  rule 7: +8.25 on an 8.48 base at index 1.5, in a round frame 46.8 mm across, is turned down as too
-  flat, though a center about 0.15 mm thicker would do, and would beat a 12.00 base by 0.05 mm.
+- **May a lens be thickened to make its back concave?** No, by rule 5. That can lose a material, or
+  every lens. With the sample catalog and round frame, +8.00 -1.00 x 160 gets no lens with the pupil
+  at 2,1, though CR-8 would do with 0.01 mm more at the center, and is offered at 2.1,1. To allow it
+  takes a limit on the extra thickness, or on how convex a back may be.
+- **Should a material be judged by its thinnest blank, whatever that costs?** Yes, in the tables,
+  the verdicts and the picture. Only the best value looks at its other blanks. The alternative is to
+  show each material's cheapest blank that looks as thin.
+- **Does the best value have to look thinner than the cheapest?** No, it only has to look as thin as
+  the thinnest. So for +3.00 -1.00 x 40 in the sample rectangle, with the pupil at 3,2, it's
+  polycarbonate, whose verdict against CR-39 is "no visible difference" for 25.00 more. The
+  alternative is to advise the cheapest unless a visibly thinner lens is bought.
+- **Which toric surface does the lab cut?** It's taken to be a circle in each meridian, by the
+  sine-squared rule. A true torus differs between the principal meridians. In the sample rectangle,
+  the thickest edge of -8.00 -4.00 x 160 in CR-39 moves by 0.16 mm for the tire form and 0.33 mm for
+  the barrel form. On the samples, a thinnest edge could fall about 0.001 mm under its minimum.
 - **Is every base curve in the catalog acceptable?** Yes. Off-axis optics aren't judged.
 - **Is a blank always thick enough to grind the lens from?** Yes. The catalog doesn't give a blank's
   own thickness.
@@ -32,8 +44,6 @@ SPEC.md is a short brief. These are the answers that the program takes for now.
 ## Other rules
 - The optical center is on the pupil. There's no prism, tilt, wrap, bevel or aspheric surface.
 - Powers are back vertex powers, up to 40 D either way in each meridian. An axis of 0 is 180.
-- Each meridian of the back is a circle, by the sine-squared rule. Between the principal meridians,
-  a lab's true torus differs a little: by about 0.03 mm at 30 mm out, for -2.00 -2.00 on a 5.30 base.
 - Thickness is measured parallel to the optical axis.
 - The center is solved in steps of 0.01 mm, and leaves the edge 0.001 mm to spare. So a flat plate
   whose two minimums are both 2.00 mm is 2.01 mm thick.
@@ -49,6 +59,7 @@ SPEC.md is a short brief. These are the answers that the program takes for now.
 - Directions are from the pupil. If one meets the outline more than once, it shows the outer edge.
 - If several places tie for the thickest edge, the first in the outline's order is marked. An edge
   that varies by less than 0.01 mm has no mark.
+- The picture's cross section is drawn solid, even where it crosses a notch in the outline.
 - An outline may run either way and may be concave, but can't cross or touch itself. Its coordinates
   are within 1,000 mm of its origin, and the pupil has to be strictly inside it.
 - One bad row refuses the whole catalog. So does a repeated name, or a base curve whose sphere is no

@@ -24,7 +24,7 @@ The report begins:
       CR-39            CR-2     2.00           3.38           6.42   8.0 g   20.00
 
 It exits with 0, or with 1 if no blank can make the lens, 2 for a mistake in the input, and 3 if it
-can't write its output.
+can't write its output. A closed pipe ends it quietly, with 141.
 
 ## What to enter
 Lengths are in millimeters, to at most three places. Everything is seen facing the wearer: x is to
@@ -62,7 +62,7 @@ Proved, for every input on which the command finishes. That it never panics or h
 | Covering | A blank is turned down as too small exactly when, centered on the pupil, it misses a corner of the outline, and such a blank is never offered. One that covers the corners covers the sides too. | |
 | The curves | The front is the blank's, and each principal back curve gives its prescribed power at the lens's own center thickness, to a millionth of a diopter. | It's for rays near the axis, and centers up to 30 mm. |
 | Minimums | A lens has at least its blank's minimum center, and its computed edge has at least the minimum at every spot. No thinner center, in steps of 0.01 mm, would keep both with 0.001 mm of edge to spare. | The true edge between the spots is only tested. |
-| Computed thickness | A sag lies on its circle, and a thickness is what the two sags add to the center, rounded down to 0.001 mm. | It's for up to 100 mm from the pupil, on curves whose radius is at least 1 mm. Which curves apply at a spot, given the cylinder's axis, is only tested. |
+| Computed thickness | Each surface's sag at a spot lies on its circle, and a thickness is what the two sags add to the center, rounded down to 0.001 mm. | It's for up to 100 mm from the pupil, on curves whose radius is at least 1 mm. Which curve the back has at a spot, given the cylinder's axis, is only tested. |
 | Other refusals | A blank that covers the outline is turned down only if, at that least center, its back is found to be convex or a surface can't reach a spot or a place between two. Otherwise it makes the lens. Each blank that's turned down is listed with its reason, and no other is. | The test for a convex back is taken as written, and is only tested. So is that an offered lens's back reaches between the spots. A thicker center isn't tried (see NOTES.md). |
 | The thinnest | There's one offer for each material that can make the lens, in order of computed thickness and then of price. No blank makes a thinner lens than its material's offer, or an equally thin one for less. | That a full tie goes to the first in the catalog is only tested. |
 | The advice | "The cheapest of these" is the cheapest offer. "Best value" is the cheapest blank in the whole catalog whose lens isn't visibly thicker than the thinnest, and no blank makes a lens that's visibly thinner than it. A verdict is "visibly thinner" or "visibly thicker" exactly when the two thicknesses, rounded as they're shown, differ that way by at least `--visible`. | The verdicts compare only the offers, and not a material's thicker, cheaper blanks. |
