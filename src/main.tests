@@ -148,6 +148,45 @@ test "a premium blank doesn't hide its material's cheaper one from the best valu
   })
 }
 
+const rectangle: Str = embed "../examples/rectangle.csv"
+const sample_blanks: Str = embed "../examples/catalog.csv"
+const octagon = "x,y\n20,-16\n25,-10\n25,12\n21,16\n-21,16\n-25,12\n-25,-10\n-20,-16\n"
+
+fn expect_report(outline: Str, catalog: Str, options: Str, expected: Str) {
+  scenarios.run(main, autostart: false, files: [("f.csv", outline), ("c.csv", catalog)], () => {
+    expect run_command("--frame f.csv --catalog c.csv {options}")
+      == CommandResult { stdout: expected }
+  })
+}
+
+const sample_plus_report: Str = embed "../test/sample_plus.out"
+const sample_minus_report: Str = embed "../test/sample_minus.out"
+
+test "a costlier lens isn't advised if it looks like the cheapest" with scenarios {
+  options = "--sphere +3.00 --cylinder -1.00 --axis 40 --pupil 3,2"
+  expect_report(rectangle, sample_blanks, options, sample_plus_report)
+}
+
+test "a costlier lens is advised if it's visibly thinner" with scenarios {
+  options = "--sphere -4.00 --cylinder -1.25 --axis 20 --pupil 3,2"
+  expect_report(rectangle, sample_blanks, options, sample_minus_report)
+}
+
+const just_visible_report: Str = embed "../test/just_visible.out"
+const not_quite_visible_report: Str = embed "../test/not_quite_visible.out"
+
+test "0.50 mm is worth paying for, and 0.49 mm isn't" with scenarios {
+  (center, expected) = each(("1.50", just_visible_report), ("1.51", not_quite_visible_report))
+  plates = """
+    name,material,index,density,diameter,base_curve,min_center,min_edge,price
+    A,CR-39,1.498,1.32,70,0,2.0,1.0,20
+    B,Polycarbonate,1.586,1.20,70,0,{center},1.0,45
+    D,1.74 high index,1.735,1.47,70,0,1.1,1.0,210
+    C,1.67 high index,1.665,1.35,70,0,1.2,1.0,120
+    """
+  expect_report(octagon, plates, "--sphere 0 --pupil 3,2", expected)
+}
+
 test "if no blank will do, it says why and exits with 1" with scenarios {
   with_tool(() => {
     result = lens_for("--sphere -1", pupil: "20,0")
