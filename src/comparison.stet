@@ -186,6 +186,24 @@ pub proof fn no_cheaper_blank_looks_as_thin(
   }
 }
 
+// She's only advised to pay more than the least that she could for a lens that looks thinner.
+pub proof fn paying_more_always_shows(job: Job, blanks: [Blank], blank: Blank, visible: Visible) {
+  require blanks.has(blank)
+  claim if compare(job, blanks) returns comparison {
+    if cut(job, blank) is :made(lens) and comparison.has_none_cheaper(blank) {
+      if comparison.best_value(visible) returns found {
+        if found is some(best) and blank.price < best.blank.price {
+          looks_thinner(best.thickest, lens.thickest(), visible)
+        }
+      }
+    }
+  }
+}
+
+spec fn Comparison.has_none_cheaper(self, blank: Blank) -> Bool {
+  every other in @candidates { blank.price <= other.blank.price }
+}
+
 // It goes by the figures that are shown, so that a reader who subtracts them gets the same answer.
 pub fn thickness_saved(lens: Lens, other: Lens) -> Mm {
   claim result.units == shown_units(other.thickest()) - shown_units(lens.thickest())

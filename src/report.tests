@@ -129,13 +129,31 @@ fn check_heading(text: Str, lenses: [Printed]) {
   expect text.contains("\nThinnest lens  {thinnest.blank.material}, {figures} at its thickest\n")
 }
 
+fn Printed.looks_thinner_than(self, other: Printed, visible: Visible) -> Bool {
+  10 * (other.bulk() - @bulk()) >= visible.units
+}
+
+// Here and below, the lenses come thinnest first.
+fn cheapest_among(lenses: [Printed]) -> Printed { lenses.sorted_by(lens => lens.blank.price)[0] }
+
+fn best_value_among(lenses: [Printed], visible: Visible) -> Printed {
+  cheapest = cheapest_among(lenses)
+  as_thin = cheapest_among(lenses.filter(lens => not lenses[0].looks_thinner_than(lens, visible)))
+  if as_thin.looks_thinner_than(cheapest, visible) { as_thin } else { cheapest }
+}
+
 fn check_best_value(text: Str, lenses: [Printed], visible: Visible) {
-  as_thin = lenses.filter(lens => 10 * (lens.bulk() - lenses[0].bulk()) < visible.units)
-  best = as_thin.sorted_by(lens => lens.blank.price)[0]
+  best = best_value_among(lenses, visible)
+  thinner = lenses.filter(lens => lens.looks_thinner_than(best, visible))
+  ending: Text = if thinner.is_empty() {
+    "the cheapest that looks as thin"
+  } else {
+    "the cheapest; a visibly thinner lens costs {cheapest_among(thinner).blank.price}"
+  }
+
   figures = "{(F64(best.bulk()) / 100.0).to_fixed(2)} mm for {best.blank.price}"
-  expect text.contains(
-    "\nBest value     {best.blank.material}, from blank {best.blank.name}: {figures},"
-  )
+  expect text.lines()[3]
+    == "Best value     {best.blank.material}, from blank {best.blank.name}: {figures}, {ending}"
 }
 
 // Words such as "0.4 g lighter".
