@@ -15,10 +15,6 @@ SPEC.md is a short brief. These are the answers that the program takes for now.
 - **Should a material be judged by its thinnest blank, whatever that costs?** Yes, in the tables,
   the verdicts and the picture. Only the best value looks at its other blanks. The alternative is to
   show each material's cheapest blank that looks as thin.
-- **Does the best value have to look thinner than the cheapest?** No, it only has to look as thin as
-  the thinnest. So for +3.00 -1.00 x 40 in the sample rectangle, with the pupil at 3,2, it's
-  polycarbonate, whose verdict against CR-39 is "no visible difference" for 25.00 more. The
-  alternative is to advise the cheapest unless a visibly thinner lens is bought.
 - **Which toric surface does the lab cut?** It's taken to be a circle in each meridian, by the
   sine-squared rule. A true torus differs between the principal meridians. In the sample rectangle,
   the thickest edge of -8.00 -4.00 x 160 in CR-39 moves by 0.16 mm for the tire form and 0.33 mm for
@@ -40,6 +36,8 @@ SPEC.md is a short brief. These are the answers that the program takes for now.
 7. The lens that's called thinnest is the thinnest that the catalog can make, and so is the one
    that's shown for each material.
 8. No blank in the catalog costs less than the best value and looks as thin as the thinnest lens.
+9. I'm never advised to pay more than the cheapest lens costs, unless the lens is visibly thinner
+   than the cheapest.
 
 ## Other rules
 - The optical center is on the pupil. There's no prism, tilt, wrap, bevel or aspheric surface.
@@ -52,6 +50,10 @@ SPEC.md is a short brief. These are the answers that the program takes for now.
 - A blank is turned down if its back would be too steep to reach some part of the edge. Where the
   back is very steep, that's checked every 0.001 mm.
 - Of equally thin lenses, the cheaper is offered or ranked first, and then the first in the catalog.
+- The best value is the cheapest lens that looks as thin as the thinnest, if that's visibly thinner
+  than the cheapest lens. Otherwise it's the cheapest lens.
+- If any lens in the catalog is visibly thinner than the best value, its line gives the least price
+  of one. That lens may not be among those shown.
 - Of equally cheap lenses, the thinnest is "the cheapest of these" or the best value.
 - Materials are told apart by their exact names. The tables and the picture show and price each by
   its thinnest blank, even if a thicker one is cheaper. So the best value may not be among them.

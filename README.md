@@ -65,7 +65,7 @@ Proved, for every input on which the command finishes. That it never panics or h
 | Computed thickness | Each surface's sag at a spot lies on its circle, and a thickness is what the two sags add to the center, rounded down to 0.001 mm. | It's for up to 100 mm from the pupil, on curves whose radius is at least 1 mm. Which curve the back has at a spot, given the cylinder's axis, is only tested. |
 | Other refusals | A blank that covers the outline is turned down only if, at that least center, its back is found to be convex or a surface can't reach a spot or a place between two. Otherwise it makes the lens. Each blank that's turned down is listed with its reason, and no other is. | The test for a convex back is taken as written, and is only tested. So is that an offered lens's back reaches between the spots. A thicker center isn't tried (see NOTES.md). |
 | The thinnest | There's one offer for each material that can make the lens, in order of computed thickness and then of price. No blank makes a thinner lens than its material's offer, or an equally thin one for less. | That a full tie goes to the first in the catalog is only tested. |
-| The advice | "The cheapest of these" is the cheapest offer. "Best value" is the cheapest blank in the whole catalog whose lens isn't visibly thicker than the thinnest, and no blank makes a lens that's visibly thinner than it. A verdict is "visibly thinner" or "visibly thicker" exactly when the two thicknesses, rounded as they're shown, differ that way by at least `--visible`. | The verdicts compare only the offers, and not a material's thicker, cheaper blanks. |
+| The advice | "The cheapest of these" is the cheapest offer. "Best value" is the cheapest blank in the whole catalog whose lens isn't visibly thicker than the thinnest, if that's visibly thinner than the cheapest lens, and otherwise it's the cheapest lens. So paying more always shows, and no cheaper blank looks as thin as the thinnest. If any lens is visibly thinner than the best value, the least price of one is found. A verdict is "visibly thinner" or "visibly thicker" exactly when the two thicknesses, rounded as they're shown, differ that way by at least `--visible`. | The verdicts compare only the offers, and not a material's thicker, cheaper blanks. |
 
 No proof reaches the printed text or the picture. These are only tested:
 - **The report.** Its thicknesses, angles, curves and weights are read back and compared with a

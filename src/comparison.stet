@@ -128,30 +128,83 @@ pub spec fn looks_thinner(thickness: Mm, other: Mm, visible: Visible) -> Bool {
   shown_units(other) - shown_units(thickness) >= visible.units
 }
 
-// The cheapest blank whose lens nobody could tell from the thinnest. Paying more than this doesn't
-// show. It needn't be its material's offer, which may be a little thinner and cost far more.
+fn is_visibly_thinner(thickness: Mm, other: Mm, visible: Visible) -> Bool {
+  as_shown(other) - as_shown(thickness) >= visible
+}
+
+// Of equally cheap ones, it's the thinnest, and then the first.
+fn cheapest_of(candidates: [Candidate]) -> Candidate? {
+  candidates.min_by(candidate => (candidate.blank.price.units, candidate.thickest.units))
+}
+
+// It's cheaper, or costs the same and is no thicker.
+spec fn Candidate.costs_no_more(self, other: Candidate) -> Bool {
+  @blank.price < other.blank.price
+    or (@blank.price == other.blank.price and @thickest <= other.thickest)
+}
+
+spec fn Comparison.is_cheapest(self, chosen: Candidate) -> Bool {
+  every other in @candidates { chosen.costs_no_more(other) }
+}
+
+spec fn Comparison.looks_as_thin(self, candidate: Candidate, visible: Visible) -> Bool {
+  @offers.size > 0 and not looks_thinner(@offers[0].thickest(), candidate.thickest, visible)
+}
+
+spec fn Comparison.is_cheapest_as_thin(self, chosen: Candidate, visible: Visible) -> Bool {
+  @looks_as_thin(chosen, visible) and every other in @candidates {
+    if @looks_as_thin(other, visible) { chosen.costs_no_more(other) }
+  }
+}
+
+// The cheapest lens that nobody could tell from the thinnest, so long as it's visibly thinner than
+// the cheapest of all. Otherwise it's the cheapest of all.
 pub fn Comparison.best_value(self, visible: Visible) -> Candidate? {
   claim (result is none) == @offers.is_empty()
   claim if result is some(best) {
-    @candidates.has(best) and not looks_thinner(@offers[0].thickest(), best.thickest, visible)
+    @candidates.has(best) and (@is_cheapest(best) or @is_cheapest_as_thin(best, visible))
   }
 
   claim if result is some(best) {
-    every other in @candidates {
-      looks_thinner(@offers[0].thickest(), other.thickest, visible)
-        or best.blank.price < other.blank.price
-        or (best.blank.price == other.blank.price and best.thickest <= other.thickest)
+    every cheapest in @candidates, as_thin in @candidates {
+      if @is_cheapest(cheapest) and @is_cheapest_as_thin(as_thin, visible) {
+        if looks_thinner(as_thin.thickest, cheapest.thickest, visible) {
+          @is_cheapest_as_thin(best, visible)
+        } else {
+          @is_cheapest(best)
+        }
+      }
     }
   }
 
-  thinnest = as_shown((try @offers.first()).thickest())
-  @candidates
-    .filter(candidate => as_shown(candidate.thickest) - thinnest < visible)
-    .min_by(candidate => (candidate.blank.price.units, candidate.thickest.units))
+  thinnest = (try @offers.first()).thickest()
+  cheapest = try cheapest_of(@candidates)
+  as_thin = try cheapest_of(
+    @candidates.filter(other => not is_visibly_thinner(thinnest, other.thickest, visible))
+  )
+  if is_visibly_thinner(as_thin.thickest, cheapest.thickest, visible) { as_thin } else { cheapest }
 }
 
-// Whoever takes the best value misses nothing in the whole catalog that would look thinner.
-pub proof fn no_blank_beats_the_best_value(
+// The cheapest lens in the catalog that's visibly thinner than this one, if any is.
+pub fn Comparison.cheapest_thinner_than(self, lens: Candidate, visible: Visible) -> Candidate? {
+  claim if result is some(chosen) {
+    @candidates.has(chosen) and looks_thinner(chosen.thickest, lens.thickest, visible)
+  }
+
+  claim every other in @candidates {
+    if looks_thinner(other.thickest, lens.thickest, visible) {
+      result is some(chosen) and chosen.blank.price <= other.blank.price
+    }
+  }
+
+  cheapest_of(
+    @candidates.filter(other => is_visibly_thinner(other.thickest, lens.thickest, visible))
+  )
+}
+
+// Whoever takes the best value misses nothing in the whole catalog that would look thinner, unless
+// she's paying the least that she could.
+pub proof fn the_best_value_is_unbeaten_or_cheapest(
   job: Job,
   blanks: [Blank],
   blank: Blank,
@@ -161,7 +214,9 @@ pub proof fn no_blank_beats_the_best_value(
   claim if compare(job, blanks) returns comparison {
     if cut(job, blank) is :made(lens) {
       if comparison.best_value(visible) returns found {
-        found is some(best) and not looks_thinner(lens.thickest(), best.thickest, visible)
+        found is some(best)
+          and (comparison.is_cheapest(best)
+            or not looks_thinner(lens.thickest(), best.thickest, visible))
       }
     }
   }

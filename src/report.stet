@@ -41,7 +41,11 @@ fn heading(job: Job, comparison: Comparison, visible: Visible) -> Text {
 
   if comparison.best_value(visible) is some(best) {
     text += "Best value     {best.blank.material}, from blank {best.blank.name}: "
-    text += "{hundredths(best.thickest)} mm for {best.blank.price}, the cheapest that looks as thin\n"
+    text += "{hundredths(best.thickest)} mm for {best.blank.price}, "
+    text += match comparison.cheapest_thinner_than(best, visible) {
+      some(thinner) => "the cheapest; a visibly thinner lens costs {thinner.blank.price}\n"
+      none => "the cheapest that looks as thin\n"
+    }
   }
 
   text
