@@ -187,6 +187,46 @@ test "0.50 mm is worth paying for, and 0.49 mm isn't" with scenarios {
   expect_report(octagon, plates, "--sphere 0 --pupil 3,2", expected)
 }
 
+const hidden_cheapest_report: Str = embed "../test/hidden_cheapest.out"
+
+test "the cheapest lens is shown, though its material has a thinner one" with scenarios {
+  catalog = """
+    name,material,index,density,diameter,base_curve,min_center,min_edge,price
+    CR-A,CR-39,1.498,1.32,70,4.00,2.0,1.0,20
+    CR-B,CR-39,1.498,1.32,75,3.75,2.0,1.0,90
+    PC-A,Polycarbonate,1.586,1.20,72,4.00,1.8,1.0,45
+    """
+  expect_report(rectangle, catalog, "--sphere -1.00 --pupil 3,2", hidden_cheapest_report)
+}
+
+const hidden_best_value_report: Str = embed "../test/hidden_best_value.out"
+
+test "the cheapest lens and the best value can each add a row" with scenarios {
+  catalog = """
+    name,material,index,density,diameter,base_curve,min_center,min_edge,price
+    CR-2,CR-39,1.498,1.32,75,2.00,2.0,1.0,35
+    CR-6,CR-39,1.498,1.32,70,6.25,2.0,1.0,20
+    CR-4,CR-39,1.498,1.32,70,4.00,2.0,1.0,20
+    CR-S,CR-39,1.498,1.32,55,2.00,2.0,1.0,10
+    HI-1,1.67 high index,1.665,1.35,75,1.00,1.4,1.0,150
+    HI-3,1.67 high index,1.665,1.35,70,3.00,1.4,1.0,110
+    PC-2,Polycarbonate,1.586,1.20,72,2.00,1.5,1.0,45
+    """
+  options = "--sphere -5.00 --cylinder -1.00 --axis 20 --pupil -3,2 --eye left"
+  expect_report(octagon, catalog, options, hidden_best_value_report)
+}
+
+const one_material_report: Str = embed "../test/one_material.out"
+
+test "two lenses of one material get a verdict" with scenarios {
+  catalog = """
+    name,material,index,density,diameter,base_curve,min_center,min_edge,price
+    CR-A,CR-39,1.498,1.32,70,4.00,2.2,1.0,20
+    CR-B,CR-39,1.498,1.32,70,2.00,1.8,1.0,32.50
+    """
+  expect_report(octagon, catalog, "--sphere -3.00 --pupil 3,2 --visible 0.3", one_material_report)
+}
+
 test "if no blank will do, it says why and exits with 1" with scenarios {
   with_tool(() => {
     result = lens_for("--sphere -1", pupil: "20,0")
