@@ -259,6 +259,31 @@ spec fn Comparison.has_none_cheaper(self, blank: Blank) -> Bool {
   every other in @candidates { blank.price <= other.blank.price }
 }
 
+// She can show and order what she's told about: no blank makes a thinner lens than the first offer
+// or a cheaper one than the cheapest offer, and the best value is an offer too.
+pub proof fn what_is_advised_is_offered(job: Job, blanks: [Blank], blank: Blank, visible: Visible) {
+  require blanks.has(blank)
+  claim if compare(job, blanks) returns comparison {
+    if cut(job, blank) is :made(lens) {
+      comparison.offers.first() is some(thinnest) and is_no_worse(thinnest, lens)
+    }
+  }
+
+  claim if compare(job, blanks) returns comparison {
+    if cut(job, blank) is :made(lens) {
+      comparison.cheapest() is some(cheapest) and costs_no_more(cheapest, lens)
+    }
+  }
+
+  claim if compare(job, blanks) returns comparison {
+    if comparison.best_value(visible) returns found {
+      if found is some(best) {
+        any offer in comparison.offers { offer.blank == best.blank }
+      }
+    }
+  }
+}
+
 // It goes by the figures that are shown, so that a reader who subtracts them gets the same answer.
 pub fn thickness_saved(lens: Lens, other: Lens) -> Mm {
   claim result.units == shown_units(other.thickest()) - shown_units(lens.thickest())

@@ -118,7 +118,7 @@ fn Printed.bulk(self) -> Int {
 fn lenses_alone(job: Job, blanks: [Blank]) -> List<Printed> {
   comparisons = blanks.map(blank => compare(job, [blank]))
   comparisons
-    .sorted_by(alone => alone.offers.map(lens => lens.thickest()))
+    .sorted_by(alone => alone.offers.map(lens => (lens.thickest(), lens.blank.price)))
     .flat_map(alone => printed_lenses(report(job, alone, :right, 0.5), blanks))
 }
 
@@ -231,6 +231,22 @@ test "the advice follows from the printed figures and prices" (seed: u64) {
     check_best_value(text, every_lens, visible)
     check_verdicts(text, lenses, visible)
   }
+}
+
+test "the tables have each material's thinnest, the cheapest and the best value" (seed: u64) {
+  var rng = random.new(seed)
+  job = random_order(edit rng).job()
+  blanks = random_catalog(edit rng)
+  visible = Visible.units(rng.between(1, 2000))
+  every_lens = lenses_alone(job, blanks)
+  expected = every_lens.filter(lens => {
+    every_lens.first_where(other => other.blank.material == lens.blank.material) == lens
+      or lens == cheapest_among(every_lens)
+      or lens == best_value_among(every_lens, visible)
+  })
+
+  text = report(job, compare(job, blanks), :right, visible)
+  expect printed_lenses(text, blanks) == expected
 }
 
 test "the report lists each blank that's turned down, with its reason" (seed: u64) {
