@@ -15,13 +15,14 @@ pub type Comparison {
   pub readonly offers: List<Lens>,
   pub readonly candidates: List<Candidate>,
   pub readonly refused: List<Refused>,
+  pub readonly visible: Visible,
 }
   claim every i in 0..@offers.size, j in 0..i { is_no_worse(@offers[j], @offers[i]) }
   claim every offer in @offers {
     @candidates.has(Candidate { blank: offer.blank, thickest: offer.thickest() })
   }
 
-pub fn compare(job: Job, blanks: [Blank]) -> Comparison {
+pub fn compare(job: Job, blanks: [Blank], visible: Visible) -> Comparison {
   // Each offer is cut from a blank in the catalog, which covers the outline.
   claim every offer in result.offers {
     blanks.has(offer.blank) and job.frame.is_covered_by(offer.blank.diameter)
@@ -74,7 +75,7 @@ pub fn compare(job: Job, blanks: [Blank]) -> Comparison {
   }
 
   offers.sort_by(offer => rank(offer))
-  Comparison { offers, candidates, refused }
+  Comparison { offers, candidates, refused, visible }
 }
 
 spec fn has_rival(offers: [Lens], lens: Lens) -> Bool {
@@ -147,29 +148,29 @@ spec fn Comparison.is_cheapest(self, chosen: Candidate) -> Bool {
   every other in @candidates { chosen.costs_no_more(other) }
 }
 
-spec fn Comparison.looks_as_thin(self, candidate: Candidate, visible: Visible) -> Bool {
-  @offers.size > 0 and not looks_thinner(@offers[0].thickest(), candidate.thickest, visible)
+spec fn Comparison.looks_as_thin(self, candidate: Candidate) -> Bool {
+  @offers.size > 0 and not looks_thinner(@offers[0].thickest(), candidate.thickest, @visible)
 }
 
-spec fn Comparison.is_cheapest_as_thin(self, chosen: Candidate, visible: Visible) -> Bool {
-  @looks_as_thin(chosen, visible) and every other in @candidates {
-    if @looks_as_thin(other, visible) { chosen.costs_no_more(other) }
+spec fn Comparison.is_cheapest_as_thin(self, chosen: Candidate) -> Bool {
+  @looks_as_thin(chosen) and every other in @candidates {
+    if @looks_as_thin(other) { chosen.costs_no_more(other) }
   }
 }
 
 // The cheapest lens that nobody could tell from the thinnest, so long as it's visibly thinner than
 // the cheapest of all. Otherwise it's the cheapest of all.
-pub fn Comparison.best_value(self, visible: Visible) -> Candidate? {
+pub fn Comparison.best_value(self) -> Candidate? {
   claim (result is none) == @offers.is_empty()
   claim if result is some(best) {
-    @candidates.has(best) and (@is_cheapest(best) or @is_cheapest_as_thin(best, visible))
+    @candidates.has(best) and (@is_cheapest(best) or @is_cheapest_as_thin(best))
   }
 
   claim if result is some(best) {
     every cheapest in @candidates, as_thin in @candidates {
-      if @is_cheapest(cheapest) and @is_cheapest_as_thin(as_thin, visible) {
-        if looks_thinner(as_thin.thickest, cheapest.thickest, visible) {
-          @is_cheapest_as_thin(best, visible)
+      if @is_cheapest(cheapest) and @is_cheapest_as_thin(as_thin) {
+        if looks_thinner(as_thin.thickest, cheapest.thickest, @visible) {
+          @is_cheapest_as_thin(best)
         } else {
           @is_cheapest(best)
         }
@@ -180,25 +181,25 @@ pub fn Comparison.best_value(self, visible: Visible) -> Candidate? {
   thinnest = (try @offers.first()).thickest()
   cheapest = try cheapest_of(@candidates)
   as_thin = try cheapest_of(
-    @candidates.filter(other => not is_visibly_thinner(thinnest, other.thickest, visible))
+    @candidates.filter(other => not is_visibly_thinner(thinnest, other.thickest, @visible))
   )
-  if is_visibly_thinner(as_thin.thickest, cheapest.thickest, visible) { as_thin } else { cheapest }
+  if is_visibly_thinner(as_thin.thickest, cheapest.thickest, @visible) { as_thin } else { cheapest }
 }
 
 // The cheapest lens in the catalog that's visibly thinner than this one, if any is.
-pub fn Comparison.cheapest_thinner_than(self, lens: Candidate, visible: Visible) -> Candidate? {
+pub fn Comparison.cheapest_thinner_than(self, lens: Candidate) -> Candidate? {
   claim if result is some(chosen) {
-    @candidates.has(chosen) and looks_thinner(chosen.thickest, lens.thickest, visible)
+    @candidates.has(chosen) and looks_thinner(chosen.thickest, lens.thickest, @visible)
   }
 
   claim every other in @candidates {
-    if looks_thinner(other.thickest, lens.thickest, visible) {
+    if looks_thinner(other.thickest, lens.thickest, @visible) {
       result is some(chosen) and chosen.blank.price <= other.blank.price
     }
   }
 
   cheapest_of(
-    @candidates.filter(other => is_visibly_thinner(other.thickest, lens.thickest, visible))
+    @candidates.filter(other => is_visibly_thinner(other.thickest, lens.thickest, @visible))
   )
 }
 
@@ -211,9 +212,9 @@ pub proof fn the_best_value_is_unbeaten_or_cheapest(
   visible: Visible,
 ) {
   require blanks.has(blank)
-  claim if compare(job, blanks) returns comparison {
+  claim if compare(job, blanks, visible) returns comparison {
     if cut(job, blank) is :made(lens) {
-      if comparison.best_value(visible) returns found {
+      if comparison.best_value() returns found {
         found is some(best)
           and (comparison.is_cheapest(best)
             or not looks_thinner(lens.thickest(), best.thickest, visible))
@@ -230,9 +231,9 @@ pub proof fn no_cheaper_blank_looks_as_thin(
   visible: Visible,
 ) {
   require blanks.has(blank)
-  claim if compare(job, blanks) returns comparison {
+  claim if compare(job, blanks, visible) returns comparison {
     if cut(job, blank) is :made(lens) {
-      if comparison.best_value(visible) returns found {
+      if comparison.best_value() returns found {
         if found is some(best) and blank.price < best.blank.price {
           looks_thinner(comparison.offers[0].thickest(), lens.thickest(), visible)
         }
@@ -244,9 +245,9 @@ pub proof fn no_cheaper_blank_looks_as_thin(
 // She's only advised to pay more than the least that she could for a lens that looks thinner.
 pub proof fn paying_more_always_shows(job: Job, blanks: [Blank], blank: Blank, visible: Visible) {
   require blanks.has(blank)
-  claim if compare(job, blanks) returns comparison {
+  claim if compare(job, blanks, visible) returns comparison {
     if cut(job, blank) is :made(lens) and comparison.has_none_cheaper(blank) {
-      if comparison.best_value(visible) returns found {
+      if comparison.best_value() returns found {
         if found is some(best) and blank.price < best.blank.price {
           looks_thinner(best.thickest, lens.thickest(), visible)
         }
@@ -263,20 +264,20 @@ spec fn Comparison.has_none_cheaper(self, blank: Blank) -> Bool {
 // or a cheaper one than the cheapest offer, and the best value is an offer too.
 pub proof fn what_is_advised_is_offered(job: Job, blanks: [Blank], blank: Blank, visible: Visible) {
   require blanks.has(blank)
-  claim if compare(job, blanks) returns comparison {
+  claim if compare(job, blanks, visible) returns comparison {
     if cut(job, blank) is :made(lens) {
       comparison.offers.first() is some(thinnest) and is_no_worse(thinnest, lens)
     }
   }
 
-  claim if compare(job, blanks) returns comparison {
+  claim if compare(job, blanks, visible) returns comparison {
     if cut(job, blank) is :made(lens) {
       comparison.cheapest() is some(cheapest) and costs_no_more(cheapest, lens)
     }
   }
 
-  claim if compare(job, blanks) returns comparison {
-    if comparison.best_value(visible) returns found {
+  claim if compare(job, blanks, visible) returns comparison {
+    if comparison.best_value() returns found {
       if found is some(best) {
         any offer in comparison.offers { offer.blank == best.blank }
       }

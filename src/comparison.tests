@@ -6,7 +6,7 @@ fn blank(name: Str, material: Str, index: RefractiveIndex, price: Price) -> Blan
 }
 
 fn offered(sphere: Str, blanks: [Blank]) -> Text {
-  comparison = compare(Job { prescription: rx(sphere), frame: box_frame() }, blanks)
+  comparison = compare(Job { prescription: rx(sphere), frame: box_frame() }, blanks, 0.5)
   comparison.offers.map(offer => offer.blank.name).join(" ")
 }
 
@@ -32,7 +32,8 @@ test "a tie between materials goes to the blank that's first, wherever its mater
 
 test "a blank that's too small isn't offered, however thin it would be" {
   small = Blank { ..blank("small", "High", 1.74, 1), diameter: 55 }
-  comparison = compare(Job { prescription: rx("-6"), frame: box_frame() }, [small, plain_blank()])
+  job = Job { prescription: rx("-6"), frame: box_frame() }
+  comparison = compare(job, [small, plain_blank()], 0.5)
   expect comparison.offers.map(offer => offer.blank) == [plain_blank()]
   expect comparison.refused == [Refused { blank: small, reason: :too_small }]
   expect comparison.cheapest()?.blank == plain_blank()
@@ -52,10 +53,10 @@ test "a difference is visible from the threshold up, in either direction" {
 test "the best value is the cheapest that looks as thin as the thinnest" {
   // Their thickest edges are 7.44, 5.80 and 5.53 mm.
   blanks = [plain_blank(), blank("mid", "Mid", 1.69, 50), blank("high", "High", 1.74, 90)]
-  comparison = compare(Job { prescription: rx("-5"), frame: box_frame() }, blanks)
-  expect comparison.best_value(0.1)?.blank.name == "high"
-  expect comparison.best_value(0.5)?.blank.name == "mid"
-  expect comparison.best_value(2)?.blank.name == "plain"
+  job = Job { prescription: rx("-5"), frame: box_frame() }
+  expect compare(job, blanks, 0.1).best_value()?.blank.name == "high"
+  expect compare(job, blanks, 0.5).best_value()?.blank.name == "mid"
+  expect compare(job, blanks, 2).best_value()?.blank.name == "plain"
 }
 
 type Few = Int where 0 <= it <= 3
@@ -95,7 +96,7 @@ test "the offers are the first of each material, once every lens is ranked" (ent
     if not expected.any(kept => kept.material == lens.blank.material) { expected.push(lens.blank) }
   }
 
-  comparison = compare(job, blanks)
+  comparison = compare(job, blanks, 0.5)
   expect comparison.offers.map(offer => offer.blank) == expected
   expect comparison.refused == refused
 }

@@ -85,16 +85,14 @@ fn refuse_to_overwrite(output: Path, input: Path) {
 
 fn run(options: Options) {
   job = Job { prescription: read_prescription(options), frame: read_frame(options) }
-  comparison = compare(job, read_catalog(options))
+  comparison = compare(job, read_catalog(options), options.visible)
   if options.svg is some(file) {
     refuse_to_overwrite(file.path(), options.frame.path())
     refuse_to_overwrite(file.path(), options.catalog.path())
-    if picture(job, comparison, options.eye, options.visible) is some(svg) {
-      save_picture(file.path(), svg)
-    }
+    if picture(job, comparison, options.eye) is some(svg) { save_picture(file.path(), svg) }
   }
 
-  print(report(job, comparison, options.eye, options.visible))
+  print(report(job, comparison, options.eye))
   if comparison.offers.is_empty() { fail Failure.no_lens }
 }
 

@@ -21,7 +21,7 @@ const section_top = 372.0
 type Scale { bounds: Bounds, pixels_per_mm: F64, thickest_edge: Mm }
 
 // Returns none if there's no lens to draw.
-pub fn picture(job: Job, comparison: Comparison, eye: Eye, visible: Visible) -> Text? {
+pub fn picture(job: Job, comparison: Comparison, eye: Eye) -> Text? {
   cheapest = try comparison.cheapest()
   offers = comparison.offers[..]
   bounds = job.frame.bounds()
@@ -43,7 +43,7 @@ pub fn picture(job: Job, comparison: Comparison, eye: Eye, visible: Visible) -> 
     panels.push("""
       <g transform="translate({px(x)} {px(y)})">
       <rect x="8" y="8" width="{px(panel_width - 16.0)}" height="{px(panel_height - 16.0)}" rx="10" fill="#ffffff" stroke="#d5dbe1"/>
-      {title(lens, cheapest, job.frame, visible)}
+      {title(lens, cheapest, job.frame, comparison.visible)}
       {face(lens, job.frame, scale)}
       {side_view(sections[index], scale)}
       {caption(lens, job.frame, eye, panel_height - 42.0)}

@@ -6,7 +6,7 @@ import ./outline { Point }
 import ./prescription { Form, Power, Prescription }
 import ./samples { box_frame, frame_of, made, plain_blank, point_at, round_frame, rx }
 
-fn drawn(job: Job, blank: Blank) -> Text? { picture(job, compare(job, [blank]), :right, 0.5) }
+fn drawn(job: Job, blank: Blank) -> Text? { picture(job, compare(job, [blank], 0.5), :right) }
 
 test "the ring is on the thickest corner, with y upward" {
   // The outline is 264 by 198 pixels, centered on (200, 220). Its upper right corner is farthest.
@@ -84,7 +84,7 @@ test "each panel has its own material's words and figures" {
   }
 
   blanks = [plain_blank(), Blank { ..high, base_curve: 4, min_center: 1.5 }]
-  svg = picture(job, compare(job, blanks), :left, 0.5) else ""
+  svg = picture(job, compare(job, blanks, 0.5), :left) else ""
   panels = svg.split_text("<g ").list()[1..].map(panel => {
     elements(panel, "text").map(element => Text(words_in(element))).join(" | ")
   })
@@ -142,8 +142,8 @@ test "the panels fill rows of three, each with its own cross section, all to one
   job = Job { prescription: rx("-5"), frame: box_frame() }
   indexes: List<RefractiveIndex> = [1.5, 1.6, 1.7, 1.8]
   blanks = indexes.map(index => Blank { ..plain_blank(), material: "M{index}", index })
-  comparison = compare(job, blanks)
-  panels = (picture(job, comparison, :right, 0.5) else "").split_text("<g ").list()[1..]
+  comparison = compare(job, blanks, 0.5)
+  panels = (picture(job, comparison, :right) else "").split_text("<g ").list()[1..]
   expect panels.size == 4
   for index, lens in comparison.offers {
     panel = panels[index]

@@ -12,12 +12,12 @@ import ./wording {
   exactly, hundredths, thickness_change, verdict, weight, weight_change, where_thickest,
 }
 
-pub fn report(job: Job, comparison: Comparison, eye: Eye, visible: Visible) -> Text {
-  var sections: List<Text> = [heading(job, comparison, visible)]
+pub fn report(job: Job, comparison: Comparison, eye: Eye) -> Text {
+  var sections: List<Text> = [heading(job, comparison)]
   if comparison.cheapest() is some(cheapest) {
     sections.push(materials(job.frame, comparison.offers))
     if comparison.offers.size > 1 {
-      sections.push(verdicts(job.frame, comparison.offers, cheapest, visible))
+      sections.push(verdicts(job.frame, comparison.offers, cheapest, comparison.visible))
     }
 
     sections.push(sketch(comparison.offers[0], job.frame, eye))
@@ -30,7 +30,7 @@ pub fn report(job: Job, comparison: Comparison, eye: Eye, visible: Visible) -> T
   sections.join("\n")
 }
 
-fn heading(job: Job, comparison: Comparison, visible: Visible) -> Text {
+fn heading(job: Job, comparison: Comparison) -> Text {
   diameter = exactly(job.frame.least_diameter())
   var text = "Prescription   {job.prescription}\n"
   text += "Blank needed   {diameter} mm across, with the pupil at {job.frame.pupil}\n"
@@ -39,10 +39,10 @@ fn heading(job: Job, comparison: Comparison, visible: Visible) -> Text {
     text += "{hundredths(lens.thickest())} mm at its thickest\n"
   }
 
-  if comparison.best_value(visible) is some(best) {
+  if comparison.best_value() is some(best) {
     text += "Best value     {best.blank.material}, from blank {best.blank.name}: "
     text += "{hundredths(best.thickest)} mm for {best.blank.price}, "
-    text += match comparison.cheapest_thinner_than(best, visible) {
+    text += match comparison.cheapest_thinner_than(best) {
       some(thinner) => "the cheapest; a visibly thinner lens costs {thinner.blank.price}\n"
       none => "the cheapest that looks as thin\n"
     }

@@ -116,10 +116,10 @@ fn Printed.bulk(self) -> Int {
 
 // The lens that each blank makes, as a report on that blank alone gives it, thinnest first.
 fn lenses_alone(job: Job, blanks: [Blank]) -> List<Printed> {
-  comparisons = blanks.map(blank => compare(job, [blank]))
+  comparisons = blanks.map(blank => compare(job, [blank], 0.5))
   comparisons
     .sorted_by(alone => alone.offers.map(lens => (lens.thickest(), lens.blank.price)))
-    .flat_map(alone => printed_lenses(report(job, alone, :right, 0.5), blanks))
+    .flat_map(alone => printed_lenses(report(job, alone, :right), blanks))
 }
 
 fn check_heading(text: Str, lenses: [Printed]) {
@@ -204,7 +204,7 @@ test "the printed figures are the model's, for any prescription in a lopsided fr
   order = random_order(edit rng)
   blanks = random_catalog(edit rng)
   job = order.job()
-  text = report(job, compare(job, blanks), :right, 0.5)
+  text = report(job, compare(job, blanks, 0.5), :right)
   lenses = printed_lenses(text, blanks)
   if lenses.is_empty() { return }
 
@@ -218,15 +218,14 @@ test "the advice follows from the printed figures and prices" (seed: u64) {
   var rng = random.new(seed)
   job = random_order(edit rng).job()
   blanks = random_catalog(edit rng)
-  comparison = compare(job, blanks)
-  lenses = printed_lenses(report(job, comparison, :right, 0.5), blanks)
+  lenses = printed_lenses(report(job, compare(job, blanks, 0.5), :right), blanks)
   every_lens = lenses_alone(job, blanks)
 
   // These thresholds are right at each difference between two lenses, and just above it.
   gaps = every_lens.flat_map(lens => lenses.map(other => 10 * (lens.bulk() - other.bulk())))
   for units in Set.of(gaps.flat_map(gap => [gap, gap + 1]).filter(gap => gap > 0)) {
     visible = Visible.units(units)
-    text = report(job, comparison, :right, visible)
+    text = report(job, compare(job, blanks, visible), :right)
     check_heading(text, lenses)
     check_best_value(text, every_lens, visible)
     check_verdicts(text, lenses, visible)
@@ -245,7 +244,7 @@ test "the tables have each material's thinnest, the cheapest and the best value"
       or lens == best_value_among(every_lens, visible)
   })
 
-  text = report(job, compare(job, blanks), :right, visible)
+  text = report(job, compare(job, blanks, visible), :right)
   expect printed_lenses(text, blanks) == expected
 }
 
@@ -265,7 +264,7 @@ test "the report lists each blank that's turned down, with its reason" (seed: u6
     expected.push([blank.material, blank.name, why])
   }
 
-  text = report(job, compare(job, blanks), :right, 0.5)
+  text = report(job, compare(job, blanks, 0.5), :right)
   expect table_in(text, "Blanks that can't make this lens") == expected
 }
 
@@ -274,7 +273,7 @@ test "a plus lens is judged by its center, and a flat back has no radius" {
   job = Job { prescription: rx("+8.25"), frame: round_frame(10.0) }
   low = Blank { ..plain_blank(), base_curve: 8.48, min_center: 5.69 }
   high = Blank { ..low, name: "high", material: "High", index: 1.7, min_center: 5, price: 30 }
-  text = report(job, compare(job, [low, high]), :right, 0.5)
+  text = report(job, compare(job, [low, high], 0.5), :right)
   lenses = printed_lenses(text, [low, high])
   expect lenses.map(lens => lens.center) == [5.0, 5.69]
   expect lenses.all(lens => lens.thickest < lens.center)
