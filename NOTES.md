@@ -12,9 +12,6 @@ SPEC.md is a short brief. These are the answers that the program takes for now.
   every lens. With the sample catalog and round frame, +8.00 -1.00 x 160 gets no lens with the pupil
   at 2,1, though CR-8 would do with 0.01 mm more at the center, and is offered at 2.1,1. To allow it
   takes a limit on the extra thickness, or on how convex a back may be.
-- **Should a material be judged by its thinnest blank, whatever that costs?** Yes, in the tables,
-  the verdicts and the picture. Only the best value looks at its other blanks. The alternative is to
-  show each material's cheapest blank that looks as thin.
 - **Which toric surface does the lab cut?** It's taken to be a circle in each meridian, by the
   sine-squared rule. A true torus differs between the principal meridians. In the sample rectangle,
   the thickest edge of -8.00 -4.00 x 160 in CR-39 moves by 0.16 mm for the tire form and 0.33 mm for
@@ -33,11 +30,12 @@ SPEC.md is a short brief. These are the answers that the program takes for now.
 5. No lens is thicker than it has to be: with 0.01 mm less at the center, it would break rule 4,
    or leave under 0.001 mm of edge to spare.
 6. The lens has the power that I prescribed, in both meridians, at the thickness that's shown.
-7. The lens that's called thinnest is the thinnest that the catalog can make, and so is the one
+7. The lens that's called thinnest is the thinnest that the catalog can make, and so is the first
    that's shown for each material.
 8. No blank in the catalog costs less than the best value and looks as thin as the thinnest lens.
 9. I'm never advised to pay more than the cheapest lens costs, unless the lens is visibly thinner
    than the cheapest.
+10. The thinnest lens, the cheapest and the best value are always among the lenses shown.
 
 ## Other rules
 - The optical center is on the pupil. There's no prism, tilt, wrap, bevel or aspheric surface.
@@ -50,13 +48,18 @@ SPEC.md is a short brief. These are the answers that the program takes for now.
 - A blank is turned down if its back would be too steep to reach some part of the edge. Where the
   back is very steep, that's checked every 0.001 mm.
 - Of equally thin lenses, the cheaper is offered or ranked first, and then the first in the catalog.
+- The cheapest lens is the cheapest that any blank in the catalog can make.
 - The best value is the cheapest lens that looks as thin as the thinnest, if that's visibly thinner
   than the cheapest lens. Otherwise it's the cheapest lens.
 - If any lens in the catalog is visibly thinner than the best value, its line gives the least price
   of one. That lens may not be among those shown.
-- Of equally cheap lenses, the thinnest is "the cheapest of these" or the best value.
-- Materials are told apart by their exact names. The tables and the picture show and price each by
-  its thinnest blank, even if a thicker one is cheaper. So the best value may not be among them.
+- Of equally cheap lenses, the cheapest or the best value is the thinnest, and then the first in the
+  catalog.
+- The tables and the picture show each material's thinnest lens, the cheapest and the best value,
+  once each and thinnest first. Every lens but the cheapest gets a verdict against the cheapest.
+- Materials are told apart by their exact names. If one is shown more than once, the first table's
+  title says why, and its lenses are named with their blanks, as "CR-39 (CR-A)". The heading, the
+  first table and the refusals give the blank anyway, and keep the plain name.
 - Differences are taken between the figures as they're shown, to 0.01 mm and 0.1 g.
 - Directions are from the pupil. If one meets the outline more than once, it shows the outer edge.
 - If several places tie for the thickest edge, the first in the outline's order is marked. An edge

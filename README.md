@@ -3,6 +3,7 @@
 `lens` finds the thinnest lens for a prescription and a frame, and shows whether costlier material
 makes a visible difference. For each material it gives the back curves, the least center thickness,
 the weight and the edge thickness all the way around, and it draws where the thickest edge falls.
+It shows each material's thinnest lens, and also the cheapest lens and the best value in the catalog.
 
     stet release -o out/lens
     out/lens --sphere -4.00 --cylinder -1.25 --axis 20 --pupil 3,2 \
@@ -23,8 +24,13 @@ The report begins:
       Trivex           TX-2     1.50           2.80           5.63   5.5 g   70.00
       CR-39            CR-2     2.00           3.38           6.42   8.0 g   20.00
 
-It exits with 0, or with 1 if no blank can make the lens, 2 for a mistake in the input, and 3 if it
-can't write its output. A closed pipe ends it quietly, with 141.
+The best value is the cheapest lens that looks as thin as the thinnest, so long as it's visibly
+thinner than the cheapest of all. Otherwise it's the cheapest of all, as for +3.00 -1.00 x 40:
+
+    Best value     CR-39, from blank CR-4: 3.64 mm for 20.00, the cheapest; a visibly thinner lens costs 120.00
+
+`lens` exits with 0, or with 1 if no blank can make the lens, 2 for a mistake in the input, and 3 if
+it can't write its output. A closed pipe ends it quietly, with 141.
 
 ## What to enter
 Lengths are in millimeters, to at most three places. Everything is seen facing the wearer: x is to
@@ -38,7 +44,7 @@ the right, y is upward, and angles turn counterclockwise from the right.
 | `--catalog` | A CSV file of blanks, with the columns below. The sample's figures are only illustrations. |
 | `--eye` | `right` (the default) or `left`. It names the nasal and temporal sides, and mirrors nothing. |
 | `--visible` | The least difference in thickness that counts as visible, 0.5 by default. |
-| `--svg` | A file for a picture of each material's lens, from the front and in cross section. |
+| `--svg` | A file for a picture of each lens that's shown, from the front and in cross section. |
 
 | Column | Holds |
 |-|-|
@@ -64,13 +70,13 @@ Proved, for every input on which the command finishes. That it never panics or h
 | Minimums | A lens has at least its blank's minimum center, and its computed edge has at least the minimum at every spot. No thinner center, in steps of 0.01 mm, would keep both with 0.001 mm of edge to spare. | The true edge between the spots is only tested. |
 | Computed thickness | Each surface's sag at a spot lies on its circle, and a thickness is what the two sags add to the center, rounded down to 0.001 mm. | It's for up to 100 mm from the pupil, on curves whose radius is at least 1 mm. Which curve the back has at a spot, given the cylinder's axis, is only tested. |
 | Other refusals | A blank that covers the outline is turned down only if, at that least center, its back is found to be convex or a surface can't reach a spot or a place between two. Otherwise it makes the lens. Each blank that's turned down is listed with its reason, and no other is. | The test for a convex back is taken as written, and is only tested. So is that an offered lens's back reaches between the spots. A thicker center isn't tried (see NOTES.md). |
-| The thinnest | There's one offer for each material that can make the lens, in order of computed thickness and then of price. No blank makes a thinner lens than its material's offer, or an equally thin one for less. | That a full tie goes to the first in the catalog is only tested. |
-| The advice | "The cheapest of these" is the cheapest offer. "Best value" is the cheapest blank in the whole catalog whose lens isn't visibly thicker than the thinnest, if that's visibly thinner than the cheapest lens, and otherwise it's the cheapest lens. So paying more always shows, and no cheaper blank looks as thin as the thinnest. If any lens is visibly thinner than the best value, the least price of one is found. A verdict is "visibly thinner" or "visibly thicker" exactly when the two thicknesses, rounded as they're shown, differ that way by at least `--visible`. | The verdicts compare only the offers, and not a material's thicker, cheaper blanks. |
+| The lenses shown | They're each material's thinnest lens, the cheapest lens and the best value, and no others. Each comes once, in order of computed thickness and then of price. No blank makes a thinner lens than the first of its material, or an equally thin one for less. | That a full tie goes to the first in the catalog is only tested. |
+| The advice | "The cheapest of these" is the cheapest lens that any blank can make, and the thinnest at that price. "Best value" is the cheapest blank in the whole catalog whose lens isn't visibly thicker than the thinnest, if that's visibly thinner than the cheapest lens, and otherwise it's the cheapest lens. So paying more always shows, and no cheaper blank looks as thin as the thinnest. If any lens is visibly thinner than the best value, the least price of one is found. A verdict is "visibly thinner" or "visibly thicker" exactly when the two thicknesses, rounded as they're shown, differ that way by at least `--visible`. | That the verdicts are given against the cheapest lens is only tested, and so is a full tie. |
 
 No proof reaches the printed text or the picture. These are only tested:
 - **The report.** Its thicknesses, angles, curves and weights are read back and compared with a
   textbook model, for generated prescriptions in lopsided frames. Its advice is worked out again from
-  its own figures. Two whole reports are compared exactly.
+  its own figures. Nine whole reports are compared exactly.
 - **The optics.** Rays are traced through the curves. Thicknesses and refusals are compared with the
   model, at 2,000 places on each side, and with cases worked by hand.
 - **The drawings,** and reading the options and files.

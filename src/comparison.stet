@@ -1,4 +1,4 @@
-// Tries every blank in the catalog, and keeps the thinnest lens of each material.
+// Tries every blank in the catalog, and chooses the lenses to show and to advise.
 import ./catalog { Blank }
 import ./lens { Job, Lens, Refusal, cut }
 import ./millimeters { Mm, as_shown, shown_units }
@@ -9,8 +9,8 @@ pub data Refused { blank: Blank, reason: Refusal }
 // which is too large to keep for every blank.
 pub data Candidate { blank: Blank, thickest: Mm } where thickest > 0
 
-// `offers` has one lens for each material that can make one, thinnest first. The other two lists
-// divide the whole catalog between them, in its order.
+// `offers` are the lenses that are shown, thinnest first: each material's thinnest, the cheapest
+// and the best value. The other two lists divide the whole catalog between them, in its order.
 pub type Comparison {
   pub readonly offers: List<Lens>,
   pub readonly candidates: List<Candidate>,
@@ -21,8 +21,23 @@ pub type Comparison {
   claim every offer in @offers {
     @candidates.has(Candidate { blank: offer.blank, thickest: offer.thickest() })
   }
+  claim every entry in @candidates { @offers.size > 0 and @offers[0].thickest() <= entry.thickest }
+  claim if best_value_of(@candidates, @visible) is some(best) { best.is_among(@offers) }
+  claim are_lenses_of(@offers, shortlist(@candidates, @visible))
+
+spec fn Candidate.is_among(self, offers: [Lens]) -> Bool {
+  any offer in offers { offer.blank == @blank and offer.thickest() == @thickest }
+}
+
+spec fn are_lenses_of(offers: [Lens], chosen: [Candidate]) -> Bool {
+  offers.size == chosen.size and every at, entry in chosen {
+    offers[at].blank == entry.blank and offers[at].thickest() == entry.thickest
+  }
+}
 
 pub fn compare(job: Job, blanks: [Blank], visible: Visible) -> Comparison {
+  claim result.visible == visible
+
   // Each offer is cut from a blank in the catalog, which covers the outline.
   claim every offer in result.offers {
     blanks.has(offer.blank) and job.frame.is_covered_by(offer.blank.diameter)
@@ -32,7 +47,7 @@ pub fn compare(job: Job, blanks: [Blank], visible: Visible) -> Comparison {
     cut(job, offer.blank) is :made(lens) and identical(lens, offer)
   }
 
-  // No blank makes a better lens than its material's offer, or than the first offer.
+  // No blank makes a better lens than its material's first offer.
   claim every blank in blanks {
     if cut(job, blank) is :made(lens) { has_rival(result.offers, lens) }
   }
@@ -40,7 +55,7 @@ pub fn compare(job: Job, blanks: [Blank], visible: Visible) -> Comparison {
   // Each blank that can make the lens is a candidate, and no other is.
   claim every blank in blanks {
     if cut(job, blank) is :made(lens) {
-      result.candidates.has(Candidate { blank, thickest: lens.thickest() })
+      lens.blank == blank and result.candidates.has(Candidate { blank, thickest: lens.thickest() })
     }
   }
 
@@ -59,23 +74,49 @@ pub fn compare(job: Job, blanks: [Blank], visible: Visible) -> Comparison {
     blanks.has(entry.blank) and cut(job, entry.blank) is :refused(reason) and reason == entry.reason
   }
 
-  claim every material: Text {
-    result.offers.count(offer => offer.blank.material == material) <= 1
-  }
-
-  var offers = List<Lens>(), candidates = List<Candidate>(), refused = List<Refused>()
+  var candidates = List<Candidate>(), refused = List<Refused>()
   for blank in blanks {
     match cut(job, blank) {
-      :made(lens) => {
-        candidates.push(Candidate { blank, thickest: lens.thickest() })
-        keep_if_best(edit offers, lens)
-      }
+      :made(lens) => candidates.push(Candidate { blank, thickest: lens.thickest() })
       :refused(reason) => refused.push(Refused { blank, reason })
     }
   }
 
-  offers.sort_by(offer => rank(offer))
+  chosen = shortlist(candidates, visible)
+  offers = cut_again(job, chosen)
+  prove are_lenses_of(offers, chosen)
+  prove every entry in chosen { entry.is_among(offers) }
+  prove every entry in candidates {
+    any offer in offers {
+      offer.blank.material == entry.blank.material
+        and Candidate { blank: offer.blank, thickest: offer.thickest() }.is_no_worse(entry)
+    }
+  }
+
+  prove every blank in blanks {
+    if cut(job, blank) is :made(lens) {
+      lens.blank == blank and candidates.has(Candidate { blank, thickest: lens.thickest() })
+    }
+  }
+
   Comparison { offers, candidates, refused, visible }
+}
+
+fn cut_again(job: Job, chosen: [Candidate]) -> List<Lens> {
+  claim result.size == chosen.size
+  claim every at, offer in result {
+    offer.blank == chosen[at].blank
+      and cut(job, offer.blank) is :made(lens)
+      and identical(lens, offer)
+  }
+
+  var lenses = List<Lens>()
+  for candidate in chosen {
+    :made(lens) = cut(job, candidate.blank) else panic("a candidate makes the lens")
+    lenses.push(lens)
+  }
+
+  lenses
 }
 
 spec fn has_rival(offers: [Lens], lens: Lens) -> Bool {
@@ -89,24 +130,68 @@ spec fn is_no_worse(lens: Lens, other: Lens) -> Bool {
     or (lens.thickest() == other.thickest() and lens.blank.price <= other.blank.price)
 }
 
-// Of two equally thin lenses, the cheaper is better.
-fn rank(lens: Lens) -> (Int, Int) { (lens.thickest().units, lens.blank.price.units) }
-
-// The offers stay in the catalog's order, which the sort keeps for those that tie.
-fn keep_if_best(edit offers: List<Lens>, take lens: Lens) {
-  if offers.find_where(offer => offer.blank.material == lens.blank.material) is some(index) {
-    if rank(offers[index]) <= rank(lens) { return }
-    offers.remove(index)
+// Each material's thinnest, the cheapest and the best value, thinnest first.
+fn shortlist(candidates: [Candidate], visible: Visible) -> List<Candidate> {
+  claim every entry in result { candidates.has(entry) }
+  claim every entry in candidates { entry.has_rival_in(result) }
+  claim if cheapest_of(candidates) is some(cheapest) { result.has(cheapest) }
+  claim if best_value_of(candidates, visible) is some(best) { result.has(best) }
+  claim every i in 0..result.size, j in 0..i {
+    result[j] != result[i] and result[j].is_no_worse(result[i])
   }
 
-  offers.push(lens)
+  // Only those two can follow another of their material.
+  claim every i in 0..result.size, j in 0..i {
+    if result[j].blank.material == result[i].blank.material {
+      result[i] == cheapest_of(candidates) or result[i] == best_value_of(candidates, visible)
+    }
+  }
+
+  cheapest = cheapest_of(candidates)
+  best = best_value_of(candidates, visible)
+  ranked = candidates.sorted_by(candidate => candidate.rank())
+  prove every i in 0..ranked.size, j in 0..i { ranked[j].is_no_worse(ranked[i]) }
+  prove every entry in candidates { ranked.has(entry) }
+  var chosen = List<Candidate>()
+  for at, entry in ranked {
+    invariant every kept in chosen, i in at..ranked.size { kept.is_no_worse(ranked[i]) }
+    invariant every i in 0..at { ranked[i].has_rival_in(chosen) }
+    invariant every i in 0..at {
+      if ranked[i] == cheapest or ranked[i] == best { chosen.has(ranked[i]) }
+    }
+
+    is_thinnest = not chosen.any(kept => kept.blank.material == entry.blank.material)
+    if (is_thinnest or entry == cheapest or entry == best) and not chosen.has(entry) {
+      chosen.push(entry)
+    }
+  }
+
+  chosen
 }
 
-// The offer that the costlier ones are judged against. Of equally cheap ones, it's the thinnest.
+// Of two equally thin lenses, the cheaper is better. A sort leaves a full tie in the catalog's
+// order.
+fn Candidate.rank(self) -> (Int, Int) { (@thickest.units, @blank.price.units) }
+
+spec fn Candidate.has_rival_in(self, chosen: [Candidate]) -> Bool {
+  any kept in chosen {
+    kept.blank.material == @blank.material and kept.is_no_worse(self)
+  }
+}
+
+spec fn Candidate.is_no_worse(self, other: Candidate) -> Bool {
+  @thickest < other.thickest or (@thickest == other.thickest and @blank.price <= other.blank.price)
+}
+
+// The cheapest lens in the catalog, which the other offers are judged against.
 pub fn Comparison.cheapest(self) -> read Lens? {
   claim (result is none) == @offers.is_empty()
   claim if result is some(chosen) {
     @has_offer(chosen) and every offer in @offers { costs_no_more(chosen, offer) }
+  }
+
+  claim if result is some(chosen) {
+    is_cheapest(Candidate { blank: chosen.blank, thickest: chosen.thickest() }, @candidates)
   }
 
   @offers.min_by(offer => offer.blank.price)
@@ -135,6 +220,9 @@ fn is_visibly_thinner(thickness: Mm, other: Mm, visible: Visible) -> Bool {
 
 // Of equally cheap ones, it's the thinnest, and then the first.
 fn cheapest_of(candidates: [Candidate]) -> Candidate? {
+  claim (result is none) == candidates.is_empty()
+  claim if result is some(chosen) { candidates.has(chosen) and is_cheapest(chosen, candidates) }
+
   candidates.min_by(candidate => (candidate.blank.price.units, candidate.thickest.units))
 }
 
@@ -144,46 +232,62 @@ spec fn Candidate.costs_no_more(self, other: Candidate) -> Bool {
     or (@blank.price == other.blank.price and @thickest <= other.thickest)
 }
 
-spec fn Comparison.is_cheapest(self, chosen: Candidate) -> Bool {
-  every other in @candidates { chosen.costs_no_more(other) }
+spec fn is_cheapest(chosen: Candidate, candidates: [Candidate]) -> Bool {
+  every other in candidates { chosen.costs_no_more(other) }
 }
 
-spec fn Comparison.looks_as_thin(self, candidate: Candidate) -> Bool {
-  @offers.size > 0 and not looks_thinner(@offers[0].thickest(), candidate.thickest, @visible)
+spec fn looks_as_thin(chosen: Candidate, candidates: [Candidate], visible: Visible) -> Bool {
+  every other in candidates { not looks_thinner(other.thickest, chosen.thickest, visible) }
 }
 
-spec fn Comparison.is_cheapest_as_thin(self, chosen: Candidate) -> Bool {
-  @looks_as_thin(chosen) and every other in @candidates {
-    if @looks_as_thin(other) { chosen.costs_no_more(other) }
+spec fn is_cheapest_as_thin(chosen: Candidate, candidates: [Candidate], visible: Visible) -> Bool {
+  looks_as_thin(chosen, candidates, visible) and every other in candidates {
+    if looks_as_thin(other, candidates, visible) { chosen.costs_no_more(other) }
   }
 }
 
 // The cheapest lens that nobody could tell from the thinnest, so long as it's visibly thinner than
 // the cheapest of all. Otherwise it's the cheapest of all.
-pub fn Comparison.best_value(self) -> Candidate? {
-  claim (result is none) == @offers.is_empty()
+fn best_value_of(candidates: [Candidate], visible: Visible) -> Candidate? {
+  claim (result is none) == candidates.is_empty()
   claim if result is some(best) {
-    @candidates.has(best) and (@is_cheapest(best) or @is_cheapest_as_thin(best))
+    candidates.has(best)
+      and (is_cheapest(best, candidates) or is_cheapest_as_thin(best, candidates, visible))
   }
 
   claim if result is some(best) {
-    every cheapest in @candidates, as_thin in @candidates {
-      if @is_cheapest(cheapest) and @is_cheapest_as_thin(as_thin) {
-        if looks_thinner(as_thin.thickest, cheapest.thickest, @visible) {
-          @is_cheapest_as_thin(best)
+    every cheapest in candidates, as_thin in candidates {
+      if is_cheapest(cheapest, candidates) and is_cheapest_as_thin(as_thin, candidates, visible) {
+        if looks_thinner(as_thin.thickest, cheapest.thickest, visible) {
+          is_cheapest_as_thin(best, candidates, visible)
         } else {
-          @is_cheapest(best)
+          is_cheapest(best, candidates)
         }
       }
     }
   }
 
-  thinnest = (try @offers.first()).thickest()
-  cheapest = try cheapest_of(@candidates)
+  thinnest = (try candidates.min_by(candidate => candidate.thickest)).thickest
+  cheapest = try cheapest_of(candidates)
   as_thin = try cheapest_of(
-    @candidates.filter(other => not is_visibly_thinner(thinnest, other.thickest, @visible))
+    candidates.filter(other => not is_visibly_thinner(thinnest, other.thickest, visible))
   )
-  if is_visibly_thinner(as_thin.thickest, cheapest.thickest, @visible) { as_thin } else { cheapest }
+  prove is_cheapest(cheapest, candidates)
+  prove candidates.has(as_thin) and candidates.has(cheapest)
+  prove is_cheapest_as_thin(as_thin, candidates, visible)
+  if is_visibly_thinner(as_thin.thickest, cheapest.thickest, visible) { as_thin } else { cheapest }
+}
+
+pub fn Comparison.best_value(self) -> Candidate? {
+  claim if result is some(best) {
+    every other in @candidates {
+      if other.blank.price < best.blank.price {
+        looks_thinner(@offers[0].thickest(), other.thickest, @visible)
+      }
+    }
+  }
+
+  best_value_of(@candidates, @visible)
 }
 
 // The cheapest lens in the catalog that's visibly thinner than this one, if any is.
@@ -216,7 +320,7 @@ pub proof fn the_best_value_is_unbeaten_or_cheapest(
     if cut(job, blank) is :made(lens) {
       if comparison.best_value() returns found {
         found is some(best)
-          and (comparison.is_cheapest(best)
+          and (is_cheapest(best, comparison.candidates)
             or not looks_thinner(lens.thickest(), best.thickest, visible))
       }
     }
@@ -272,7 +376,9 @@ pub proof fn what_is_advised_is_offered(job: Job, blanks: [Blank], blank: Blank,
 
   claim if compare(job, blanks, visible) returns comparison {
     if cut(job, blank) is :made(lens) {
-      comparison.cheapest() is some(cheapest) and costs_no_more(cheapest, lens)
+      if comparison.cheapest() returns found {
+        found is some(cheapest) and costs_no_more(cheapest, lens)
+      }
     }
   }
 

@@ -10,14 +10,14 @@ fn offered(sphere: Str, blanks: [Blank]) -> Text {
   comparison.offers.map(offer => offer.blank.name).join(" ")
 }
 
-test "each material offers its thinnest blank, and the thinnest material comes first" {
+test "each material's thinnest blank is offered, with the cheapest, and the thinnest comes first" {
   blanks = [
     blank("steep", "Low", 1.5, 10),
     Blank { ..blank("flat", "Low", 1.5, 12), base_curve: 1 },
     blank("high", "High", 1.74, 90),
   ]
-  expect offered("-6", blanks) == "high flat"
-  expect offered("-6", blanks.reversed()) == "high flat"
+  expect offered("-6", blanks) == "high flat steep"
+  expect offered("-6", blanks.reversed()) == "high flat steep"
 }
 
 test "a tie goes to the cheaper blank, and then to the first" {
@@ -28,6 +28,13 @@ test "a tie goes to the cheaper blank, and then to the first" {
 test "a tie between materials goes to the blank that's first, wherever its material began" {
   steep = Blank { ..blank("steep", "A", 1.5, 20), base_curve: 6 }
   expect offered("-4", [steep, blank("b", "B", 1.5, 20), blank("a", "A", 1.5, 20)]) == "b a"
+}
+
+test "of two cheapest lenses that tie, the first in the catalog is offered, and comes first" {
+  thin = blank("thin", "A", 1.74, 90)
+  (a, b) = (blank("a", "A", 1.5, 20), blank("b", "B", 1.5, 20))
+  expect offered("-4", [thin, a, b]) == "thin a b"
+  expect offered("-4", [thin, b, a]) == "thin b"
 }
 
 test "a blank that's too small isn't offered, however thin it would be" {
@@ -80,7 +87,12 @@ fn catalog_of(entries: [Entry]) -> List<Blank> {
 
 fn toric_job() -> Job { Job { prescription: rx("+1", "-5", 30), frame: box_frame() } }
 
-test "the offers are the first of each material, once every lens is ranked" (entries: Entries) {
+type Threshold = Mm where 0.001 <= it <= 2
+
+test "the offers and the advice follow from ranking every lens" (
+  entries: Entries,
+  visible: Threshold,
+) {
   job = toric_job()
   blanks = catalog_of(entries)
   var lenses = List<Lens>(), refused = List<Refused>()
@@ -91,12 +103,23 @@ test "the offers are the first of each material, once every lens is ranked" (ent
     }
   }
 
+  comparison = compare(job, blanks, visible)
+  expect comparison.refused == refused
+
+  ranked = lenses.sorted_by(lens => (lens.thickest(), lens.blank.price))
+  by_price = ranked.sorted_by(lens => lens.blank.price)
+  cheapest = by_price.first()?.blank
+  as_thin = by_price.first_where(lens => thickness_saved(ranked[0], lens) < visible)
+  is_worth_it = as_thin is some(lens) and thickness_saved(lens, by_price[0]) >= visible
+  best = if is_worth_it { as_thin?.blank } else { cheapest }
+  expect comparison.cheapest()?.blank == cheapest
+  expect comparison.best_value()?.blank == best
+
   var expected = List<Blank>()
-  for lens in lenses.sorted_by(ranked => (ranked.thickest(), ranked.blank.price)) {
-    if not expected.any(kept => kept.material == lens.blank.material) { expected.push(lens.blank) }
+  for listed in ranked.map(lens => lens.blank) {
+    is_thinnest = not expected.any(kept => kept.material == listed.material)
+    if is_thinnest or listed == cheapest or listed == best { expected.push(listed) }
   }
 
-  comparison = compare(job, blanks, 0.5)
   expect comparison.offers.map(offer => offer.blank) == expected
-  expect comparison.refused == refused
 }

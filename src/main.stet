@@ -25,7 +25,7 @@ data Options {
   catalog: cli.File,
   eye: Eye = :right,       // which eye it is, to name the nasal and temporal sides
   visible: Visible = 0.5,  // the least difference in thickness that counts as visible
-  svg: cli.File?,          // also save a picture of each material's lens
+  svg: cli.File?,          // also save a picture of each lens that's shown
 }
 
 Options is cli.Cli {

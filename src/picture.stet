@@ -1,4 +1,4 @@
-// An SVG picture to show the patient: each material's lens from the front and in cross section.
+// An SVG picture to show the patient: each offered lens from the front and in cross section.
 import markup
 import ./comparison { Comparison, Visible }
 import ./eye { Eye }
@@ -6,7 +6,9 @@ import ./frame { Bounds, Frame, Spot }
 import ./lens { Job, Lens }
 import ./measures { edge_toward, thickest_edge }
 import ./millimeters { Mm }
-import ./wording { has_even_edge, hundredths, thickness_change, verdict, weight, where_thickest }
+import ./wording {
+  has_even_edge, hundredths, lens_name, thickness_change, verdict, weight, where_thickest,
+}
 
 // Sizes are in pixels.
 const columns = 3
@@ -43,7 +45,7 @@ pub fn picture(job: Job, comparison: Comparison, eye: Eye) -> Text? {
     panels.push("""
       <g transform="translate({px(x)} {px(y)})">
       <rect x="8" y="8" width="{px(panel_width - 16.0)}" height="{px(panel_height - 16.0)}" rx="10" fill="#ffffff" stroke="#d5dbe1"/>
-      {title(lens, cheapest, job.frame, comparison.visible)}
+      {title(lens, lens_name(lens, offers), cheapest, job.frame, comparison.visible)}
       {face(lens, job.frame, scale)}
       {side_view(sections[index], scale)}
       {caption(lens, job.frame, eye, panel_height - 42.0)}
@@ -68,15 +70,15 @@ pub fn picture(job: Job, comparison: Comparison, eye: Eye) -> Text? {
 
 fn px(length: F64) -> Text { length.to_fixed(1) }
 
-fn title(lens: Lens, cheapest: Lens, frame: Frame, visible: Visible) -> Html {
-  judgment: Text = if lens.blank.material == cheapest.blank.material {
+fn title(lens: Lens, name: Str, cheapest: Lens, frame: Frame, visible: Visible) -> Html {
+  judgment: Text = if lens.blank == cheapest.blank {
     "The cheapest of these"
   } else {
     "{thickness_change(lens, cheapest)}: {verdict(lens, cheapest, visible)}"
   }
 
   """
-    <text x="200" y="34" font-size="17" font-weight="bold">{lens.blank.material}</text>
+    <text x="200" y="34" font-size="17" font-weight="bold">{name}</text>
     <text x="200" y="54">{weight(lens, frame).text()} g, price {lens.blank.price.text()}</text>
     <text x="200" y="72">{judgment}</text>
     """

@@ -100,6 +100,31 @@ test "each panel has its own material's words and figures" {
   ]
 }
 
+test "panels of one material name their blanks, and only one is the cheapest" {
+  // These are flat plates, each as thick as its minimum center.
+  plate = Blank { ..plain_blank(), base_curve: 0 }
+  blanks = [
+    plate,
+    Blank { ..plate, name: "value", min_center: 1.3, price: 40 },
+    Blank { ..plate, name: "unshown", min_center: 1.2, price: 60 },
+    Blank { ..plate, name: "thin", min_center: 1.1, price: 90 },
+    Blank { ..plate, name: "other", material: "Other", min_center: 2.1 },
+  ]
+  job = Job { prescription: rx("0"), frame: box_frame() }
+  svg = picture(job, compare(job, blanks, 0.5), :right) else ""
+  titles = svg.split_text("<g ").list()[1..].map(panel => {
+    lines = elements(panel, "text")
+    "{words_in(lines[0])} | {words_in(lines[2])}"
+  })
+
+  expect titles == [
+    "Plain (thin) | 0.90 mm thinner: visibly thinner",
+    "Plain (value) | 0.70 mm thinner: visibly thinner",
+    "Plain (plain) | The cheapest of these",
+    "Other | 0.10 mm thicker: no visible difference",
+  ]
+}
+
 test "each label is beside its edge, and the rim is as wide as the edge is thick" {
   order = lopsided_order()
   svg = drawn(order.job(), plain_blank()) else ""

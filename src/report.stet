@@ -9,7 +9,8 @@ import ./measures { edge_toward, thickest_edge, thinnest_edge }
 import ./prescription { across }
 import ./sketch { sketch }
 import ./wording {
-  exactly, hundredths, thickness_change, verdict, weight, weight_change, where_thickest,
+  exactly, hundredths, lens_name, shares_material, thickness_change, verdict, weight, weight_change,
+  where_thickest,
 }
 
 pub fn report(job: Job, comparison: Comparison, eye: Eye) -> Text {
@@ -20,7 +21,8 @@ pub fn report(job: Job, comparison: Comparison, eye: Eye) -> Text {
       sections.push(verdicts(job.frame, comparison.offers, cheapest, comparison.visible))
     }
 
-    sections.push(sketch(comparison.offers[0], job.frame, eye))
+    thinnest = comparison.offers[0]
+    sections.push(sketch(thinnest, lens_name(thinnest, comparison.offers), job.frame, eye))
     sections.push(thickest_edges(job.frame, comparison.offers, eye))
     sections.push(edges(job.frame, comparison.offers, eye))
     sections.push(curves(job, comparison.offers))
@@ -77,15 +79,17 @@ fn materials(frame: Frame, offers: [Lens]) -> Text {
     ])
   }
 
-  section("The thinnest lens in each material (mm)", rows, 2)
+  has_extras = offers.any(lens => shares_material(lens, offers))
+  extras = if has_extras { ", with the cheapest and the best value" } else { "" }
+  section("The thinnest lens in each material{extras} (mm)", rows, 2)
 }
 
 fn verdicts(frame: Frame, offers: [Lens], cheapest: Lens, visible: Visible) -> Text {
   var rows = List<List<Text>>()
   for lens in offers {
-    if lens.blank.material == cheapest.blank.material { continue }
+    if lens.blank == cheapest.blank { continue }
     rows.push([
-      lens.blank.material,
+      lens_name(lens, offers),
       verdict(lens, cheapest, visible),
       thickness_change(lens, cheapest),
       weight_change(lens, cheapest, frame),
@@ -93,13 +97,13 @@ fn verdicts(frame: Frame, offers: [Lens], cheapest: Lens, visible: Visible) -> T
     ])
   }
 
-  title = "Against {cheapest.blank.material}, the cheapest of these"
+  title = "Against {lens_name(cheapest, offers)}, the cheapest of these"
   section("{title} ({exactly(visible)} mm at the thickest point counts as visible)", rows, 2)
 }
 
 fn edges(frame: Frame, offers: [Lens], eye: Eye) -> Text {
   var header: List<Text> = ["Angle", "Toward"]
-  header.append(offers.map(lens => lens.blank.material))
+  header.append(offers.map(lens => lens_name(lens, offers)))
   var rows: List<List<Text>> = [header]
   for degrees in 0..360 by 15 {
     var row: List<Text> = [
@@ -120,7 +124,7 @@ fn thickest_edges(frame: Frame, offers: [Lens], eye: Eye) -> Text {
   var rows = List<List<Text>>()
   for lens in offers {
     thickness = hundredths(thickest_edge(lens, frame).thickness)
-    rows.push([lens.blank.material, "{thickness} mm {where_thickest(lens, frame, eye)}"])
+    rows.push([lens_name(lens, offers), "{thickness} mm {where_thickest(lens, frame, eye)}"])
   }
 
   section("Where the thickest edge falls", rows, 2)
@@ -132,7 +136,7 @@ fn curves(job: Job, offers: [Lens]) -> Text {
     ["Material", "Front", "Back at {axis}°", "Radius", "Back at {across(axis)}°", "Radius"],
   ]
   for lens in offers {
-    front: List<Text> = [lens.blank.material, "{lens.blank.base_curve}"]
+    front: List<Text> = [lens_name(lens, offers), "{lens.blank.base_curve}"]
     rows.push(
       front + back_curve(lens.surfaces.back_along_axis) + back_curve(lens.surfaces.back_across_axis)
     )

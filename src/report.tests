@@ -43,6 +43,11 @@ fn printed_lenses(text: Str, blanks: [Blank]) -> List<Printed> {
   })
 }
 
+fn Printed.name_among(self, lenses: [Printed]) -> Text {
+  is_alone = lenses.all(other => other == self or other.blank.material != @blank.material)
+  if is_alone { @blank.material } else { "{@blank.material} ({@blank.name})" }
+}
+
 fn check_measures(order: Order, lens: Printed) {
   edge = order.edge(lens.blank, lens.center)
   expect lens.center >= F64(lens.blank.min_center) and lens.thinnest >= F64(lens.blank.min_edge)
@@ -54,7 +59,7 @@ fn check_measures(order: Order, lens: Printed) {
 // The angle is rounded, so the thickest edge lies within half a degree of it.
 fn check_thickest_edges(text: Str, order: Order, lenses: [Printed]) {
   rows = table_in(text, "Where the thickest edge falls")
-  expect rows.map(row => row[0]) == lenses.map(lens => lens.blank.material)
+  expect rows.map(row => row[0]) == lenses.map(lens => lens.name_among(lenses))
   for index, lens in lenses {
     (thickness, some(direction)) = rows[index][1].cut_text(" mm ") else panic("it has a unit")
     expect figure(thickness) == lens.thickest
@@ -76,7 +81,7 @@ fn degrees_apart(place: Place, degrees: F64) -> F64 {
 
 fn check_edges(text: Str, order: Order, lenses: [Printed]) {
   rows = table_in(text, "Edge thickness all the way around")
-  expect rows.size == 25 and rows[0][2..] == lenses.map(lens => lens.blank.material)
+  expect rows.size == 25 and rows[0][2..] == lenses.map(lens => lens.name_among(lenses))
   for step, row in rows[1..] {
     expect row[0] == "{15 * step}°"
     for index, cell in row.last_items(lenses.size) {
@@ -91,7 +96,7 @@ fn check_edges(text: Str, order: Order, lenses: [Printed]) {
 // Each back curve has to give the written power in the meridian that heads its column.
 fn check_curves(text: Str, order: Order, lenses: [Printed]) {
   rows = table_in(text, "Curves")
-  expect rows[1..].map(row => row[0]) == lenses.map(lens => lens.blank.material)
+  expect rows[1..].map(row => row[0]) == lenses.map(lens => lens.name_among(lenses))
   expect (figure(rows[0][2]) - figure(rows[0][4])).abs() == 90.0
   for index, lens in lenses {
     row = rows[index + 1]
@@ -176,7 +181,7 @@ fn check_verdicts(text: Str, lenses: [Printed], visible: Visible) {
     }
 
     row: List<Text> = [
-      lens.blank.material,
+      lens.name_among(lenses),
       judged,
       change(F64(saved) / 100.0, 2, "mm", ["thinner", "as thick", "thicker"]),
       change(cheapest.grams - lens.grams, 1, "g", ["lighter", "as heavy", "heavier"]),
@@ -185,7 +190,7 @@ fn check_verdicts(text: Str, lenses: [Printed], visible: Visible) {
     row
   })
 
-  expect table_in(text, "Against {cheapest.blank.material}, the cheapest") == expected
+  expect table_in(text, "Against {cheapest.name_among(lenses)}, the cheapest") == expected
 }
 
 fn random_catalog(edit rng: random.Rng) -> List<Blank> {
@@ -246,6 +251,11 @@ test "the tables have each material's thinnest, the cheapest and the best value"
 
   text = report(job, compare(job, blanks, visible), :right)
   expect printed_lenses(text, blanks) == expected
+
+  thinnest = expected.first() else return
+  has_repeats = Set.of(expected.map(lens => lens.blank.material)).size < expected.size
+  expect text.contains("material, with the cheapest and the best value (mm)\n") == has_repeats
+  expect text.contains("\nThe right lens in {thinnest.name_among(expected)}, facing")
 }
 
 test "the report lists each blank that's turned down, with its reason" (seed: u64) {

@@ -15,7 +15,7 @@ const top_margin = 1
 
 const shades: [u8; 3] = ['.', 'o', '#']
 
-pub fn sketch(lens: Lens, frame: Frame, eye: Eye) -> Text {
+pub fn sketch(lens: Lens, name: Str, frame: Frame, eye: Eye) -> Text {
   var sheet = Sheet.around(frame.bounds())
   thinnest = thinnest_edge(lens)
   thickest = thickest_edge(lens, frame)
@@ -47,7 +47,7 @@ pub fn sketch(lens: Lens, frame: Frame, eye: Eye) -> Text {
   }
 
   """
-    The {eye.name} lens in {lens.blank.material}, facing the wearer ({eye.rightward} side on the right)
+    The {eye.name} lens in {name}, facing the wearer ({eye.rightward} side on the right)
     {sheet.text()}
       + pupil   {key}
 

@@ -10,6 +10,16 @@ pub fn hundredths(length: Mm) -> Text { F64(as_shown(length)).to_fixed(2) }
 
 pub fn exactly(length: Mm) -> Text { length.text().without_trailing_zeros() }
 
+pub fn shares_material(lens: Lens, offers: [Lens]) -> Bool {
+  offers.count(offer => offer.blank.material == lens.blank.material) > 1
+}
+
+// What tells one of the offers from the others.
+pub fn lens_name(lens: Lens, offers: [Lens]) -> Text {
+  if not shares_material(lens, offers) { return lens.blank.material }
+  "{lens.blank.material} ({lens.blank.name})"
+}
+
 pub type Grams = Decimal(1)
 
 pub fn weight(lens: Lens, frame: Frame) -> Grams {
