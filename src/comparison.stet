@@ -18,21 +18,21 @@ pub type Comparison {
   pub readonly visible: Visible,
 }
   claim every i in 0..@offers.size, j in 0..i { is_no_worse(@offers[j], @offers[i]) }
-  claim every offer in @offers {
-    @candidates.has(Candidate { blank: offer.blank, thickest: offer.thickest() })
-  }
+  claim every offer in @offers { @candidates.has(as_candidate(offer)) }
   claim every entry in @candidates { @offers.size > 0 and @offers[0].thickest() <= entry.thickest }
   claim if best_value_of(@candidates, @visible) is some(best) { best.is_among(@offers) }
   claim are_lenses_of(@offers, shortlist(@candidates, @visible))
 
+spec fn as_candidate(lens: Lens) -> Candidate {
+  Candidate { blank: lens.blank, thickest: lens.thickest() }
+}
+
 spec fn Candidate.is_among(self, offers: [Lens]) -> Bool {
-  any offer in offers { offer.blank == @blank and offer.thickest() == @thickest }
+  any offer in offers { as_candidate(offer) == self }
 }
 
 spec fn are_lenses_of(offers: [Lens], chosen: [Candidate]) -> Bool {
-  offers.size == chosen.size and every at, entry in chosen {
-    offers[at].blank == entry.blank and offers[at].thickest() == entry.thickest
-  }
+  offers.size == chosen.size and every at, entry in chosen { as_candidate(offers[at]) == entry }
 }
 
 pub fn compare(job: Job, blanks: [Blank], visible: Visible) -> Comparison {
@@ -84,20 +84,10 @@ pub fn compare(job: Job, blanks: [Blank], visible: Visible) -> Comparison {
 
   chosen = shortlist(candidates, visible)
   offers = cut_again(job, chosen)
+
+  // What the shortlist claims of its entries carries over to their lenses.
   prove are_lenses_of(offers, chosen)
   prove every entry in chosen { entry.is_among(offers) }
-  prove every entry in candidates {
-    any offer in offers {
-      offer.blank.material == entry.blank.material
-        and Candidate { blank: offer.blank, thickest: offer.thickest() }.is_no_worse(entry)
-    }
-  }
-
-  prove every blank in blanks {
-    if cut(job, blank) is :made(lens) {
-      lens.blank == blank and candidates.has(Candidate { blank, thickest: lens.thickest() })
-    }
-  }
 
   Comparison { offers, candidates, refused, visible }
 }
@@ -126,8 +116,7 @@ spec fn has_rival(offers: [Lens], lens: Lens) -> Bool {
 }
 
 spec fn is_no_worse(lens: Lens, other: Lens) -> Bool {
-  lens.thickest() < other.thickest()
-    or (lens.thickest() == other.thickest() and lens.blank.price <= other.blank.price)
+  as_candidate(lens).is_no_worse(as_candidate(other))
 }
 
 // Each material's thinnest, the cheapest and the best value, thinnest first.
@@ -150,10 +139,9 @@ fn shortlist(candidates: [Candidate], visible: Visible) -> List<Candidate> {
   cheapest = cheapest_of(candidates)
   best = best_value_of(candidates, visible)
   ranked = candidates.sorted_by(candidate => candidate.rank())
-  prove every i in 0..ranked.size, j in 0..i { ranked[j].is_no_worse(ranked[i]) }
-  prove every entry in candidates { ranked.has(entry) }
   var chosen = List<Candidate>()
   for at, entry in ranked {
+    // What's chosen ranks ahead of what's left, and nothing that belongs has been passed over.
     invariant every kept in chosen, i in at..ranked.size { kept.is_no_worse(ranked[i]) }
     invariant every i in 0..at { ranked[i].has_rival_in(chosen) }
     invariant every i in 0..at {
@@ -187,11 +175,7 @@ spec fn Candidate.is_no_worse(self, other: Candidate) -> Bool {
 pub fn Comparison.cheapest(self) -> read Lens? {
   claim (result is none) == @offers.is_empty()
   claim if result is some(chosen) {
-    @has_offer(chosen) and every offer in @offers { costs_no_more(chosen, offer) }
-  }
-
-  claim if result is some(chosen) {
-    is_cheapest(Candidate { blank: chosen.blank, thickest: chosen.thickest() }, @candidates)
+    @has_offer(chosen) and is_cheapest(as_candidate(chosen), @candidates)
   }
 
   @offers.min_by(offer => offer.blank.price)
@@ -199,12 +183,6 @@ pub fn Comparison.cheapest(self) -> read Lens? {
 
 spec fn Comparison.has_offer(self, lens: Lens) -> Bool {
   any offer in @offers { identical(offer, lens) }
-}
-
-// It's cheaper, or costs the same and is no thicker.
-spec fn costs_no_more(lens: Lens, other: Lens) -> Bool {
-  lens.blank.price < other.blank.price
-    or (lens.blank.price == other.blank.price and lens.thickest() <= other.thickest())
 }
 
 // The least difference in thickness that anyone notices.
@@ -377,7 +355,7 @@ pub proof fn what_is_advised_is_offered(job: Job, blanks: [Blank], blank: Blank,
   claim if compare(job, blanks, visible) returns comparison {
     if cut(job, blank) is :made(lens) {
       if comparison.cheapest() returns found {
-        found is some(cheapest) and costs_no_more(cheapest, lens)
+        found is some(cheapest) and as_candidate(cheapest).costs_no_more(as_candidate(lens))
       }
     }
   }
