@@ -1,13 +1,13 @@
-// Tries every blank in the catalog, and chooses the lenses to show and to advise.
+// Tries every blank in the catalog, and compares the lenses that are worth showing.
+import ./advice {
+  Candidate, Visible, best_value_of, cheapest_of, is_cheapest, is_visibly_thinner, looks_thinner,
+  shortlist,
+}
 import ./catalog { Blank }
 import ./lens { Job, Lens, Refusal, cut }
 import ./millimeters { Mm, as_shown, shown_units }
 
 pub data Refused { blank: Blank, reason: Refusal }
-
-// A blank that can make the lens, and how thick that is at its thickest. It leaves out the edge,
-// which is too large to keep for every blank.
-pub data Candidate { blank: Blank, thickest: Mm } where thickest > 0
 
 // `offers` are the lenses that are shown, thinnest first: each material's thinnest, the cheapest
 // and the best value. The other two lists divide the whole catalog between them, in its order.
@@ -20,15 +20,15 @@ pub type Comparison {
   claim every i in 0..@offers.size, j in 0..i { is_no_worse(@offers[j], @offers[i]) }
   claim every offer in @offers { @candidates.has(as_candidate(offer)) }
   claim every entry in @candidates { @offers.size > 0 and @offers[0].thickest() <= entry.thickest }
-  claim if best_value_of(@candidates, @visible) is some(best) { best.is_among(@offers) }
+  claim if best_value_of(@candidates, @visible) is some(best) { is_among(best, @offers) }
   claim are_lenses_of(@offers, shortlist(@candidates, @visible))
 
 spec fn as_candidate(lens: Lens) -> Candidate {
   Candidate { blank: lens.blank, thickest: lens.thickest() }
 }
 
-spec fn Candidate.is_among(self, offers: [Lens]) -> Bool {
-  any offer in offers { as_candidate(offer) == self }
+spec fn is_among(candidate: Candidate, offers: [Lens]) -> Bool {
+  any offer in offers { as_candidate(offer) == candidate }
 }
 
 spec fn are_lenses_of(offers: [Lens], chosen: [Candidate]) -> Bool {
@@ -87,7 +87,7 @@ pub fn compare(job: Job, blanks: [Blank], visible: Visible) -> Comparison {
 
   // What the shortlist claims of its entries carries over to their lenses.
   prove are_lenses_of(offers, chosen)
-  prove every entry in chosen { entry.is_among(offers) }
+  prove every entry in chosen { is_among(entry, offers) }
 
   Comparison { offers, candidates, refused, visible }
 }
@@ -119,58 +119,6 @@ spec fn is_no_worse(lens: Lens, other: Lens) -> Bool {
   as_candidate(lens).is_no_worse(as_candidate(other))
 }
 
-// Each material's thinnest, the cheapest and the best value, thinnest first.
-fn shortlist(candidates: [Candidate], visible: Visible) -> List<Candidate> {
-  claim every entry in result { candidates.has(entry) }
-  claim every entry in candidates { entry.has_rival_in(result) }
-  claim if cheapest_of(candidates) is some(cheapest) { result.has(cheapest) }
-  claim if best_value_of(candidates, visible) is some(best) { result.has(best) }
-  claim every i in 0..result.size, j in 0..i {
-    result[j] != result[i] and result[j].is_no_worse(result[i])
-  }
-
-  // Only those two can follow another of their material.
-  claim every i in 0..result.size, j in 0..i {
-    if result[j].blank.material == result[i].blank.material {
-      result[i] == cheapest_of(candidates) or result[i] == best_value_of(candidates, visible)
-    }
-  }
-
-  cheapest = cheapest_of(candidates)
-  best = best_value_of(candidates, visible)
-  ranked = candidates.sorted_by(candidate => candidate.rank())
-  var chosen = List<Candidate>()
-  for at, entry in ranked {
-    // What's chosen ranks ahead of what's left, and nothing that belongs has been passed over.
-    invariant every kept in chosen, i in at..ranked.size { kept.is_no_worse(ranked[i]) }
-    invariant every i in 0..at { ranked[i].has_rival_in(chosen) }
-    invariant every i in 0..at {
-      if ranked[i] == cheapest or ranked[i] == best { chosen.has(ranked[i]) }
-    }
-
-    is_thinnest = not chosen.any(kept => kept.blank.material == entry.blank.material)
-    if (is_thinnest or entry == cheapest or entry == best) and not chosen.has(entry) {
-      chosen.push(entry)
-    }
-  }
-
-  chosen
-}
-
-// Of two equally thin lenses, the cheaper is better. A sort leaves a full tie in the catalog's
-// order.
-fn Candidate.rank(self) -> (Int, Int) { (@thickest.units, @blank.price.units) }
-
-spec fn Candidate.has_rival_in(self, chosen: [Candidate]) -> Bool {
-  any kept in chosen {
-    kept.blank.material == @blank.material and kept.is_no_worse(self)
-  }
-}
-
-spec fn Candidate.is_no_worse(self, other: Candidate) -> Bool {
-  @thickest < other.thickest or (@thickest == other.thickest and @blank.price <= other.blank.price)
-}
-
 // The cheapest lens in the catalog, which the other offers are judged against.
 pub fn Comparison.cheapest(self) -> read Lens? {
   claim (result is none) == @offers.is_empty()
@@ -183,77 +131,6 @@ pub fn Comparison.cheapest(self) -> read Lens? {
 
 spec fn Comparison.has_offer(self, lens: Lens) -> Bool {
   any offer in @offers { identical(offer, lens) }
-}
-
-// The least difference in thickness that anyone notices.
-pub type Visible = Mm where it > 0, "must be more than 0"
-
-pub spec fn looks_thinner(thickness: Mm, other: Mm, visible: Visible) -> Bool {
-  shown_units(other) - shown_units(thickness) >= visible.units
-}
-
-fn is_visibly_thinner(thickness: Mm, other: Mm, visible: Visible) -> Bool {
-  as_shown(other) - as_shown(thickness) >= visible
-}
-
-// Of equally cheap ones, it's the thinnest, and then the first.
-fn cheapest_of(candidates: [Candidate]) -> Candidate? {
-  claim (result is none) == candidates.is_empty()
-  claim if result is some(chosen) { candidates.has(chosen) and is_cheapest(chosen, candidates) }
-
-  candidates.min_by(candidate => (candidate.blank.price.units, candidate.thickest.units))
-}
-
-// It's cheaper, or costs the same and is no thicker.
-spec fn Candidate.costs_no_more(self, other: Candidate) -> Bool {
-  @blank.price < other.blank.price
-    or (@blank.price == other.blank.price and @thickest <= other.thickest)
-}
-
-spec fn is_cheapest(chosen: Candidate, candidates: [Candidate]) -> Bool {
-  every other in candidates { chosen.costs_no_more(other) }
-}
-
-spec fn looks_as_thin(chosen: Candidate, candidates: [Candidate], visible: Visible) -> Bool {
-  every other in candidates { not looks_thinner(other.thickest, chosen.thickest, visible) }
-}
-
-spec fn is_cheapest_as_thin(chosen: Candidate, candidates: [Candidate], visible: Visible) -> Bool {
-  looks_as_thin(chosen, candidates, visible) and every other in candidates {
-    if looks_as_thin(other, candidates, visible) { chosen.costs_no_more(other) }
-  }
-}
-
-// The cheapest lens that nobody could tell from the thinnest, so long as it's visibly thinner than
-// the cheapest of all. Otherwise it's the cheapest of all.
-fn best_value_of(candidates: [Candidate], visible: Visible) -> Candidate? {
-  claim (result is none) == candidates.is_empty()
-  claim if result is some(best) {
-    candidates.has(best)
-      and (is_cheapest(best, candidates) or is_cheapest_as_thin(best, candidates, visible))
-  }
-
-  claim if result is some(best) {
-    every cheapest in candidates, as_thin in candidates {
-      if is_cheapest(cheapest, candidates) and is_cheapest_as_thin(as_thin, candidates, visible) {
-        if looks_thinner(as_thin.thickest, cheapest.thickest, visible) {
-          is_cheapest_as_thin(best, candidates, visible)
-        } else {
-          is_cheapest(best, candidates)
-        }
-      }
-    }
-  }
-
-  thinnest = (try candidates.min_by(candidate => candidate.thickest)).thickest
-  cheapest = try cheapest_of(candidates)
-  as_thin = try cheapest_of(
-    candidates.filter(other => not is_visibly_thinner(thinnest, other.thickest, visible))
-  )
-  prove is_cheapest(cheapest, candidates)
-  prove candidates.has(as_thin) and candidates.has(cheapest)
-  prove is_cheapest_as_thin(as_thin, candidates, visible)
-  if is_visibly_thinner(as_thin.thickest, cheapest.thickest, visible) { as_thin } else { cheapest }
 }
 
 pub fn Comparison.best_value(self) -> Candidate? {

@@ -2,8 +2,9 @@
 import cli
 import io
 import system
+import ./advice { Visible }
 import ./catalog { Blank, read_blanks }
-import ./comparison { Visible, compare }
+import ./comparison { compare }
 import ./eye { Eye }
 import ./frame { Frame }
 import ./lens { Job }

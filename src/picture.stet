@@ -1,6 +1,7 @@
 // An SVG picture to show the patient: each offered lens from the front and in cross section.
 import markup
-import ./comparison { Comparison, Visible }
+import ./advice { Visible }
+import ./comparison { Comparison }
 import ./eye { Eye }
 import ./frame { Bounds, Frame, Spot }
 import ./lens { Job, Lens }

@@ -1,7 +1,8 @@
 // The text that the command prints.
 import unicode
+import ./advice { Visible }
 import ./catalog { one_diopter_radius }
-import ./comparison { Comparison, Refused, Visible }
+import ./comparison { Comparison, Refused }
 import ./eye { Eye }
 import ./frame { Frame }
 import ./lens { Job, Lens }

@@ -1,5 +1,6 @@
 // How figures and verdicts are put, in the report and in the picture.
-import ./comparison { Visible, difference, looks_thinner, thickness_saved }
+import ./advice { Visible, looks_thinner }
+import ./comparison { difference, thickness_saved }
 import ./eye { Eye }
 import ./frame { Frame }
 import ./lens { Lens }

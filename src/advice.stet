@@ -1,0 +1,132 @@
+// Chooses the lenses to show and to advise, by their thicknesses and prices.
+import ./catalog { Blank }
+import ./millimeters { Mm, as_shown, shown_units }
+
+// A blank that can make the lens, and how thick that is at its thickest. It leaves out the edge,
+// which is too large to keep for every blank.
+pub data Candidate { blank: Blank, thickest: Mm } where thickest > 0
+
+// Each material's thinnest, the cheapest and the best value, thinnest first.
+pub fn shortlist(candidates: [Candidate], visible: Visible) -> List<Candidate> {
+  claim every entry in result { candidates.has(entry) }
+  claim every entry in candidates { entry.has_rival_in(result) }
+  claim if cheapest_of(candidates) is some(cheapest) { result.has(cheapest) }
+  claim if best_value_of(candidates, visible) is some(best) { result.has(best) }
+  claim every i in 0..result.size, j in 0..i {
+    result[j] != result[i] and result[j].is_no_worse(result[i])
+  }
+
+  // Only the cheapest and the best value can follow another of their material.
+  claim every i in 0..result.size, j in 0..i {
+    if result[j].blank.material == result[i].blank.material {
+      result[i] == cheapest_of(candidates) or result[i] == best_value_of(candidates, visible)
+    }
+  }
+
+  cheapest = cheapest_of(candidates)
+  best = best_value_of(candidates, visible)
+  ranked = candidates.sorted_by(candidate => candidate.rank())
+  var chosen = List<Candidate>()
+  for at, entry in ranked {
+    // What's chosen ranks ahead of what's left, and nothing that belongs has been passed over.
+    invariant every kept in chosen, i in at..ranked.size { kept.is_no_worse(ranked[i]) }
+    invariant every i in 0..at { ranked[i].has_rival_in(chosen) }
+    invariant every i in 0..at {
+      if ranked[i] == cheapest or ranked[i] == best { chosen.has(ranked[i]) }
+    }
+
+    is_thinnest = not chosen.any(kept => kept.blank.material == entry.blank.material)
+    if (is_thinnest or entry == cheapest or entry == best) and not chosen.has(entry) {
+      chosen.push(entry)
+    }
+  }
+
+  chosen
+}
+
+// Of two equally thin lenses, the cheaper is better. A sort leaves a full tie in the catalog's
+// order.
+fn Candidate.rank(self) -> (Int, Int) { (@thickest.units, @blank.price.units) }
+
+spec fn Candidate.has_rival_in(self, chosen: [Candidate]) -> Bool {
+  any kept in chosen {
+    kept.blank.material == @blank.material and kept.is_no_worse(self)
+  }
+}
+
+pub spec fn Candidate.is_no_worse(self, other: Candidate) -> Bool {
+  @thickest < other.thickest or (@thickest == other.thickest and @blank.price <= other.blank.price)
+}
+
+// The least difference in thickness that anyone notices.
+pub type Visible = Mm where it > 0, "must be more than 0"
+
+pub spec fn looks_thinner(thickness: Mm, other: Mm, visible: Visible) -> Bool {
+  shown_units(other) - shown_units(thickness) >= visible.units
+}
+
+pub fn is_visibly_thinner(thickness: Mm, other: Mm, visible: Visible) -> Bool {
+  as_shown(other) - as_shown(thickness) >= visible
+}
+
+// Of equally cheap ones, it's the thinnest, and then the first.
+pub fn cheapest_of(candidates: [Candidate]) -> Candidate? {
+  claim (result is none) == candidates.is_empty()
+  claim if result is some(chosen) { candidates.has(chosen) and is_cheapest(chosen, candidates) }
+
+  candidates.min_by(candidate => (candidate.blank.price.units, candidate.thickest.units))
+}
+
+// It's cheaper, or costs the same and is no thicker.
+pub spec fn Candidate.costs_no_more(self, other: Candidate) -> Bool {
+  @blank.price < other.blank.price
+    or (@blank.price == other.blank.price and @thickest <= other.thickest)
+}
+
+pub spec fn is_cheapest(chosen: Candidate, candidates: [Candidate]) -> Bool {
+  every other in candidates { chosen.costs_no_more(other) }
+}
+
+spec fn looks_as_thin(chosen: Candidate, candidates: [Candidate], visible: Visible) -> Bool {
+  every other in candidates { not looks_thinner(other.thickest, chosen.thickest, visible) }
+}
+
+spec fn is_cheapest_as_thin(chosen: Candidate, candidates: [Candidate], visible: Visible) -> Bool {
+  looks_as_thin(chosen, candidates, visible) and every other in candidates {
+    if looks_as_thin(other, candidates, visible) { chosen.costs_no_more(other) }
+  }
+}
+
+// The cheapest lens that nobody could tell from the thinnest, so long as it's visibly thinner than
+// the cheapest of all. Otherwise it's the cheapest of all.
+pub fn best_value_of(candidates: [Candidate], visible: Visible) -> Candidate? {
+  claim (result is none) == candidates.is_empty()
+  claim if result is some(best) {
+    candidates.has(best)
+      and (is_cheapest(best, candidates) or is_cheapest_as_thin(best, candidates, visible))
+  }
+
+  claim if result is some(best) {
+    every cheapest in candidates, as_thin in candidates {
+      if is_cheapest(cheapest, candidates) and is_cheapest_as_thin(as_thin, candidates, visible) {
+        if looks_thinner(as_thin.thickest, cheapest.thickest, visible) {
+          is_cheapest_as_thin(best, candidates, visible)
+        } else {
+          is_cheapest(best, candidates)
+        }
+      }
+    }
+  }
+
+  thinnest = (try candidates.min_by(candidate => candidate.thickest)).thickest
+  cheapest = try cheapest_of(candidates)
+  as_thin = try cheapest_of(
+    candidates.filter(other => not is_visibly_thinner(thinnest, other.thickest, visible))
+  )
+
+  // These two are what the claims call `cheapest` and `as_thin`.
+  prove is_cheapest(cheapest, candidates)
+  prove candidates.has(as_thin) and candidates.has(cheapest)
+  prove is_cheapest_as_thin(as_thin, candidates, visible)
+  if is_visibly_thinner(as_thin.thickest, cheapest.thickest, visible) { as_thin } else { cheapest }
+}
