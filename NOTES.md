@@ -1,26 +1,7 @@
 # Notes
 
 ## Open questions
-SPEC.md is a short brief. These are the answers that the program takes for now.
-
-- **What is "thinnest"?** The lens whose thickest point, at the center or on the edge, is least.
-- **What is a "visible difference"?** Half a millimeter at the thickest point. That's a rule of
-  thumb, so `--visible` changes it.
-- **May the back be convex?** No. A biconvex lens would often be thinnest for a plus prescription,
-  but it isn't what gets dispensed, so that blank is turned down as too flat.
-- **May a lens be thickened to make its back concave?** No, by rule 5. That can lose a material, or
-  every lens. With the sample catalog and round frame, +8.00 -1.00 x 160 gets no lens with the pupil
-  at 2,1, though CR-8 would do with 0.01 mm more at the center, and is offered at 2.1,1. To allow it
-  takes a limit on the extra thickness, or on how convex a back may be.
-- **Which toric surface does the lab cut?** It's taken to be a circle in each meridian, by the
-  sine-squared rule. A true torus differs between the principal meridians. In the sample rectangle,
-  the thickest edge of -8.00 -4.00 x 160 in CR-39 moves by 0.16 mm for the tire form and 0.33 mm for
-  the barrel form. On the samples, a thinnest edge could fall about 0.001 mm under its minimum.
-- **Is every base curve in the catalog acceptable?** Yes. Off-axis optics aren't judged.
-- **Is a blank always thick enough to grind the lens from?** Yes. The catalog doesn't give a blank's
-  own thickness.
-- **Is there an allowance for edging?** No. A blank's diameter is its usable diameter, and one that
-  just touches the outline covers it.
+None.
 
 ## Rules that must always hold
 1. My prescription is held exactly, in quarter diopters. It's never rounded to fit.
@@ -31,13 +12,23 @@ SPEC.md is a short brief. These are the answers that the program takes for now.
    or leave under 0.001 mm of edge to spare.
 6. The lens has the power that I prescribed, in both meridians, at the thickness that's shown.
 7. The lens that's called thinnest is the thinnest that the catalog can make, and so is the first
-   that's shown for each material.
+   that's shown for each material. That's among lenses cut at their least center.
 8. No blank in the catalog costs less than the best value and looks as thin as the thinnest lens.
 9. I'm never advised to pay more than the cheapest lens costs, unless the lens is visibly thinner
    than the cheapest.
 10. The thinnest lens, the cheapest and the best value are always among the lenses shown.
+11. No back is convex, and a lens is never thickened to make its back concave. The remedy is a
+    steeper blank.
 
 ## Other rules
+- The thinnest lens is the one whose thickest point, at the center or on the edge, is least.
+- A difference at the thickest point is visible if it's at least `--visible`, 0.5 mm by default.
+- A blank whose back would be convex at its least center is turned down as too flat, however
+  slightly, and even if that leaves no lens.
+- The toric back is a circle in each meridian, by the sine-squared rule.
+- Every base curve in the catalog is acceptable. Off-axis optics aren't judged.
+- A blank is always thick enough to grind the lens from.
+- A blank's diameter is all usable, so one that just touches the outline covers it.
 - The optical center is on the pupil. There's no prism, tilt, wrap, bevel or aspheric surface.
 - Powers are back vertex powers, up to 40 D either way in each meridian. An axis of 0 is 180.
 - Thickness is measured parallel to the optical axis.

@@ -3,7 +3,7 @@
 `lens` finds the thinnest lens for a prescription and a frame, and shows whether costlier material
 makes a visible difference. For each material it gives the back curves, the least center thickness,
 the weight and the edge thickness all the way around, and it draws where the thickest edge falls.
-It shows each material's thinnest lens, and also the cheapest lens and the best value in the catalog.
+It shows each material's thinnest lens, and also the catalog's cheapest lens and its best value.
 
     stet release -o out/lens
     out/lens --sphere -4.00 --cylinder -1.25 --axis 20 --pupil 3,2 \
@@ -56,7 +56,14 @@ the right, y is upward, and angles turn counterclockwise from the right.
 | `price` | In any one currency |
 
 The thinnest lens usually has the flattest base curve, so list only curves that you would dispense.
-NOTES.md has the model's other assumptions.
+"The thinnest that the catalog can make" is among lenses cut at their least center. No back is
+convex, and a lens is never thickened to make its back concave. If a blank is too flat, the remedy
+is a steeper one.
+
+The toric back is taken to be a circle in each meridian. A lab's true torus can differ between the
+principal meridians. In the sample rectangle, the thickest edge of -8.00 -4.00 x 160 in CR-39 moves
+by 0.16 mm for the tire form and 0.33 mm for the barrel form. On the samples, a thinnest edge could
+fall about 0.001 mm under its minimum. NOTES.md has the model's other assumptions.
 
 ## What's proved, and what's only tested
 Proved, for every input on which the command finishes. That it never panics or hangs is only tested.
