@@ -97,17 +97,10 @@ spec fn is_cheapest_as_thin(chosen: Candidate, candidates: [Candidate], visible:
   }
 }
 
-// The cheapest lens that nobody could tell from the thinnest, so long as it's visibly thinner than
-// the cheapest of all. Otherwise it's the cheapest of all.
-pub fn best_value_of(candidates: [Candidate], visible: Visible) -> Candidate? {
-  claim (result is none) == candidates.is_empty()
-  claim if result is some(best) {
-    candidates.has(best)
-      and (is_cheapest(best, candidates) or is_cheapest_as_thin(best, candidates, visible))
-  }
-
-  claim if result is some(best) {
-    every cheapest in candidates, as_thin in candidates {
+pub spec fn is_best_value(best: Candidate, candidates: [Candidate], visible: Visible) -> Bool {
+  candidates.has(best)
+    and (is_cheapest(best, candidates) or is_cheapest_as_thin(best, candidates, visible))
+    and every cheapest in candidates, as_thin in candidates {
       if is_cheapest(cheapest, candidates) and is_cheapest_as_thin(as_thin, candidates, visible) {
         if looks_thinner(as_thin.thickest, cheapest.thickest, visible) {
           is_cheapest_as_thin(best, candidates, visible)
@@ -116,7 +109,13 @@ pub fn best_value_of(candidates: [Candidate], visible: Visible) -> Candidate? {
         }
       }
     }
-  }
+}
+
+// The cheapest lens that nobody could tell from the thinnest, so long as it's visibly thinner than
+// the cheapest of all. Otherwise it's the cheapest of all.
+pub fn best_value_of(candidates: [Candidate], visible: Visible) -> Candidate? {
+  claim (result is none) == candidates.is_empty()
+  claim if result is some(best) { is_best_value(best, candidates, visible) }
 
   thinnest = (try candidates.min_by(candidate => candidate.thickest)).thickest
   cheapest = try cheapest_of(candidates)
@@ -124,7 +123,7 @@ pub fn best_value_of(candidates: [Candidate], visible: Visible) -> Candidate? {
     candidates.filter(other => not is_visibly_thinner(thinnest, other.thickest, visible))
   )
 
-  // These two are what the claims call `cheapest` and `as_thin`.
+  // These two are what `is_best_value` calls `cheapest` and `as_thin`.
   prove is_cheapest(cheapest, candidates)
   prove candidates.has(as_thin) and candidates.has(cheapest)
   prove is_cheapest_as_thin(as_thin, candidates, visible)

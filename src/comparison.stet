@@ -1,7 +1,7 @@
 // Tries every blank in the catalog, and compares the lenses that are worth showing.
 import ./advice {
-  Candidate, Visible, best_value_of, cheapest_of, is_cheapest, is_visibly_thinner, looks_thinner,
-  shortlist,
+  Candidate, Visible, best_value_of, cheapest_of, is_best_value, is_cheapest, is_visibly_thinner,
+  looks_thinner, shortlist,
 }
 import ./catalog { Blank }
 import ./lens { Job, Lens, Refusal, cut }
@@ -134,6 +134,8 @@ spec fn Comparison.has_offer(self, lens: Lens) -> Bool {
 }
 
 pub fn Comparison.best_value(self) -> Candidate? {
+  claim (result is none) == @offers.is_empty()
+  claim if result is some(best) { is_best_value(best, @candidates, @visible) }
   claim if result is some(best) {
     every other in @candidates {
       if other.blank.price < best.blank.price {
