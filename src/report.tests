@@ -147,6 +147,14 @@ fn best_value_among(lenses: [Printed], visible: Visible) -> Printed {
   if as_thin.looks_thinner_than(cheapest, visible) { as_thin } else { cheapest }
 }
 
+fn shown_among(lenses: [Printed], visible: Visible) -> List<Printed> {
+  lenses.filter(lens => {
+    lenses.first_where(other => other.blank.material == lens.blank.material) == lens
+      or lens == cheapest_among(lenses)
+      or lens == best_value_among(lenses, visible)
+  })
+}
+
 fn check_best_value(text: Str, lenses: [Printed], visible: Visible) {
   best = best_value_among(lenses, visible)
   thinner = lenses.filter(lens => lens.looks_thinner_than(best, visible))
@@ -223,14 +231,15 @@ test "the advice follows from the printed figures and prices" (seed: u64) {
   var rng = random.new(seed)
   job = random_order(edit rng).job()
   blanks = random_catalog(edit rng)
-  lenses = printed_lenses(report(job, compare(job, blanks, 0.5), :right), blanks)
   every_lens = lenses_alone(job, blanks)
 
   // These thresholds are right at each difference between two lenses, and just above it.
-  gaps = every_lens.flat_map(lens => lenses.map(other => 10 * (lens.bulk() - other.bulk())))
+  gaps = every_lens.flat_map(lens => every_lens.map(other => 10 * (lens.bulk() - other.bulk())))
   for units in Set.of(gaps.flat_map(gap => [gap, gap + 1]).filter(gap => gap > 0)) {
     visible = Visible.units(units)
     text = report(job, compare(job, blanks, visible), :right)
+    lenses = printed_lenses(text, blanks)
+    expect lenses == shown_among(every_lens, visible)
     check_heading(text, lenses)
     check_best_value(text, every_lens, visible)
     check_verdicts(text, lenses, visible)
@@ -243,12 +252,7 @@ test "the tables have each material's thinnest, the cheapest and the best value"
   blanks = random_catalog(edit rng)
   visible = Visible.units(rng.between(1, 2000))
   every_lens = lenses_alone(job, blanks)
-  expected = every_lens.filter(lens => {
-    every_lens.first_where(other => other.blank.material == lens.blank.material) == lens
-      or lens == cheapest_among(every_lens)
-      or lens == best_value_among(every_lens, visible)
-  })
-
+  expected = shown_among(every_lens, visible)
   text = report(job, compare(job, blanks, visible), :right)
   expect printed_lenses(text, blanks) == expected
 
