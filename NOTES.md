@@ -19,6 +19,10 @@ None.
 10. The thinnest lens, the cheapest and the best value are always among the lenses shown.
 11. No back is convex, and a lens is never thickened to make its back concave. The remedy is a
     steeper blank.
+12. Both lenses of a pair are of one material, with base curves within `--match`.
+13. Each lens of a pair is exactly what a run for that eye, outline, pupil and blank gives.
+14. No allowed pair is thinner than the one that's called thinnest, or cheaper than the one that's
+    called cheapest. Rules 7 to 10 hold with pairs in place of lenses.
 
 ## Other rules
 - The thinnest lens is the one whose thickest point, at the center or on the edge, is least.
@@ -61,3 +65,23 @@ None.
 - One bad row refuses the whole catalog. So does a repeated name, or a base curve whose sphere is no
   wider than its blank. Extra columns are ignored.
 - `--svg` replaces its file, unless that's one of the inputs. With no lens, it leaves the file alone.
+
+## Other rules for a pair
+- The rules above on what's advised and shown apply with pairs in place of lenses.
+- Any two blanks of one material may make a pair, or one blank twice, if their base curves differ by
+  `--match` or less.
+- A pair's thickness is the thickest point of either lens. Its price is the sum of the two prices,
+  and its weight is the sum of the two weights as they're shown.
+- If pairs tie in thickness (to 0.001 mm) and in price, the one whose thinner lens is thinner wins,
+  then the one whose right blank is first in the catalog, and then whose left blank is.
+- If a material is shown more than once, its pairs are named as "CR-39 (CR-A, CR-T)", right blank
+  first, in each eye's tables too. Each eye has a row for every pair, even if its lens repeats.
+- A material with no pair is listed, in the catalog's order, because no blank makes the right lens,
+  the left lens or either, or because the base curves are too far apart.
+- The limits of a measurement apply to each number as it's written, so a total `--pd` is at most 100.
+  Its half may have three places.
+- `--pupil` and `--eye` are refused with a pair, and a pair's options without `--left-sphere`, even
+  if they give the default. If neither pupil is inside its outline, the right one is named.
+- In the picture, all the rims share one scale of thickness. A long name is wrapped, and never cut
+  short. A figure that has no room at the bridge goes inside its lens. One that would cover another,
+  a mark or its rim moves to the nearest clear place, with a line to its edge if that's far.
