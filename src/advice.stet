@@ -1,13 +1,17 @@
-// Chooses the lenses to show and to advise, by their thicknesses and prices.
-import ./catalog { Blank }
+// Chooses the lenses to show and to advise, by their thicknesses and prices. The same rules serve
+// for pairs of lenses.
+import ./catalog { Money, Name }
 import ./millimeters { Mm, as_shown, shown_units }
 
-// A blank that can make the lens, and how thick that is at its thickest. It leaves out the edge,
-// which is too large to keep for every blank.
-pub data Candidate { blank: Blank, thickest: Mm } where thickest > 0
+// Something that the catalog can make, and how thick it is at its thickest. `source` is what it's
+// cut from. It leaves out the edge, which is too large to keep for every blank.
+pub data Candidate<S> { source: S, material: Name, thickest: Mm, price: Money } where thickest > 0
 
 // Each material's thinnest, the cheapest and the best value, thinnest first.
-pub fn shortlist(candidates: [Candidate], visible: Visible) -> List<Candidate> {
+pub fn shortlist<S: Key + Copy>(
+  candidates: [Candidate<S>],
+  visible: Visible,
+) -> List<Candidate<S>> {
   claim every entry in result { candidates.has(entry) }
   claim every entry in candidates { entry.has_rival_in(result) }
   claim if cheapest_of(candidates) is some(cheapest) { result.has(cheapest) }
@@ -18,7 +22,7 @@ pub fn shortlist(candidates: [Candidate], visible: Visible) -> List<Candidate> {
 
   // Only the cheapest and the best value can follow another of their material.
   claim every i in 0..result.size, j in 0..i {
-    if result[j].blank.material == result[i].blank.material {
+    if result[j].material == result[i].material {
       result[i] == cheapest_of(candidates) or result[i] == best_value_of(candidates, visible)
     }
   }
@@ -26,7 +30,7 @@ pub fn shortlist(candidates: [Candidate], visible: Visible) -> List<Candidate> {
   cheapest = cheapest_of(candidates)
   best = best_value_of(candidates, visible)
   ranked = candidates.sorted_by(candidate => candidate.rank())
-  var chosen = List<Candidate>()
+  var chosen = List<Candidate<S>>()
   for at, entry in ranked {
     // What's chosen ranks ahead of what's left, and nothing that belongs has been passed over.
     invariant every kept in chosen, i in at..ranked.size { kept.is_no_worse(ranked[i]) }
@@ -35,7 +39,7 @@ pub fn shortlist(candidates: [Candidate], visible: Visible) -> List<Candidate> {
       if ranked[i] == cheapest or ranked[i] == best { chosen.has(ranked[i]) }
     }
 
-    is_thinnest = not chosen.any(kept => kept.blank.material == entry.blank.material)
+    is_thinnest = not chosen.any(kept => kept.material == entry.material)
     if (is_thinnest or entry == cheapest or entry == best) and not chosen.has(entry) {
       chosen.push(entry)
     }
@@ -46,16 +50,14 @@ pub fn shortlist(candidates: [Candidate], visible: Visible) -> List<Candidate> {
 
 // Of two equally thin lenses, the cheaper is better. A sort leaves a full tie in the catalog's
 // order.
-fn Candidate.rank(self) -> (Int, Int) { (@thickest.units, @blank.price.units) }
+fn Candidate.rank(self) -> (Int, Int) { (@thickest.units, @price.units) }
 
-spec fn Candidate.has_rival_in(self, chosen: [Candidate]) -> Bool {
-  any kept in chosen {
-    kept.blank.material == @blank.material and kept.is_no_worse(self)
-  }
+spec fn Candidate.has_rival_in(self, chosen: [Candidate<S>]) -> Bool {
+  any kept in chosen { kept.material == @material and kept.is_no_worse(self) }
 }
 
-pub spec fn Candidate.is_no_worse(self, other: Candidate) -> Bool {
-  @thickest < other.thickest or (@thickest == other.thickest and @blank.price <= other.blank.price)
+pub spec fn Candidate.is_no_worse(self, other: Candidate<S>) -> Bool {
+  @thickest < other.thickest or (@thickest == other.thickest and @price <= other.price)
 }
 
 // The least difference in thickness that anyone notices.
@@ -70,34 +72,45 @@ pub fn is_visibly_thinner(thickness: Mm, other: Mm, visible: Visible) -> Bool {
 }
 
 // Of equally cheap ones, it's the thinnest, and then the first.
-pub fn cheapest_of(candidates: [Candidate]) -> Candidate? {
+pub fn cheapest_of<S: Key + Copy>(candidates: [Candidate<S>]) -> Candidate<S>? {
   claim (result is none) == candidates.is_empty()
   claim if result is some(chosen) { candidates.has(chosen) and is_cheapest(chosen, candidates) }
 
-  candidates.min_by(candidate => (candidate.blank.price.units, candidate.thickest.units))
+  candidates.min_by(candidate => (candidate.price.units, candidate.thickest.units))
 }
 
 // It's cheaper, or costs the same and is no thicker.
-pub spec fn Candidate.costs_no_more(self, other: Candidate) -> Bool {
-  @blank.price < other.blank.price
-    or (@blank.price == other.blank.price and @thickest <= other.thickest)
+pub spec fn Candidate.costs_no_more(self, other: Candidate<S>) -> Bool {
+  @price < other.price or (@price == other.price and @thickest <= other.thickest)
 }
 
-pub spec fn is_cheapest(chosen: Candidate, candidates: [Candidate]) -> Bool {
+pub spec fn is_cheapest<S: Key + Copy>(chosen: Candidate<S>, candidates: [Candidate<S>]) -> Bool {
   every other in candidates { chosen.costs_no_more(other) }
 }
 
-spec fn looks_as_thin(chosen: Candidate, candidates: [Candidate], visible: Visible) -> Bool {
+spec fn looks_as_thin<S: Key + Copy>(
+  chosen: Candidate<S>,
+  candidates: [Candidate<S>],
+  visible: Visible,
+) -> Bool {
   every other in candidates { not looks_thinner(other.thickest, chosen.thickest, visible) }
 }
 
-spec fn is_cheapest_as_thin(chosen: Candidate, candidates: [Candidate], visible: Visible) -> Bool {
+spec fn is_cheapest_as_thin<S: Key + Copy>(
+  chosen: Candidate<S>,
+  candidates: [Candidate<S>],
+  visible: Visible,
+) -> Bool {
   looks_as_thin(chosen, candidates, visible) and every other in candidates {
     if looks_as_thin(other, candidates, visible) { chosen.costs_no_more(other) }
   }
 }
 
-pub spec fn is_best_value(best: Candidate, candidates: [Candidate], visible: Visible) -> Bool {
+pub spec fn is_best_value<S: Key + Copy>(
+  best: Candidate<S>,
+  candidates: [Candidate<S>],
+  visible: Visible,
+) -> Bool {
   candidates.has(best)
     and (is_cheapest(best, candidates) or is_cheapest_as_thin(best, candidates, visible))
     and every cheapest in candidates, as_thin in candidates {
@@ -113,7 +126,7 @@ pub spec fn is_best_value(best: Candidate, candidates: [Candidate], visible: Vis
 
 // The cheapest lens that nobody could tell from the thinnest, so long as it's visibly thinner than
 // the cheapest of all. Otherwise it's the cheapest of all.
-pub fn best_value_of(candidates: [Candidate], visible: Visible) -> Candidate? {
+pub fn best_value_of<S: Key + Copy>(candidates: [Candidate<S>], visible: Visible) -> Candidate<S>? {
   claim (result is none) == candidates.is_empty()
   claim if result is some(best) { is_best_value(best, candidates, visible) }
 

@@ -13,7 +13,7 @@ pub data Refused { blank: Blank, reason: Refusal }
 // and the best value. The other two lists divide the whole catalog between them, in its order.
 pub type Comparison {
   pub readonly offers: List<Lens>,
-  pub readonly candidates: List<Candidate>,
+  pub readonly candidates: List<Candidate<Blank>>,
   pub readonly refused: List<Refused>,
   pub readonly visible: Visible,
 }
@@ -23,15 +23,21 @@ pub type Comparison {
   claim if best_value_of(@candidates, @visible) is some(best) { is_among(best, @offers) }
   claim are_lenses_of(@offers, shortlist(@candidates, @visible))
 
-spec fn as_candidate(lens: Lens) -> Candidate {
-  Candidate { blank: lens.blank, thickest: lens.thickest() }
+spec fn as_candidate(lens: Lens) -> Candidate<Blank> {
+  blank = lens.blank
+  Candidate {
+    source: blank,
+    material: blank.material,
+    thickest: lens.thickest(),
+    price: blank.price,
+  }
 }
 
-spec fn is_among(candidate: Candidate, offers: [Lens]) -> Bool {
+spec fn is_among(candidate: Candidate<Blank>, offers: [Lens]) -> Bool {
   any offer in offers { as_candidate(offer) == candidate }
 }
 
-spec fn are_lenses_of(offers: [Lens], chosen: [Candidate]) -> Bool {
+spec fn are_lenses_of(offers: [Lens], chosen: [Candidate<Blank>]) -> Bool {
   offers.size == chosen.size and every at, entry in chosen { as_candidate(offers[at]) == entry }
 }
 
@@ -55,14 +61,14 @@ pub fn compare(job: Job, blanks: [Blank], visible: Visible) -> Comparison {
   // Each blank that can make the lens is a candidate, and no other is.
   claim every blank in blanks {
     if cut(job, blank) is :made(lens) {
-      lens.blank == blank and result.candidates.has(Candidate { blank, thickest: lens.thickest() })
+      lens.blank == blank and result.candidates.has(as_candidate(lens))
     }
   }
 
   claim every entry in result.candidates {
-    blanks.has(entry.blank)
-      and cut(job, entry.blank) is :made(lens)
-      and lens.thickest() == entry.thickest
+    blanks.has(entry.source)
+      and cut(job, entry.source) is :made(lens)
+      and as_candidate(lens) == entry
   }
 
   // Each blank that's turned down is listed with its reason, and no other is.
@@ -74,10 +80,15 @@ pub fn compare(job: Job, blanks: [Blank], visible: Visible) -> Comparison {
     blanks.has(entry.blank) and cut(job, entry.blank) is :refused(reason) and reason == entry.reason
   }
 
-  var candidates = List<Candidate>(), refused = List<Refused>()
+  var candidates = List<Candidate<Blank>>(), refused = List<Refused>()
   for blank in blanks {
     match cut(job, blank) {
-      :made(lens) => candidates.push(Candidate { blank, thickest: lens.thickest() })
+      :made(lens) => candidates.push(Candidate {
+        source: blank,
+        material: blank.material,
+        thickest: lens.thickest(),
+        price: blank.price,
+      })
       :refused(reason) => refused.push(Refused { blank, reason })
     }
   }
@@ -92,17 +103,17 @@ pub fn compare(job: Job, blanks: [Blank], visible: Visible) -> Comparison {
   Comparison { offers, candidates, refused, visible }
 }
 
-fn cut_again(job: Job, chosen: [Candidate]) -> List<Lens> {
+fn cut_again(job: Job, chosen: [Candidate<Blank>]) -> List<Lens> {
   claim result.size == chosen.size
   claim every at, offer in result {
-    offer.blank == chosen[at].blank
+    offer.blank == chosen[at].source
       and cut(job, offer.blank) is :made(lens)
       and identical(lens, offer)
   }
 
   var lenses = List<Lens>()
   for candidate in chosen {
-    :made(lens) = cut(job, candidate.blank) else panic("a candidate makes the lens")
+    :made(lens) = cut(job, candidate.source) else panic("a candidate makes the lens")
     lenses.push(lens)
   }
 
@@ -133,12 +144,12 @@ spec fn Comparison.has_offer(self, lens: Lens) -> Bool {
   any offer in @offers { identical(offer, lens) }
 }
 
-pub fn Comparison.best_value(self) -> Candidate? {
+pub fn Comparison.best_value(self) -> Candidate<Blank>? {
   claim (result is none) == @offers.is_empty()
   claim if result is some(best) { is_best_value(best, @candidates, @visible) }
   claim if result is some(best) {
     every other in @candidates {
-      if other.blank.price < best.blank.price {
+      if other.price < best.price {
         looks_thinner(@offers[0].thickest(), other.thickest, @visible)
       }
     }
@@ -148,14 +159,14 @@ pub fn Comparison.best_value(self) -> Candidate? {
 }
 
 // The cheapest lens in the catalog that's visibly thinner than this one, if any is.
-pub fn Comparison.cheapest_thinner_than(self, lens: Candidate) -> Candidate? {
+pub fn Comparison.cheapest_thinner_than(self, lens: Candidate<Blank>) -> Candidate<Blank>? {
   claim if result is some(chosen) {
     @candidates.has(chosen) and looks_thinner(chosen.thickest, lens.thickest, @visible)
   }
 
   claim every other in @candidates {
     if looks_thinner(other.thickest, lens.thickest, @visible) {
-      result is some(chosen) and chosen.blank.price <= other.blank.price
+      result is some(chosen) and chosen.price <= other.price
     }
   }
 
@@ -195,7 +206,7 @@ pub proof fn no_cheaper_blank_looks_as_thin(
   claim if compare(job, blanks, visible) returns comparison {
     if cut(job, blank) is :made(lens) {
       if comparison.best_value() returns found {
-        if found is some(best) and blank.price < best.blank.price {
+        if found is some(best) and blank.price < best.price {
           looks_thinner(comparison.offers[0].thickest(), lens.thickest(), visible)
         }
       }
@@ -209,7 +220,7 @@ pub proof fn paying_more_always_shows(job: Job, blanks: [Blank], blank: Blank, v
   claim if compare(job, blanks, visible) returns comparison {
     if cut(job, blank) is :made(lens) and comparison.has_none_cheaper(blank) {
       if comparison.best_value() returns found {
-        if found is some(best) and blank.price < best.blank.price {
+        if found is some(best) and blank.price < best.price {
           looks_thinner(best.thickest, lens.thickest(), visible)
         }
       }
@@ -218,7 +229,7 @@ pub proof fn paying_more_always_shows(job: Job, blanks: [Blank], blank: Blank, v
 }
 
 spec fn Comparison.has_none_cheaper(self, blank: Blank) -> Bool {
-  every other in @candidates { blank.price <= other.blank.price }
+  every other in @candidates { blank.price <= other.price }
 }
 
 // She can show and order what she's told about: no blank makes a thinner lens than the first offer
@@ -242,7 +253,7 @@ pub proof fn what_is_advised_is_offered(job: Job, blanks: [Blank], blank: Blank,
   claim if compare(job, blanks, visible) returns comparison {
     if comparison.best_value() returns found {
       if found is some(best) {
-        any offer in comparison.offers { offer.blank == best.blank }
+        any offer in comparison.offers { offer.blank == best.source }
       }
     }
   }

@@ -43,10 +43,10 @@ fn heading(job: Job, comparison: Comparison) -> Text {
   }
 
   if comparison.best_value() is some(best) {
-    text += "Best value     {best.blank.material}, from blank {best.blank.name}: "
-    text += "{hundredths(best.thickest)} mm for {best.blank.price}, "
+    text += "Best value     {best.material}, from blank {best.source.name}: "
+    text += "{hundredths(best.thickest)} mm for {best.price}, "
     text += match comparison.cheapest_thinner_than(best) {
-      some(thinner) => "the cheapest; a visibly thinner lens costs {thinner.blank.price}\n"
+      some(thinner) => "the cheapest; a visibly thinner lens costs {thinner.price}\n"
       none => "the cheapest that looks as thin\n"
     }
   }
