@@ -1,13 +1,12 @@
-// Tries every blank in the catalog, and compares the lenses that are worth showing.
+// Compares the lenses that are worth showing for one eye.
 import ./advice {
   Candidate, Visible, best_value_of, cheapest_of, is_best_value, is_cheapest, is_visibly_thinner,
   looks_thinner, shortlist,
 }
 import ./catalog { Blank }
-import ./lens { Job, Lens, Refusal, cut }
+import ./lens { Job, Lens, cut }
 import ./millimeters { Mm, as_shown, shown_units }
-
-pub data Refused { blank: Blank, reason: Refusal }
+import ./trial { Refused, Trial, as_candidate, try_blanks }
 
 // `offers` are the lenses that are shown, thinnest first: each material's thinnest, the cheapest
 // and the best value. The other two lists divide the whole catalog between them, in its order.
@@ -22,16 +21,6 @@ pub type Comparison {
   claim every entry in @candidates { @offers.size > 0 and @offers[0].thickest() <= entry.thickest }
   claim if best_value_of(@candidates, @visible) is some(best) { is_among(best, @offers) }
   claim are_lenses_of(@offers, shortlist(@candidates, @visible))
-
-spec fn as_candidate(lens: Lens) -> Candidate<Blank> {
-  blank = lens.blank
-  Candidate {
-    source: blank,
-    material: blank.material,
-    thickest: lens.thickest(),
-    price: blank.price,
-  }
-}
 
 spec fn is_among(candidate: Candidate<Blank>, offers: [Lens]) -> Bool {
   any offer in offers { as_candidate(offer) == candidate }
@@ -80,19 +69,7 @@ pub fn compare(job: Job, blanks: [Blank], visible: Visible) -> Comparison {
     blanks.has(entry.blank) and cut(job, entry.blank) is :refused(reason) and reason == entry.reason
   }
 
-  var candidates = List<Candidate<Blank>>(), refused = List<Refused>()
-  for blank in blanks {
-    match cut(job, blank) {
-      :made(lens) => candidates.push(Candidate {
-        source: blank,
-        material: blank.material,
-        thickest: lens.thickest(),
-        price: blank.price,
-      })
-      :refused(reason) => refused.push(Refused { blank, reason })
-    }
-  }
-
+  Trial { candidates, refused } = try_blanks(job, blanks)
   chosen = shortlist(candidates, visible)
   offers = cut_again(job, chosen)
 

@@ -20,6 +20,8 @@ pub Point is Shown, FromText {
   }
 }
 
+pub fn Point.mirrored(self) -> Point { Point { x: -@x, y: @y } }
+
 fn read_coordinate(text: Str) -> Coordinate? { Coordinate.of(try Mm.read(text.trim())) }
 
 // Points in order, in either direction, joined by straight sides that don't cross or touch.
@@ -67,6 +69,14 @@ pub fn Outline.of(take points: List<Point>) -> Outline {
   if outline.points.all(point => first_side.turn_to(point) == 0) { fail OutlineError.no_area }
   if outline.crossing() is some((a, b)) { fail OutlineError.crosses_itself(a, b) }
   outline
+}
+
+// The other eye's outline.
+pub fn Outline.mirrored(self) -> Outline {
+  claim result.points.size == @points.size
+  claim every i, point in result.points { point.x == -@points[i].x and point.y == @points[i].y }
+
+  Outline { points: @points.map(point => point.mirrored()) }
 }
 
 pub fn Outline.side(self, index: Int) -> Side {

@@ -2,13 +2,14 @@
 import unicode
 import ./advice { Visible }
 import ./catalog { one_diopter_radius }
-import ./comparison { Comparison, Refused }
+import ./comparison { Comparison }
 import ./eye { Eye }
 import ./frame { Frame }
 import ./lens { Job, Lens }
 import ./measures { edge_toward, thickest_edge, thinnest_edge }
 import ./prescription { across }
 import ./sketch { sketch }
+import ./trial { Refused }
 import ./wording {
   exactly, hundredths, lens_name, shares_material, thickness_change, verdict, weight, weight_change,
   where_thickest,

@@ -1,0 +1,72 @@
+// Places the pupils in a pair of outlines, from the optometrist's measurements.
+import ./eye { Eye }
+import ./frame { Frame }
+import ./millimeters { Mm }
+import ./outline { Coordinate, Outline, Point }
+
+pub type Measurement = Mm
+  where 0 < it <= 100 and it.units % 10 == 0,
+    "must be above 0 and at most 100, to at most two places"
+
+// A measurement as it's written: one number, or one for each eye.
+pub type Reading = single(Measurement) | separate(right: Measurement, left: Measurement)
+
+pub Reading is Shown, FromText {
+  misfit = "must be R,L or one number, each above 0 and at most 100, to at most two places"
+
+  fn read(text: Str) -> Reading? {
+    (first, rest) = text.cut(',')
+    second = rest else return :single(try read_measurement(first))
+    :separate(try read_measurement(first), try read_measurement(second))
+  }
+
+  fn text(self) -> Text {
+    match self {
+      :single(length) => "{length}"
+      :separate(right, left) => "{right},{left}"
+    }
+  }
+}
+
+fn read_measurement(text: Str) -> Measurement? { Measurement.of(try Mm.read(text.trim())) }
+
+// `bridge` is the gap between the boxes around the outlines. `pd` is from its middle to the pupils,
+// and `height` is theirs above the outline's lowest point.
+pub data Fitting { bridge: Measurement, pd: Reading, height: Reading }
+
+fn half(length: Measurement) -> Mm {
+  claim result + result == length
+
+  Mm.units(length.units / 2)
+}
+
+fn Fitting.pd_of(self, eye: Eye) -> Mm {
+  match @pd {
+    :single(total) => half(total)
+    :separate(right, left) => if eye is :right { right } else { left }
+  }
+}
+
+fn Fitting.height_of(self, eye: Eye) -> Mm {
+  match @height {
+    :single(both) => both
+    :separate(right, left) => if eye is :right { right } else { left }
+  }
+}
+
+// One eye's frame, given the right lens's outline. Returns none unless the pupil is inside it.
+pub fn Fitting.frame(self, outline: Outline, eye: Eye) -> Frame? {
+  nasal_end = outline.points.map(point => point.x).max() else panic("an outline has points")
+  bottom = outline.points.map(point => point.y).min() else panic("an outline has points")
+
+  // A pupil that's beyond the range of coordinates is outside any outline.
+  pupil = Point {
+    x: try Coordinate.of(nasal_end + half(@bridge) - @pd_of(eye)),
+    y: try Coordinate.of(bottom + @height_of(eye)),
+  }
+
+  match eye {
+    :right => Frame.of(outline, pupil)
+    :left => Frame.of(outline.mirrored(), pupil.mirrored())
+  }
+}
