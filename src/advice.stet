@@ -142,3 +142,24 @@ pub fn best_value_of<S: Key + Copy>(candidates: [Candidate<S>], visible: Visible
   prove is_cheapest_as_thin(as_thin, candidates, visible)
   if is_visibly_thinner(as_thin.thickest, cheapest.thickest, visible) { as_thin } else { cheapest }
 }
+
+// The cheapest lens that's visibly thinner than this one, if any is.
+pub fn cheapest_thinner_than<S: Key + Copy>(
+  lens: Candidate<S>,
+  candidates: [Candidate<S>],
+  visible: Visible,
+) -> Candidate<S>? {
+  claim if result is some(chosen) {
+    candidates.has(chosen) and looks_thinner(chosen.thickest, lens.thickest, visible)
+  }
+
+  claim every other in candidates {
+    if looks_thinner(other.thickest, lens.thickest, visible) {
+      result is some(chosen) and chosen.price <= other.price
+    }
+  }
+
+  cheapest_of(
+    candidates.filter(other => is_visibly_thinner(other.thickest, lens.thickest, visible))
+  )
+}

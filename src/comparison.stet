@@ -135,23 +135,6 @@ pub fn Comparison.best_value(self) -> Candidate<Blank>? {
   best_value_of(@candidates, @visible)
 }
 
-// The cheapest lens in the catalog that's visibly thinner than this one, if any is.
-pub fn Comparison.cheapest_thinner_than(self, lens: Candidate<Blank>) -> Candidate<Blank>? {
-  claim if result is some(chosen) {
-    @candidates.has(chosen) and looks_thinner(chosen.thickest, lens.thickest, @visible)
-  }
-
-  claim every other in @candidates {
-    if looks_thinner(other.thickest, lens.thickest, @visible) {
-      result is some(chosen) and chosen.price <= other.price
-    }
-  }
-
-  cheapest_of(
-    @candidates.filter(other => is_visibly_thinner(other.thickest, lens.thickest, @visible))
-  )
-}
-
 // Whoever takes the best value misses nothing in the whole catalog that would look thinner, unless
 // she's paying the least that she could.
 pub proof fn the_best_value_is_unbeaten_or_cheapest(

@@ -1,6 +1,6 @@
 // The text that the command prints.
 import unicode
-import ./advice { Visible }
+import ./advice { Visible, cheapest_thinner_than }
 import ./catalog { one_diopter_radius }
 import ./comparison { Comparison }
 import ./eye { Eye }
@@ -46,7 +46,7 @@ fn heading(job: Job, comparison: Comparison) -> Text {
   if comparison.best_value() is some(best) {
     text += "Best value     {best.material}, from blank {best.source.name}: "
     text += "{hundredths(best.thickest)} mm for {best.price}, "
-    text += match comparison.cheapest_thinner_than(best) {
+    text += match cheapest_thinner_than(best, comparison.candidates, comparison.visible) {
       some(thinner) => "the cheapest; a visibly thinner lens costs {thinner.price}\n"
       none => "the cheapest that looks as thin\n"
     }
