@@ -6,7 +6,7 @@ import ./advice {
 import ./catalog { Blank }
 import ./lens { Job, Lens, cut }
 import ./millimeters { Mm, as_shown, shown_units }
-import ./trial { Refused, Trial, as_candidate, try_blanks }
+import ./trial { Refused, Trial, as_candidate, cut_again, try_blanks }
 
 // `offers` are the lenses that are shown, thinnest first: each material's thinnest, the cheapest
 // and the best value. The other two lists divide the whole catalog between them, in its order.
@@ -71,30 +71,13 @@ pub fn compare(job: Job, blanks: [Blank], visible: Visible) -> Comparison {
 
   Trial { candidates, refused } = try_blanks(job, blanks)
   chosen = shortlist(candidates, visible)
-  offers = cut_again(job, chosen)
+  offers = chosen.map(entry => cut_again(job, entry.source))
 
   // What the shortlist claims of its entries carries over to their lenses.
   prove are_lenses_of(offers, chosen)
   prove every entry in chosen { is_among(entry, offers) }
 
   Comparison { offers, candidates, refused, visible }
-}
-
-fn cut_again(job: Job, chosen: [Candidate<Blank>]) -> List<Lens> {
-  claim result.size == chosen.size
-  claim every at, offer in result {
-    offer.blank == chosen[at].source
-      and cut(job, offer.blank) is :made(lens)
-      and identical(lens, offer)
-  }
-
-  var lenses = List<Lens>()
-  for candidate in chosen {
-    :made(lens) = cut(job, candidate.source) else panic("a candidate makes the lens")
-    lenses.push(lens)
-  }
-
-  lenses
 }
 
 spec fn has_rival(offers: [Lens], lens: Lens) -> Bool {

@@ -8,6 +8,10 @@ pub data Refused { blank: Blank, reason: Refusal }
 // The two lists divide the whole catalog between them, in its order.
 pub data Trial { candidates: List<Candidate<Blank>>, refused: List<Refused> }
 
+pub fn Trial.has_lens_in(self, material: Str) -> Bool {
+  @candidates.any(candidate => candidate.material == material)
+}
+
 pub spec fn as_candidate(lens: Lens) -> Candidate<Blank> {
   blank = lens.blank
   Candidate {
@@ -55,4 +59,12 @@ pub fn try_blanks(job: Job, blanks: [Blank]) -> Trial {
   }
 
   Trial { candidates, refused }
+}
+
+// The lens from a blank that's known to make one.
+pub fn cut_again(job: Job, blank: Blank) -> Lens {
+  claim result.blank == blank and cut(job, blank) is :made(lens) and identical(lens, result)
+
+  :made(lens) = cut(job, blank) else panic("a candidate makes the lens")
+  lens
 }
