@@ -3,9 +3,11 @@
 import ./catalog { Money, Name }
 import ./millimeters { Mm, as_shown, shown_units }
 
+pub type Thickness = Mm where it > 0
+
 // Something that the catalog can make, and how thick it is at its thickest. `source` is what it's
 // cut from. It leaves out the edge, which is too large to keep for every blank.
-pub data Candidate<S> { source: S, material: Name, thickest: Mm, price: Money } where thickest > 0
+pub data Candidate<S> { source: S, material: Name, thickest: Thickness, price: Money }
 
 // Each material's thinnest, the cheapest and the best value, thinnest first.
 pub fn shortlist<S: Key + Copy>(
@@ -162,4 +164,33 @@ pub fn cheapest_thinner_than<S: Key + Copy>(
   cheapest_of(
     candidates.filter(other => is_visibly_thinner(other.thickest, lens.thickest, visible))
   )
+}
+
+// It goes by the figures that are shown, so that a reader who subtracts them gets the same answer.
+pub fn thickness_saved(thickness: Thickness, other: Thickness) -> Mm {
+  claim result.units == shown_units(other) - shown_units(thickness)
+
+  as_shown(other) - as_shown(thickness)
+}
+
+pub type Difference = visibly_thinner | not_visible | visibly_thicker
+
+// How a lens looks beside another.
+pub fn difference(thickness: Thickness, other: Thickness, visible: Visible) -> Difference {
+  claim (result is :visibly_thinner) == looks_thinner(thickness, other, visible)
+  claim (result is :visibly_thicker) == looks_thinner(other, thickness, visible)
+
+  // Rounding never sells a lens that isn't thinner, and moves the threshold by under 0.01 mm.
+  spec gain = other.units - thickness.units
+  claim if result is :visibly_thinner { gain > 0 and gain > visible.units - 10 }
+  claim if result is :not_visible { gain.abs() < visible.units + 10 }
+
+  saved = thickness_saved(thickness, other)
+  if saved.abs() < visible {
+    :not_visible
+  } else if saved > 0 {
+    :visibly_thinner
+  } else {
+    :visibly_thicker
+  }
 }

@@ -5,7 +5,6 @@ import ./advice {
 }
 import ./catalog { Blank }
 import ./lens { Job, Lens, cut }
-import ./millimeters { Mm, as_shown, shown_units }
 import ./trial { Refused, Trial, as_candidate, cut_again, try_blanks }
 
 // `offers` are the lenses that are shown, thinnest first: each material's thinnest, the cheapest
@@ -199,34 +198,5 @@ pub proof fn what_is_advised_is_offered(job: Job, blanks: [Blank], blank: Blank,
         any offer in comparison.offers { offer.blank == best.source }
       }
     }
-  }
-}
-
-// It goes by the figures that are shown, so that a reader who subtracts them gets the same answer.
-pub fn thickness_saved(lens: Lens, other: Lens) -> Mm {
-  claim result.units == shown_units(other.thickest()) - shown_units(lens.thickest())
-
-  as_shown(other.thickest()) - as_shown(lens.thickest())
-}
-
-pub type Difference = visibly_thinner | not_visible | visibly_thicker
-
-// How a lens looks beside another.
-pub fn difference(lens: Lens, other: Lens, visible: Visible) -> Difference {
-  claim (result is :visibly_thinner) == looks_thinner(lens.thickest(), other.thickest(), visible)
-  claim (result is :visibly_thicker) == looks_thinner(other.thickest(), lens.thickest(), visible)
-
-  // Rounding never sells a lens that isn't thinner, and moves the threshold by under 0.01 mm.
-  spec gain = other.thickest().units - lens.thickest().units
-  claim if result is :visibly_thinner { gain > 0 and gain > visible.units - 10 }
-  claim if result is :not_visible { gain.abs() < visible.units + 10 }
-
-  saved = thickness_saved(lens, other)
-  if saved.abs() < visible {
-    :not_visible
-  } else if saved > 0 {
-    :visibly_thinner
-  } else {
-    :visibly_thicker
   }
 }

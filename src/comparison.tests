@@ -1,4 +1,6 @@
+import ./advice { difference, thickness_saved }
 import ./catalog { BaseCurve, Price, RefractiveIndex }
+import ./millimeters { Mm }
 import ./samples { box_frame, made, plain_blank, rx }
 
 fn blank(name: Str, material: Str, index: RefractiveIndex, price: Price) -> Blank {
@@ -48,8 +50,8 @@ test "a blank that's too small isn't offered, however thin it would be" {
 }
 
 test "a difference is visible from the threshold up, in either direction" {
-  usual = made(rx("-5"), box_frame())
-  thin = made(rx("-5"), box_frame(), blank("high", "High", 1.74, 90))
+  usual = made(rx("-5"), box_frame()).thickest()
+  thin = made(rx("-5"), box_frame(), blank("high", "High", 1.74, 90)).thickest()
   saved = thickness_saved(thin, usual)
   expect saved == 1.91  // 7.435 mm is shown as 7.44, and 5.530 mm as 5.53.
   expect difference(thin, usual, saved) == :visibly_thinner
@@ -109,8 +111,10 @@ test "the offers and the advice follow from ranking every lens" (
   ranked = lenses.sorted_by(lens => (lens.thickest(), lens.blank.price))
   by_price = ranked.sorted_by(lens => lens.blank.price)
   cheapest = by_price.first()?.blank
-  as_thin = by_price.first_where(lens => thickness_saved(ranked[0], lens) < visible)
-  is_worth_it = as_thin is some(lens) and thickness_saved(lens, by_price[0]) >= visible
+  as_thin =
+    by_price.first_where(lens => thickness_saved(ranked[0].thickest(), lens.thickest()) < visible)
+  is_worth_it =
+    as_thin is some(lens) and thickness_saved(lens.thickest(), by_price[0].thickest()) >= visible
   best = if is_worth_it { as_thin?.blank } else { cheapest }
   expect comparison.cheapest()?.blank == cheapest
   expect comparison.best_value()?.source == best

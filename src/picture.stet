@@ -8,7 +8,7 @@ import ./lens { Job, Lens }
 import ./measures { edge_toward, thickest_edge }
 import ./millimeters { Mm }
 import ./wording {
-  has_even_edge, hundredths, lens_name, thickness_change, verdict, weight, where_thickest,
+  Summary, has_even_edge, hundredths, lens_summary, thickness_change, verdict, where_thickest,
 }
 
 // Sizes are in pixels.
@@ -39,14 +39,16 @@ pub fn picture(job: Job, comparison: Comparison, eye: Eye) -> Text? {
   depth = sections.flat_map(section => section.map(point => point.y)).max()
     else panic("a lens reaches its own center")
   panel_height = section_top + depth * scale.pixels_per_mm + 70.0
+  baseline = lens_summary(cheapest, offers, job.frame)
   var panels = List<Html>()
   for index, lens in offers {
     x = panel_width * F64(index % columns)
     y = header_height + panel_height * F64(index / columns)
+    summary = lens_summary(lens, offers, job.frame)
     panels.push("""
       <g transform="translate({px(x)} {px(y)})">
       <rect x="8" y="8" width="{px(panel_width - 16.0)}" height="{px(panel_height - 16.0)}" rx="10" fill="#ffffff" stroke="#d5dbe1"/>
-      {title(lens, lens_name(lens, offers), cheapest, job.frame, comparison.visible)}
+      {title(summary, judgment(summary, baseline, lens.blank == cheapest.blank, comparison.visible))}
       {face(lens, job.frame, scale)}
       {side_view(sections[index], scale)}
       {caption(lens, job.frame, eye, panel_height - 42.0)}
@@ -71,17 +73,16 @@ pub fn picture(job: Job, comparison: Comparison, eye: Eye) -> Text? {
 
 fn px(length: F64) -> Text { length.to_fixed(1) }
 
-fn title(lens: Lens, name: Str, cheapest: Lens, frame: Frame, visible: Visible) -> Html {
-  judgment: Text = if lens.blank == cheapest.blank {
-    "The cheapest of these"
-  } else {
-    "{thickness_change(lens, cheapest)}: {verdict(lens, cheapest, visible)}"
-  }
+fn judgment(offer: Summary, cheapest: Summary, is_cheapest: Bool, visible: Visible) -> Text {
+  if is_cheapest { return "The cheapest of these" }
+  "{thickness_change(offer, cheapest)}: {verdict(offer, cheapest, visible)}"
+}
 
+fn title(offer: Summary, judged: Str) -> Html {
   """
-    <text x="200" y="34" font-size="17" font-weight="bold">{name}</text>
-    <text x="200" y="54">{weight(lens, frame).text()} g, price {lens.blank.price.text()}</text>
-    <text x="200" y="72">{judgment}</text>
+    <text x="200" y="34" font-size="17" font-weight="bold">{offer.name}</text>
+    <text x="200" y="54">{offer.weight.text()} g, price {offer.price.text()}</text>
+    <text x="200" y="72">{judged}</text>
     """
 }
 

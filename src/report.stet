@@ -1,6 +1,6 @@
 // The text that the command prints.
 import unicode
-import ./advice { Visible, cheapest_thinner_than }
+import ./advice { Candidate, Visible, cheapest_thinner_than }
 import ./catalog { one_diopter_radius }
 import ./comparison { Comparison }
 import ./eye { Eye }
@@ -11,33 +11,53 @@ import ./prescription { across }
 import ./sketch { sketch }
 import ./trial { Refused }
 import ./wording {
-  exactly, hundredths, lens_name, shares_material, thickness_change, verdict, weight, weight_change,
-  where_thickest,
+  Summary, exactly, hundredths, lens_name, lens_summary, shares_material, thickness_change, verdict,
+  weight, weight_change, where_thickest,
 }
 
 pub fn report(job: Job, comparison: Comparison, eye: Eye) -> Text {
-  var sections: List<Text> = [heading(job, comparison)]
+  offers = comparison.offers[..]
+  var sections: List<Text> = [heading(job) + advice_lines(comparison)]
   if comparison.cheapest() is some(cheapest) {
-    sections.push(materials(job.frame, comparison.offers))
-    if comparison.offers.size > 1 {
-      sections.push(verdicts(job.frame, comparison.offers, cheapest, comparison.visible))
+    shown = offers.map(lens => Named { name: lens_name(lens, offers), lens })
+    title = offers_title("lens", offers.any(lens => shares_material(lens, offers)))
+    sections.push(materials(title, job.frame, shown))
+    if offers.size > 1 {
+      others = offers.filter_map(lens => {
+        if lens.blank == cheapest.blank { none } else { lens_summary(lens, offers, job.frame) }
+      })
+
+      sections.push(verdicts(others, lens_summary(cheapest, offers, job.frame), comparison.visible))
     }
 
-    thinnest = comparison.offers[0]
-    sections.push(sketch(thinnest, lens_name(thinnest, comparison.offers), job.frame, eye))
-    sections.push(thickest_edges(job.frame, comparison.offers, eye))
-    sections.push(edges(job.frame, comparison.offers, eye))
-    sections.push(curves(job, comparison.offers))
+    sections.append(details(job, shown, eye))
   }
 
   if not comparison.refused.is_empty() { sections.push(refusals(comparison.refused)) }
   sections.join("\n")
 }
 
-fn heading(job: Job, comparison: Comparison) -> Text {
+// A lens that's shown, and what the tables call it.
+data Named { name: Text, lens: read Lens }
+
+// The sketch is of the first lens.
+fn details(job: Job, shown: [Named], eye: Eye) -> List<Text> {
+  [
+    sketch(shown[0].lens, shown[0].name, job.frame, eye),
+    thickest_edges(job.frame, shown, eye),
+    edges(job.frame, shown, eye),
+    curves(job, shown),
+  ]
+}
+
+fn heading(job: Job) -> Text {
   diameter = exactly(job.frame.least_diameter())
-  var text = "Prescription   {job.prescription}\n"
-  text += "Blank needed   {diameter} mm across, with the pupil at {job.frame.pupil}\n"
+  "Prescription   {job.prescription}\n"
+    + "Blank needed   {diameter} mm across, with the pupil at {job.frame.pupil}\n"
+}
+
+fn advice_lines(comparison: Comparison) -> Text {
+  var text = ""
   if comparison.offers.first() is some(lens) {
     text += "Thinnest lens  {lens.blank.material}, from blank {lens.blank.name}: "
     text += "{hundredths(lens.thickest())} mm at its thickest\n"
@@ -45,14 +65,30 @@ fn heading(job: Job, comparison: Comparison) -> Text {
 
   if comparison.best_value() is some(best) {
     text += "Best value     {best.material}, from blank {best.source.name}: "
-    text += "{hundredths(best.thickest)} mm for {best.price}, "
-    text += match cheapest_thinner_than(best, comparison.candidates, comparison.visible) {
-      some(thinner) => "the cheapest; a visibly thinner lens costs {thinner.price}\n"
-      none => "the cheapest that looks as thin\n"
-    }
+    text += why_best("lens", best, comparison.candidates, comparison.visible)
   }
 
   text
+}
+
+// Here and below, the noun is "lens" or "pair".
+fn why_best<S: Key + Copy>(
+  noun: Str,
+  best: Candidate<S>,
+  candidates: [Candidate<S>],
+  visible: Visible,
+) -> Text {
+  reason: Text = match cheapest_thinner_than(best, candidates, visible) {
+    some(thinner) => "the cheapest; a visibly thinner {noun} costs {thinner.price}"
+    none => "the cheapest that looks as thin"
+  }
+
+  "{hundredths(best.thickest)} mm for {best.price}, {reason}\n"
+}
+
+fn offers_title(noun: Str, repeats_material: Bool) -> Text {
+  extras = if repeats_material { ", with the cheapest and the best value" } else { "" }
+  "The thinnest {noun} in each material{extras} (mm)"
 }
 
 // A table under a title. Its first columns hold words, and the rest hold numbers.
@@ -65,11 +101,11 @@ fn section(title: Str, rows: [List<Text>], word_columns: Int) -> Text {
   "{title}\n{lines.join("")}"
 }
 
-fn materials(frame: Frame, offers: [Lens]) -> Text {
+fn materials(title: Str, frame: Frame, shown: [Named]) -> Text {
   var rows: List<List<Text>> = [
     ["Material", "Blank", "Center", "Thinnest edge", "Thickest edge", "Weight", "Price"],
   ]
-  for lens in offers {
+  for Named { lens, .. } in shown {
     rows.push([
       lens.blank.material,
       lens.blank.name,
@@ -81,38 +117,35 @@ fn materials(frame: Frame, offers: [Lens]) -> Text {
     ])
   }
 
-  has_extras = offers.any(lens => shares_material(lens, offers))
-  extras = if has_extras { ", with the cheapest and the best value" } else { "" }
-  section("The thinnest lens in each material{extras} (mm)", rows, 2)
+  section(title, rows, 2)
 }
 
-fn verdicts(frame: Frame, offers: [Lens], cheapest: Lens, visible: Visible) -> Text {
+fn verdicts(others: [Summary], cheapest: Summary, visible: Visible) -> Text {
   var rows = List<List<Text>>()
-  for lens in offers {
-    if lens.blank == cheapest.blank { continue }
+  for offer in others {
     rows.push([
-      lens_name(lens, offers),
-      verdict(lens, cheapest, visible),
-      thickness_change(lens, cheapest),
-      weight_change(lens, cheapest, frame),
-      "+{lens.blank.price - cheapest.blank.price}",
+      offer.name,
+      verdict(offer, cheapest, visible),
+      thickness_change(offer, cheapest),
+      weight_change(offer, cheapest),
+      "+{offer.price - cheapest.price}",
     ])
   }
 
-  title = "Against {lens_name(cheapest, offers)}, the cheapest of these"
+  title = "Against {cheapest.name}, the cheapest of these"
   section("{title} ({exactly(visible)} mm at the thickest point counts as visible)", rows, 2)
 }
 
-fn edges(frame: Frame, offers: [Lens], eye: Eye) -> Text {
+fn edges(frame: Frame, shown: [Named], eye: Eye) -> Text {
   var header: List<Text> = ["Angle", "Toward"]
-  header.append(offers.map(lens => lens_name(lens, offers)))
+  header.append(shown.map(named => named.name))
   var rows: List<List<Text>> = [header]
   for degrees in 0..360 by 15 {
     var row: List<Text> = [
       "{degrees}°".pad_start(5),
       if degrees % 45 == 0 { eye.direction(degrees) } else { "" },
     ]
-    for lens in offers {
+    for Named { lens, .. } in shown {
       row.push(hundredths(edge_toward(lens, frame, F64(degrees)).thickness))
     }
 
@@ -122,23 +155,23 @@ fn edges(frame: Frame, offers: [Lens], eye: Eye) -> Text {
   section("Edge thickness all the way around the {eye.name} lens (mm)", rows, 2)
 }
 
-fn thickest_edges(frame: Frame, offers: [Lens], eye: Eye) -> Text {
+fn thickest_edges(frame: Frame, shown: [Named], eye: Eye) -> Text {
   var rows = List<List<Text>>()
-  for lens in offers {
+  for Named { name, lens } in shown {
     thickness = hundredths(thickest_edge(lens, frame).thickness)
-    rows.push([lens_name(lens, offers), "{thickness} mm {where_thickest(lens, frame, eye)}"])
+    rows.push([name, "{thickness} mm {where_thickest(lens, frame, eye)}"])
   }
 
   section("Where the thickest edge falls", rows, 2)
 }
 
-fn curves(job: Job, offers: [Lens]) -> Text {
+fn curves(job: Job, shown: [Named]) -> Text {
   axis = job.prescription.axis
   var rows: List<List<Text>> = [
     ["Material", "Front", "Back at {axis}°", "Radius", "Back at {across(axis)}°", "Radius"],
   ]
-  for lens in offers {
-    front: List<Text> = [lens_name(lens, offers), "{lens.blank.base_curve}"]
+  for Named { name, lens } in shown {
+    front: List<Text> = [name, "{lens.blank.base_curve}"]
     rows.push(
       front + back_curve(lens.surfaces.back_along_axis) + back_curve(lens.surfaces.back_across_axis)
     )

@@ -1,6 +1,6 @@
 // How figures and verdicts are put, in the report and in the picture.
-import ./advice { Visible, looks_thinner }
-import ./comparison { difference, thickness_saved }
+import ./advice { Thickness, Visible, difference, looks_thinner, thickness_saved }
+import ./catalog { Money }
 import ./eye { Eye }
 import ./frame { Frame }
 import ./lens { Lens }
@@ -27,6 +27,20 @@ pub fn weight(lens: Lens, frame: Frame) -> Grams {
   Grams.from_float(grams(lens, frame), :half_up) else panic("a lens has a finite weight")
 }
 
+// What a verdict compares, of a lens or of a pair.
+pub data Summary { name: Text, thickest: Thickness, weight: Grams, price: Money }
+
+pub fn lens_summary(lens: Lens, offers: [Lens], frame: Frame) -> Summary {
+  claim result.thickest == lens.thickest()
+
+  Summary {
+    name: lens_name(lens, offers),
+    thickest: lens.thickest(),
+    weight: weight(lens, frame),
+    price: lens.blank.price,
+  }
+}
+
 // Whether the edge varies by less than the hundredth that thicknesses are shown to.
 pub fn has_even_edge(lens: Lens, frame: Frame) -> Bool {
   thickest_edge(lens, frame).thickness - thinnest_edge(lens) < 0.01
@@ -38,27 +52,25 @@ pub fn where_thickest(lens: Lens, frame: Frame, eye: Eye) -> Text {
   "at {degrees}°, {eye.direction(degrees)}"
 }
 
-pub fn verdict(lens: Lens, cheapest: Lens, visible: Visible) -> Str {
-  claim (result == "visibly thinner")
-    == looks_thinner(lens.thickest(), cheapest.thickest(), visible)
-  claim (result == "visibly thicker")
-    == looks_thinner(cheapest.thickest(), lens.thickest(), visible)
+pub fn verdict(offer: Summary, cheapest: Summary, visible: Visible) -> Str {
+  claim (result == "visibly thinner") == looks_thinner(offer.thickest, cheapest.thickest, visible)
+  claim (result == "visibly thicker") == looks_thinner(cheapest.thickest, offer.thickest, visible)
 
-  match difference(lens, cheapest, visible) {
+  match difference(offer.thickest, cheapest.thickest, visible) {
     :visibly_thinner => "visibly thinner"
     :not_visible => "no visible difference"
     :visibly_thicker => "visibly thicker"
   }
 }
 
-pub fn thickness_change(lens: Lens, cheapest: Lens) -> Text {
-  saved = thickness_saved(lens, cheapest)
+pub fn thickness_change(offer: Summary, cheapest: Summary) -> Text {
+  saved = thickness_saved(offer.thickest, cheapest.thickest)
   if saved == 0 { return "as thick" }
   "{hundredths(saved.abs())} mm {if saved > 0 { "thinner" } else { "thicker" }}"
 }
 
-pub fn weight_change(lens: Lens, cheapest: Lens, frame: Frame) -> Text {
-  saved = weight(cheapest, frame) - weight(lens, frame)
+pub fn weight_change(offer: Summary, cheapest: Summary) -> Text {
+  saved = cheapest.weight - offer.weight
   if saved == 0 { return "as heavy" }
   "{saved.abs()} g {if saved > 0 { "lighter" } else { "heavier" }}"
 }
