@@ -20,6 +20,7 @@ pub fn Pair.lens(self, eye: Eye) -> read Lens {
   if eye is :right { @right } else { @left }
 }
 
+pub fn Pair.blanks(self) -> Blanks { Blanks { right: @right.blank, left: @left.blank } }
 pub fn Pair.material(self) -> Str { @right.blank.material }
 pub fn Pair.thickest(self) -> Mm { max(@right.thickest(), @left.thickest()) }
 pub fn Pair.price(self) -> Money { @right.blank.price + @left.blank.price }

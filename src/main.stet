@@ -6,27 +6,43 @@ import ./advice { Visible }
 import ./catalog { Blank, read_blanks }
 import ./comparison { compare }
 import ./eye { Eye }
+import ./fitting { Fitting, Measurement, Reading }
 import ./frame { Frame }
+import ./glasses { PairJob, compare_pairs }
 import ./lens { Job }
 import ./outline { Outline, Point }
+import ./pairing { Tolerance }
 import ./picture { picture }
 import ./prescription { Axis, Form, Power, Prescription }
-import ./report { report }
+import ./report { pair_report, report }
 
-// Finds the thinnest lens for a prescription and a frame, and compares materials.
-// Lengths are in millimeters, as seen facing the wearer, with x to the right and y upward.
+// Finds the thinnest lens, or pair of lenses, for a prescription and a frame, and compares
+// materials. Lengths are in millimeters, as seen facing the wearer, with x to the right and y
+// upward.
 data Options {
   sphere: Power,     // in diopters, in steps of 0.25
   cylinder: Power?,  // in plus or minus form
   axis: Axis?,       // the cylinder's axis
   frame: cli.File,   // the outline: a CSV file with the columns x and y
-  pupil: Point,      // where the pupil is, in the outline's coordinates
+  pupil: Point?,     // where the pupil is, in the outline's coordinates (required for one lens)
   // the blanks: a CSV file with the columns name, material, index, density, diameter, base_curve,
   // min_center, min_edge and price
   catalog: cli.File,
-  eye: Eye = :right,       // which eye it is, to name the nasal and temporal sides
+  // which eye one lens is for, to name the nasal and temporal sides (right by default)
+  eye: Eye?,
   visible: Visible = 0.5,  // the least difference in thickness that counts as visible
-  svg: cli.File?,          // also save a picture of each lens that's shown
+  svg: cli.File?,          // also save a picture of each lens or pair that's shown
+  // asks for a pair: the left eye's sphere. --sphere, --cylinder and --axis are then the right
+  // eye's
+  left_sphere: Power?,
+  left_cylinder: Power?,  // the left eye's cylinder
+  left_axis: Axis?,       // the left cylinder's axis
+  bridge: Measurement?,   // the gap between the boxes around the outlines (required for a pair)
+  // from the middle of the bridge to each pupil, or one number for the total (required for a pair)
+  pd: Reading?,
+  // of each pupil above the outline's lowest point, or one number for both (required for a pair)
+  height: Reading?,
+  tolerance: Tolerance?,  // the most that a pair's base curves may differ by (1 by default)
 }
 
 Options is cli.Cli {
@@ -36,32 +52,86 @@ Options is cli.Cli {
   pupil as "--pupil X,Y"
   eye as "--eye"
   visible as "--visible MM"
+  left_sphere as "--left-sphere D"
+  left_cylinder as "--left-cylinder D"
+  left_axis as "--left-axis DEGREES"
+  bridge as "--bridge MM"
+  pd as "--pd R,L"
+  height as "--height R,L"
+  tolerance as "--match D"
 }
 
-type Failure = no_lens | bad_input(Text) | write_failed(Text)
+type Failure = no_lens | no_pair | bad_input(Text) | write_failed(Text)
 
-fn read_prescription(options: Options) -> Prescription {
-  form = match (options.cylinder, options.axis) {
-    (some(cylinder), some(axis)) => Form { sphere: options.sphere, cylinder, axis }
-    (some(cylinder), none) if cylinder.quarters != 0 => {
-      fail Failure.bad_input("--cylinder needs --axis")
+// The names of the three options begin with `prefix`.
+fn read_form(prefix: Str, sphere: Power, cylinder: Power?, axis: Axis?) -> Form {
+  match (cylinder, axis) {
+    (some(power), some(degrees)) => Form { sphere, cylinder: power, axis: degrees }
+    (some(power), none) if power.quarters != 0 => {
+      fail Failure.bad_input("{prefix}cylinder needs {prefix}axis")
     }
-    (none, some(_)) => fail Failure.bad_input("--axis needs --cylinder")
-    (_, none) => Form { sphere: options.sphere, cylinder: Power { quarters: 0 }, axis: 180 }
+    (none, some(_)) => fail Failure.bad_input("{prefix}axis needs {prefix}cylinder")
+    (_, none) => Form { sphere, cylinder: Power { quarters: 0 }, axis: 180 }
   }
-
-  Prescription.of(form) else fail Failure.bad_input("no meridian may be stronger than 40 diopters")
 }
 
 fn read_input(path: Path) -> Text {
   io.read_text(path) catch e { fail Failure.bad_input("{e}") }
 }
 
-fn read_frame(options: Options) -> Frame {
+fn read_outline(options: Options) -> Outline {
   text = read_input(options.frame.path())
-  outline = Outline.read(text) catch e { fail Failure.bad_input("{options.frame}: {e}") }
-  Frame.of(outline, options.pupil)
-    else fail Failure.bad_input("the pupil at {options.pupil} isn't inside the outline")
+  Outline.read(text) catch e { fail Failure.bad_input("{options.frame}: {e}") }
+}
+
+const too_strong = "no meridian may be stronger than 40 diopters"
+
+fn read_job(options: Options) -> Job {
+  for (name, is_given) in [
+    ("--left-cylinder", options.left_cylinder is not none),
+    ("--left-axis", options.left_axis is not none),
+    ("--bridge", options.bridge is not none),
+    ("--pd", options.pd is not none),
+    ("--height", options.height is not none),
+    ("--match", options.tolerance is not none),
+  ] {
+    if is_given { fail Failure.bad_input("{name} needs --left-sphere") }
+  }
+
+  pupil = options.pupil else fail Failure.bad_input("--pupil is needed (see --help)")
+  form = read_form("--", options.sphere, options.cylinder, options.axis)
+  prescription = Prescription.of(form) else fail Failure.bad_input(too_strong)
+  frame = Frame.of(read_outline(options), pupil)
+    else fail Failure.bad_input("the pupil at {pupil} isn't inside the outline")
+  Job { prescription, frame }
+}
+
+fn read_pair_job(options: Options, left_sphere: Power) -> PairJob {
+  if options.pupil is not none { fail Failure.bad_input("--pupil can't be used for a pair") }
+  if options.eye is not none { fail Failure.bad_input("--eye can't be used for a pair") }
+
+  fitting = Fitting {
+    bridge: options.bridge else fail Failure.bad_input("a pair needs --bridge"),
+    pd: options.pd else fail Failure.bad_input("a pair needs --pd"),
+    height: options.height else fail Failure.bad_input("a pair needs --height"),
+  }
+
+  right = read_form("--", options.sphere, options.cylinder, options.axis)
+  left = read_form("--left-", left_sphere, options.left_cylinder, options.left_axis)
+  outline = read_outline(options)
+  PairJob {
+    right: fitted_job(right, outline, fitting, :right),
+    left: fitted_job(left, outline, fitting, :left),
+    tolerance: options.tolerance else 1,
+  }
+}
+
+fn fitted_job(form: Form, outline: Outline, fitting: Fitting, eye: Eye) -> Job {
+  prescription =
+    Prescription.of(form) else fail Failure.bad_input("the {eye.name} eye: {too_strong}")
+  frame = fitting.frame(outline, eye)
+    else fail Failure.bad_input("the {eye.name} pupil isn't inside its outline")
+  Job { prescription, frame }
 }
 
 fn read_catalog(options: Options) -> List<Blank> {
@@ -84,17 +154,36 @@ fn refuse_to_overwrite(output: Path, input: Path) {
   if is_same { fail Failure.bad_input("--svg would overwrite an input") }
 }
 
-fn run(options: Options) {
-  job = Job { prescription: read_prescription(options), frame: read_frame(options) }
+fn refuse_to_overwrite_inputs(output: Path, options: Options) {
+  refuse_to_overwrite(output, options.frame.path())
+  refuse_to_overwrite(output, options.catalog.path())
+}
+
+fn advise_on_lens(options: Options) {
+  job = read_job(options)
+  eye = options.eye else :right
   comparison = compare(job, read_catalog(options), options.visible)
   if options.svg is some(file) {
-    refuse_to_overwrite(file.path(), options.frame.path())
-    refuse_to_overwrite(file.path(), options.catalog.path())
-    if picture(job, comparison, options.eye) is some(svg) { save_picture(file.path(), svg) }
+    refuse_to_overwrite_inputs(file.path(), options)
+    if picture(job, comparison, eye) is some(svg) { save_picture(file.path(), svg) }
   }
 
-  print(report(job, comparison, options.eye))
+  print(report(job, comparison, eye))
   if comparison.offers.is_empty() { fail Failure.no_lens }
+}
+
+fn advise_on_pair(options: Options, left_sphere: Power) {
+  job = read_pair_job(options, left_sphere)
+  comparison = compare_pairs(job, read_catalog(options), options.visible)
+  print(pair_report(job, comparison))
+  if comparison.offers.is_empty() { fail Failure.no_pair }
+}
+
+fn run(options: Options) {
+  match options.left_sphere {
+    some(left_sphere) => advise_on_pair(options, left_sphere)
+    none => advise_on_lens(options)
+  }
 }
 
 fn report_error(exit_code: u8, message: Str) -> u8 {
@@ -106,6 +195,7 @@ fn main() -> u8 {
   run(options) catch failure {
     return match failure {
       :no_lens => report_error(1, "no blank in the catalog can make this lens")
+      :no_pair => report_error(1, "no material in the catalog can make this pair")
       :bad_input(message) => report_error(2, message)
       :write_failed(message) => report_error(3, message)
     }

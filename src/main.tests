@@ -272,3 +272,176 @@ test "a mistake in the pupil or a file is refused" with scenarios {
       == refused("box.csv: the side from 0,0 to 9,9 meets the side from 9,0 to 0,9")
   })
 }
+
+const traced = "x,y\n62,26\n60,41\n37,43\n12,42\n10,27\n16,9\n35,5\n53,10\n"
+
+const pair_minus_report: Str = embed "../test/pair_minus.out"
+
+test "the whole report on a pair" with scenarios {
+  options = "--sphere -4.00 --cylinder -1.25 --axis 20 --left-sphere -3.25 --left-cylinder +0.75 --left-axis 75 "
+    + "--bridge 18 --pd 32.5,31 --height 20.5,21"
+  expect_report(rectangle, sample_blanks, options, pair_minus_report)
+}
+
+const pair_unlike_eyes_report: Str = embed "../test/pair_unlike_eyes.out"
+
+test "one eye's plus lens puts the other on a steeper blank" with scenarios {
+  options = "--sphere -1.50 --left-sphere +3.00 --left-cylinder -1.00 --left-axis 140 "
+    + "--bridge 18 --pd 65 --height 20.5"
+  expect_report(rectangle, sample_blanks, options, pair_unlike_eyes_report)
+}
+
+const pair_two_blanks_report: Str = embed "../test/pair_two_blanks.out"
+
+test "--match lets a pair use two blanks" with scenarios {
+  catalog = """
+    name,material,index,density,diameter,base_curve,min_center,min_edge,price
+    CR-1,CR-39,1.498,1.32,70,1.0,2.0,1.0,20
+    CR-3,CR-39,1.498,1.32,70,3.25,2.0,1.0,20
+    HI-1,1.67 high index,1.665,1.35,70,1.0,1.4,1.0,120
+    HI-3,1.67 high index,1.665,1.35,70,3.0,1.4,1.0,120
+    """
+  options = "--sphere -5.00 --left-sphere +1.50 --left-cylinder -0.50 --left-axis 10 "
+    + "--bridge 17 --pd 32,32.5 --height 22 --match 2 --visible 1"
+  expect_report(traced, catalog, options, pair_two_blanks_report)
+}
+
+const pair_hidden_cheapest_report: Str = embed "../test/pair_hidden_cheapest.out"
+
+test "pairs of one material are named by both blanks, and a lens may repeat" with scenarios {
+  catalog = """
+    name,material,index,density,diameter,base_curve,min_center,min_edge,price
+    CR-A,CR-39,1.498,1.32,70,4.0,2.0,1.0,20
+    CR-S,CR-39,1.498,1.32,60,4.0,2.0,1.0,15
+    CR-T,CR-39,1.498,1.32,60,3.0,2.0,1.0,15
+    CR-B,CR-39,1.498,1.32,70,2.0,2.0,1.0,90
+    PC-A,Polycarbonate,1.586,1.2,72,4.0,1.5,1.0,45
+    TX-S,Trivex,1.53,1.11,60,4.0,1.5,1.0,70
+    """
+  options = "--sphere -3.00 --cylinder -0.50 --axis 170 --left-sphere -1.50 "
+    + "--bridge 17 --pd 30,34.5 --height 22,21.5"
+  expect_report(traced, catalog, options, pair_hidden_cheapest_report)
+}
+
+const pair_none_report: Str = embed "../test/pair_none.out"
+
+test "with no pair, it says why, exits with 1 and leaves the picture alone" with scenarios {
+  catalog = """
+    name,material,index,density,diameter,base_curve,min_center,min_edge,price
+    TX-S,Trivex,1.53,1.11,50,8.0,1.5,1.0,70
+    CR-2,CR-39,1.498,1.32,70,2.0,2.0,1.0,20
+    PC-2,Polycarbonate,1.586,1.2,72,2.0,1.5,1.0,45
+    HI-6,1.67 high index,1.665,1.35,60,6.0,1.4,1.0,120
+    CR-8,CR-39,1.498,1.32,60,8.0,2.0,1.0,20
+    """
+  options = "--sphere -9.00 --left-sphere +5.00 " + "--bridge 17 --pd 30,34.5 --height 22"
+  with_tool(() => {
+    write_file("box.csv", traced)
+    write_file("blanks.csv", catalog)
+    write_file("out.svg", "earlier")
+    expect run_with("{options} --svg out.svg") == CommandResult {
+      exit_code: 1,
+      stdout: pair_none_report,
+      stderr: "lens: no material in the catalog can make this pair\n",
+    }
+
+    expect read_file("out.svg") == "earlier"
+  })
+}
+
+fn run_with(options: Str) -> CommandResult {
+  run_command("--frame box.csv --catalog blanks.csv {options}")
+}
+
+const two_eyes = "--sphere -2.00 --left-sphere -2.50"
+
+// An option that's given again replaces the one here.
+fn pair_with(options: Str) -> CommandResult {
+  run_with("{two_eyes} --bridge 17 --pd 64 --height 22 {options}")
+}
+
+test "base curves may differ by 1 diopter, unless --match says otherwise" with scenarios {
+  with_tool(() => {
+    // Only the wide blank covers the right lens, and it's too flat for the left.
+    write_file(
+      "blanks.csv",
+      """
+        name,material,index,density,diameter,base_curve,min_center,min_edge,price
+        a-wide,A,1.5,1.25,80,4,2,1,20
+        a-steep,A,1.5,1.25,70,5,2,1,20
+        b-wide,B,1.5,1.25,80,4,2,1,20
+        b-steep,B,1.5,1.25,70,5.01,2,1,20
+        """,
+    )
+    (option, unpaired) = each(("", 1), (" --match 0.99", 2), (" --match 1.01", 0))
+    expect pair_with("--left-sphere +4 --pd 27,32{option}").stdout.count("too far apart")
+      == unpaired
+  })
+}
+
+test "a pupil that's outside its outline is refused, naming the eye" with scenarios {
+  with_tool(() => {
+    write_file("box.csv", traced)
+    expect pair_with("--pd 32,8") == refused("the left pupil isn't inside its outline")
+    expect pair_with("--height 40,22") == refused("the right pupil isn't inside its outline")
+  })
+}
+
+test "a missing measurement is refused by name" with scenarios {
+  with_tool(() => {
+    expect run_with("{two_eyes} --bridge 17 --pd 64") == refused("a pair needs --height")
+    expect run_with("{two_eyes} --bridge 17 --height 22") == refused("a pair needs --pd")
+    expect run_with("{two_eyes} --pd 64 --height 22") == refused("a pair needs --bridge")
+    expect run_with("--sphere -2") == refused("--pupil is needed (see --help)")
+  })
+}
+
+test "a bad value for a pair is refused by name" with scenarios {
+  with_tool(() => {
+    for option in [
+      "--bridge 0",
+      "--bridge -17",
+      "--bridge 100.01",
+      "--bridge 17.125",
+      "--bridge 17,17",
+      "--pd 100.01",
+      "--pd 32,0",
+      "--pd 32.125,32",
+      "--height 22,",
+      "--height 22,22,22",
+      "--match -0.01",
+      "--match 25.01",
+      "--match 0.125",
+      "--left-sphere -1.3",
+      "--left-cylinder -1.3",
+      "--left-axis 181",
+    ] {
+      result = pair_with(option)
+      expect result.exit_code == 2 and result.stdout == ""
+      expect result.stderr.starts_with("lens: {option.cut(' ').0}")
+    }
+  })
+}
+
+test "the options for one lens and for a pair don't mix, even at their defaults" with scenarios {
+  with_tool(() => {
+    expect pair_with("--pupil 38,27") == refused("--pupil can't be used for a pair")
+    expect pair_with("--eye right") == refused("--eye can't be used for a pair")
+    for name in ["--left-cylinder", "--left-axis", "--bridge", "--pd", "--height", "--match"] {
+      expect lens_for("--sphere -2 {name} 1") == refused("{name} needs --left-sphere")
+      expect run_with("--sphere -2 {name} 1") == refused("{name} needs --left-sphere")
+    }
+  })
+}
+
+test "the left prescription follows the rules of the right" with scenarios {
+  with_tool(() => {
+    expect pair_with("--left-cylinder -1") == refused("--left-cylinder needs --left-axis")
+    expect pair_with("--left-axis 90") == refused("--left-axis needs --left-cylinder")
+    expect pair_with("--left-sphere -40 --left-cylinder -0.25 --left-axis 90")
+      == refused("the left eye: no meridian may be stronger than 40 diopters")
+    expect pair_with("--left-cylinder 0").stdout.contains("\nLeft eye       -2.50 sphere\n")
+    expect pair_with("--left-cylinder -1 --left-axis 20")
+      == pair_with("--left-sphere -3.5 --left-cylinder +1 --left-axis 110")
+  })
+}

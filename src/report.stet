@@ -1,18 +1,22 @@
 // The text that the command prints.
+part pair_report
+
 import unicode
 import ./advice { Candidate, Visible, cheapest_thinner_than }
 import ./catalog { one_diopter_radius }
 import ./comparison { Comparison }
 import ./eye { Eye }
 import ./frame { Frame }
+import ./glasses { Pair, PairComparison, PairJob, Unpaired }
 import ./lens { Job, Lens }
 import ./measures { edge_toward, thickest_edge, thinnest_edge }
+import ./pairing { Blanks }
 import ./prescription { across }
 import ./sketch { sketch }
 import ./trial { Refused }
 import ./wording {
-  Summary, exactly, hundredths, lens_name, lens_summary, shares_material, thickness_change, verdict,
-  weight, weight_change, where_thickest,
+  Summary, exactly, hundredths, lens_name, lens_summary, pair_name, pair_shares_material,
+  pair_summary, shares_material, thickness_change, verdict, weight, weight_change, where_thickest,
 }
 
 pub fn report(job: Job, comparison: Comparison, eye: Eye) -> Text {

@@ -3,6 +3,7 @@ import ./advice { Thickness, Visible, difference, looks_thinner, thickness_saved
 import ./catalog { Money }
 import ./eye { Eye }
 import ./frame { Frame }
+import ./glasses { Pair, PairJob }
 import ./lens { Lens }
 import ./measures { grams, thickest_edge, thinnest_edge }
 import ./millimeters { Mm, as_shown }
@@ -38,6 +39,26 @@ pub fn lens_summary(lens: Lens, offers: [Lens], frame: Frame) -> Summary {
     thickest: lens.thickest(),
     weight: weight(lens, frame),
     price: lens.blank.price,
+  }
+}
+
+pub fn pair_shares_material(pair: Pair, offers: [Pair]) -> Bool {
+  offers.count(offer => offer.material() == pair.material()) > 1
+}
+
+pub fn pair_name(pair: Pair, offers: [Pair]) -> Text {
+  if not pair_shares_material(pair, offers) { return pair.material() }
+  "{pair.material()} ({pair.right.blank.name}, {pair.left.blank.name})"
+}
+
+pub fn pair_summary(pair: Pair, offers: [Pair], job: PairJob) -> Summary {
+  claim result.thickest == max(pair.right.thickest(), pair.left.thickest())
+
+  Summary {
+    name: pair_name(pair, offers),
+    thickest: pair.thickest(),
+    weight: weight(pair.right, job.right.frame) + weight(pair.left, job.left.frame),
+    price: pair.price(),
   }
 }
 
