@@ -7,6 +7,7 @@ import ./frame { Bounds, Frame, Spot }
 import ./lens { Job, Lens }
 import ./measures { edge_toward, thickest_edge }
 import ./millimeters { Mm }
+import ./placement { Pixel }
 import ./wording {
   Summary, has_even_edge, hundredths, lens_summary, thickness_change, verdict, where_thickest,
 }
@@ -94,9 +95,6 @@ fn caption(lens: Lens, frame: Frame, eye: Eye, y: F64) -> Html {
     """
 }
 
-// A place in a panel, with y downward.
-data Pixel { x: F64, y: F64 }
-
 fn Scale.place(self, spot: Spot) -> Pixel {
   Pixel {
     x: panel_width / 2.0 + (spot.x - (@bounds.left + @bounds.right) / 2.0) * @pixels_per_mm,
@@ -116,9 +114,7 @@ fn face(lens: Lens, frame: Frame, scale: Scale) -> Html {
   var corners = List<Pixel>(), thicknesses = List<Mm>()
   for index, spot in frame.edge {
     pixel = scale.place(spot)
-    if corners.last() is some(last) and (pixel.x - last.x).hypot(pixel.y - last.y) < 3.0 {
-      continue
-    }
+    if corners.last() is some(last) and pixel.distance_to(last) < 3.0 { continue }
 
     corners.push(pixel)
     thicknesses.push(lens.edge[index])
