@@ -20,9 +20,12 @@ const face_width = 270.0
 const face_height = 200.0
 const face_top = 120.0
 const section_top = 372.0
+const line_height = 18.0
+const widest_rim = 18.0
 
-// What the panels share, so that they can be compared by eye.
-type Scale { bounds: Bounds, pixels_per_mm: F64, thickest_edge: Mm }
+// What the panels share, so that they can be compared by eye. The box around the outline is
+// centered on `middle`.
+type Scale { bounds: Bounds, middle: Pixel, pixels_per_mm: F64, thickest_edge: Mm }
 
 // Returns none if there's no lens to draw.
 pub fn picture(job: Job, comparison: Comparison, eye: Eye) -> Text? {
@@ -32,7 +35,8 @@ pub fn picture(job: Job, comparison: Comparison, eye: Eye) -> Text? {
   thickest_edges = offers.map(lens => thickest_edge(lens, job.frame).thickness)
   scale = Scale {
     bounds,
-    pixels_per_mm: min(5.5, min(face_width / bounds.width(), face_height / bounds.height())),
+    middle: Pixel { x: panel_width / 2.0, y: face_top + face_height / 2.0 },
+    pixels_per_mm: magnification(bounds),
     thickest_edge: thickest_edges.max() else panic("there's an offer"),
   }
 
@@ -46,30 +50,48 @@ pub fn picture(job: Job, comparison: Comparison, eye: Eye) -> Text? {
     x = panel_width * F64(index % columns)
     y = header_height + panel_height * F64(index / columns)
     summary = lens_summary(lens, offers, job.frame)
-    panels.push("""
-      <g transform="translate({px(x)} {px(y)})">
-      <rect x="8" y="8" width="{px(panel_width - 16.0)}" height="{px(panel_height - 16.0)}" rx="10" fill="#ffffff" stroke="#d5dbe1"/>
+    panels.push(panel(Pixel { x, y }, panel_width, panel_height, """
       {title(summary, judgment(summary, baseline, lens.blank == cheapest.blank, comparison.visible))}
       {face(lens, job.frame, scale)}
-      {side_view(sections[index], scale)}
-      {caption(lens, job.frame, eye, panel_height - 42.0)}
-      </g>
-
-      """)
+      {side_view(sections[index], scale, Pixel { x: panel_width / 2.0, y: section_top })}
+      {paragraph(caption_lines(lens, job.frame, eye), Pixel { x: panel_width / 2.0, y: panel_height - 42.0 })}
+      """))
   }
 
-  width = px(panel_width * F64(offers.size.clamp(2, columns)))
-  height = px(header_height + panel_height * F64(offers.size.ceil_div(columns)))
-  svg: Html = """
-    <svg xmlns="http://www.w3.org/2000/svg" viewBox="0 0 {width} {height}" width="{width}" height="{height}" font-family="sans-serif" font-size="13" fill="#1d2730" text-anchor="middle">
-    <rect width="{width}" height="{height}" fill="#f1f4f7"/>
+  width = panel_width * F64(offers.size.clamp(2, columns))
+  height = header_height + panel_height * F64(offers.size.ceil_div(columns))
+  header: Html = """
     <text x="16" y="32" font-size="20" text-anchor="start">The {eye.name} eye: {job.prescription.text()}</text>
     <text x="16" y="55" text-anchor="start">Facing the wearer, with the {eye.rightward} side on the right. A wider, redder rim is a thicker edge, in mm.</text>
     <text x="16" y="73" text-anchor="start">Below each lens is a cut through its pupil (+) and its thickest edge, to the same scale.</text>
+    """
+  sheet(width, height, header, panels)
+}
+
+// In pixels per millimeter.
+fn magnification(bounds: Bounds) -> F64 {
+  min(5.5, min(face_width / bounds.width(), face_height / bounds.height()))
+}
+
+fn sheet(width: F64, height: F64, header: Html, panels: [Html]) -> Text {
+  svg: Html = """
+    <svg xmlns="http://www.w3.org/2000/svg" viewBox="0 0 {px(width)} {px(height)}" width="{px(width)}" height="{px(height)}" font-family="sans-serif" font-size="13" fill="#1d2730" text-anchor="middle">
+    <rect width="{px(width)}" height="{px(height)}" fill="#f1f4f7"/>
+    {header}
     {panels}</svg>
 
     """
   svg.xml()
+}
+
+fn panel(corner: Pixel, width: F64, height: F64, contents: Html) -> Html {
+  """
+    <g transform="translate({px(corner.x)} {px(corner.y)})">
+    <rect x="8" y="8" width="{px(width - 16.0)}" height="{px(height - 16.0)}" rx="10" fill="#ffffff" stroke="#d5dbe1"/>
+    {contents}
+    </g>
+
+    """
 }
 
 fn px(length: F64) -> Text { length.to_fixed(1) }
@@ -87,20 +109,31 @@ fn title(offer: Summary, judged: Str) -> Html {
     """
 }
 
-fn caption(lens: Lens, frame: Frame, eye: Eye, y: F64) -> Html {
+fn caption_lines(lens: Lens, frame: Frame, eye: Eye) -> List<Text> {
   thickest = hundredths(thickest_edge(lens, frame).thickness)
-  """
-    <text x="200" y="{px(y)}">Thickest edge {thickest} mm {where_thickest(lens, frame, eye)}</text>
-    <text x="200" y="{px(y + 18.0)}">Center {hundredths(lens.surfaces.center)} mm, blank {lens.blank.name}</text>
-    """
+  [
+    "Thickest edge {thickest} mm {where_thickest(lens, frame, eye)}",
+    "Center {hundredths(lens.surfaces.center)} mm, blank {lens.blank.name}",
+  ]
+}
+
+// `start` is the middle of the first line's baseline.
+fn paragraph(lines: [Text], start: Pixel) -> Html {
+  var parts = List<Html>()
+  for index, line in lines {
+    if index > 0 { parts.push("\n") }
+    parts.push("""
+      <text x="{start.x.round()}" y="{px(start.y + line_height * F64(index))}">{line}</text>
+      """)
+  }
+
+  Html.join(parts)
 }
 
 fn Scale.place(self, spot: Spot) -> Pixel {
   Pixel {
-    x: panel_width / 2.0 + (spot.x - (@bounds.left + @bounds.right) / 2.0) * @pixels_per_mm,
-    y: face_top
-      + face_height / 2.0
-      - (spot.y - (@bounds.bottom + @bounds.top) / 2.0) * @pixels_per_mm,
+    x: @middle.x + (spot.x - (@bounds.left + @bounds.right) / 2.0) * @pixels_per_mm,
+    y: @middle.y - (spot.y - (@bounds.bottom + @bounds.top) / 2.0) * @pixels_per_mm,
   }
 }
 
@@ -109,38 +142,55 @@ fn polygon(corners: [Pixel]) -> Html {
   "<polygon points='{points}' fill='#dcecf7' stroke='#34566f'/>"
 }
 
-fn face(lens: Lens, frame: Frame, scale: Scale) -> Html {
-  // The spots are far finer than a screen, so this keeps one every three pixels.
-  var corners = List<Pixel>(), thicknesses = List<Mm>()
+data RimPoint { pixel: Pixel, thickness: Mm }
+
+// The spots are far finer than a screen, so this keeps one every three pixels.
+fn rim_points(lens: Lens, frame: Frame, scale: Scale) -> List<RimPoint> {
+  var points = List<RimPoint>()
   for index, spot in frame.edge {
     pixel = scale.place(spot)
-    if corners.last() is some(last) and pixel.distance_to(last) < 3.0 { continue }
-
-    corners.push(pixel)
-    thicknesses.push(lens.edge[index])
+    if points.last() is some(last) and pixel.distance_to(last.pixel) < 3.0 { continue }
+    points.push(RimPoint { pixel, thickness: lens.edge[index] })
   }
 
-  var parts: List<Html> = [polygon(corners)]
-  for index, start in corners {
-    end = corners[(index + 1) % corners.size]
-    parts.push(rim(start, end, F64(thicknesses[index]) / F64(scale.thickest_edge)))
+  points
+}
+
+fn rimmed_outline(points: [RimPoint], scale: Scale) -> Html {
+  var parts: List<Html> = [polygon(points.map(point => point.pixel))]
+  for index, start in points {
+    end = points[(index + 1) % points.size]
+    parts.push(rim(start.pixel, end.pixel, F64(start.thickness) / F64(scale.thickest_edge)))
   }
 
+  Html.join(parts)
+}
+
+// Where the middle of a figure goes, in this direction from a place on the edge.
+fn beside(edge: Pixel, degrees: Int) -> Pixel {
+  angle = F64(degrees).to_radians()
+  Pixel { x: edge.x + 32.0 * angle.cos(), y: edge.y - 24.0 * angle.sin() }
+}
+
+fn figure(thickness: Mm, middle: Pixel) -> Html {
+  "<text x='{px(middle.x)}' y='{px(middle.y + 4.0)}'>{hundredths(thickness)}</text>"
+}
+
+fn ring(at: Pixel) -> Html {
+  "<circle cx='{px(at.x)}' cy='{px(at.y)}' r='13' fill='none' stroke='#1d2730' stroke-width='2.5'/>"
+}
+
+fn face(lens: Lens, frame: Frame, scale: Scale) -> Html {
+  var parts: List<Html> = [rimmed_outline(rim_points(lens, frame, scale), scale)]
   for degrees in 0..360 by 45 {
     place = edge_toward(lens, frame, F64(degrees))
-    at = scale.place(place.spot)
-    x = at.x + 32.0 * F64(degrees).to_radians().cos()
-    y = at.y - 24.0 * F64(degrees).to_radians().sin() + 4.0
-    parts.push("<text x='{px(x)}' y='{px(y)}'>{hundredths(place.thickness)}</text>")
+    parts.push(figure(place.thickness, beside(scale.place(place.spot), degrees)))
   }
 
   pupil = scale.place(Spot { x: 0.0, y: 0.0 })
   parts.push("<text x='{px(pupil.x)}' y='{px(pupil.y + 6.0)}' font-size='20'>+</text>")
   if not has_even_edge(lens, frame) {
-    at = scale.place(thickest_edge(lens, frame).spot)
-    parts.push(
-      "<circle cx='{px(at.x)}' cy='{px(at.y)}' r='13' fill='none' stroke='#1d2730' stroke-width='2.5'/>"
-    )
+    parts.push(ring(scale.place(thickest_edge(lens, frame).spot)))
   }
 
   Html.join(parts)
@@ -153,7 +203,7 @@ fn rim(start: Pixel, end: Pixel, share: F64) -> Html {
   blue = (140.0 - 110.0 * share).to_int_clamped(0, 255)
   color = "#{red.hex(2)}{green.hex(2)}{blue.hex(2)}"
   """
-    <line x1="{px(start.x)}" y1="{px(start.y)}" x2="{px(end.x)}" y2="{px(end.y)}" stroke="{color}" stroke-width="{px(18.0 * share)}" stroke-linecap="round"/>
+    <line x1="{px(start.x)}" y1="{px(start.y)}" x2="{px(end.x)}" y2="{px(end.y)}" stroke="{color}" stroke-width="{px(widest_rim * share)}" stroke-linecap="round"/>
     """
 }
 
@@ -178,9 +228,9 @@ fn cross_section(lens: Lens, frame: Frame) -> List<Spot> {
   front + back.reversed()
 }
 
-fn side_view(section: [Spot], scale: Scale) -> Html {
+fn side_view(section: [Spot], scale: Scale, top: Pixel) -> Html {
   polygon(section.map(point => Pixel {
-    x: panel_width / 2.0 + point.x * scale.pixels_per_mm,
-    y: section_top + point.y * scale.pixels_per_mm,
+    x: top.x + point.x * scale.pixels_per_mm,
+    y: top.y + point.y * scale.pixels_per_mm,
   }))
 }
