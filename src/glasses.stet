@@ -7,8 +7,9 @@ import ./millimeters { Mm }
 import ./pairing { Blanks, Tolerance, contenders }
 import ./trial { Trial, cut_again, try_blanks }
 
-// What the two lenses have to do and to fit, and how alike their fronts have to be.
-pub data PairJob { right: Job, left: Job, tolerance: Tolerance }
+// What the two lenses have to do and to fit, how far apart they are, and how alike their fronts
+// have to be.
+pub data PairJob { right: Job, left: Job, bridge: Mm, tolerance: Tolerance }
 
 pub fn PairJob.for_eye(self, eye: Eye) -> read Job {
   if eye is :right { @right } else { @left }

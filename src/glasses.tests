@@ -6,6 +6,7 @@ fn unlike_eyes(tolerance: Tolerance) -> PairJob {
   PairJob {
     right: Job { prescription: rx("-5", "-1", 30), frame: box_frame(Point { x: 5, y: 0 }) },
     left: Job { prescription: rx("+4"), frame: box_frame() },
+    bridge: 18,
     tolerance,
   }
 }

@@ -12,7 +12,7 @@ import ./glasses { PairJob, compare_pairs }
 import ./lens { Job }
 import ./outline { Outline, Point }
 import ./pairing { Tolerance }
-import ./picture { picture }
+import ./picture { pair_picture, picture }
 import ./prescription { Axis, Form, Power, Prescription }
 import ./report { pair_report, report }
 
@@ -122,6 +122,7 @@ fn read_pair_job(options: Options, left_sphere: Power) -> PairJob {
   PairJob {
     right: fitted_job(right, outline, fitting, :right),
     left: fitted_job(left, outline, fitting, :left),
+    bridge: fitting.bridge,
     tolerance: options.tolerance else 1,
   }
 }
@@ -175,6 +176,11 @@ fn advise_on_lens(options: Options) {
 fn advise_on_pair(options: Options, left_sphere: Power) {
   job = read_pair_job(options, left_sphere)
   comparison = compare_pairs(job, read_catalog(options), options.visible)
+  if options.svg is some(file) {
+    refuse_to_overwrite_inputs(file.path(), options)
+    if pair_picture(job, comparison) is some(svg) { save_picture(file.path(), svg) }
+  }
+
   print(pair_report(job, comparison))
   if comparison.offers.is_empty() { fail Failure.no_pair }
 }

@@ -445,3 +445,15 @@ test "the left prescription follows the rules of the right" with scenarios {
       == pair_with("--left-sphere -3.5 --left-cylinder +1 --left-axis 110")
   })
 }
+
+test "--svg draws the pairs, leaves the report as it was and never replaces an input"
+    with scenarios {
+  with_tool(() => {
+    expect pair_with("--svg out.svg") == pair_with("--match 1")
+    expect (read_file("out.svg") else "").count("Thickest edge") == 6
+    expect pair_with("--svg {each("box.csv", "blanks.csv")}")
+      == refused("--svg would overwrite an input")
+    expect read_file("box.csv") == box and read_file("blanks.csv") == blanks
+    expect pair_with("--svg missing/out.svg").exit_code == 3
+  })
+}

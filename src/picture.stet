@@ -1,15 +1,20 @@
 // An SVG picture to show the patient: each offered lens from the front and in cross section.
+part pair_picture
+
 import markup
 import ./advice { Visible }
 import ./comparison { Comparison }
 import ./eye { Eye }
 import ./frame { Bounds, Frame, Spot }
+import ./glasses { Pair, PairComparison, PairJob }
 import ./lens { Job, Lens }
+import ./lettering { Style }
 import ./measures { edge_toward, thickest_edge }
 import ./millimeters { Mm }
-import ./placement { Pixel }
+import ./placement { Area, Pixel }
 import ./wording {
-  Summary, has_even_edge, hundredths, lens_summary, thickness_change, verdict, where_thickest,
+  Summary, has_even_edge, hundredths, lens_summary, pair_name, pair_summary, thickness_change,
+  verdict, where_thickest,
 }
 
 // Sizes are in pixels.

@@ -1,8 +1,11 @@
+import random
 import ./catalog { Blank, RefractiveIndex }
 import ./comparison { compare }
+import ./fitting { Fitting, Measurement }
+import ./glasses { compare_pairs }
 import ./lens { cut }
-import ./model { Order, Place }
-import ./outline { Point }
+import ./model { Order, Place, random_order }
+import ./outline { Outline, Point }
 import ./prescription { Form, Power, Prescription }
 import ./samples { box_frame, frame_of, made, plain_blank, point_at, round_frame, rx }
 
@@ -189,4 +192,178 @@ test "the panels fill rows of three, each with its own cross section, all to one
 test "an even edge has no ring" {
   svg = drawn(Job { prescription: rx("-4"), frame: round_frame(25.0) }, plain_blank()) else ""
   expect svg.contains("all around") and not svg.contains("<circle")
+}
+
+fn fitted(outline: Outline, fitting: Fitting, right: Prescription, left: Prescription) -> PairJob? {
+  PairJob {
+    right: Job { prescription: right, frame: try fitting.frame(outline, :right) },
+    left: Job { prescription: left, frame: try fitting.frame(outline, :left) },
+    bridge: fitting.bridge,
+    tolerance: 1,
+  }
+}
+
+fn pair_panels(job: PairJob, blanks: [Blank]) -> List<Text> {
+  svg = pair_picture(job, compare_pairs(job, blanks, 0.5)) else panic("there's a pair")
+  svg.split_text("<g ").list()[1..].map(part => Text(part))
+}
+
+// These are the pairs of test/pair_hidden_cheapest.out. The outline is 52 mm wide.
+fn sample_pair_panels() -> List<Text> {
+  outline = Outline.read("x,y\n62,26\n60,41\n37,43\n12,42\n10,27\n16,9\n35,5\n53,10\n")
+  fitting = Fitting { bridge: 17, pd: :separate(30, 34.5), height: :separate(22, 21.5) }
+  job = fitted(outline, fitting, rx("-3", "-0.5", 170), rx("-1.5"))
+    else panic("the pupils are inside")
+  cr = Blank { ..plain_blank(), material: "CR-39", index: 1.498, density: 1.32, base_curve: 4 }
+  pair_panels(job, [
+    Blank { ..cr, name: "CR-A" },
+    Blank { ..cr, name: "CR-T", diameter: 60, base_curve: 3, price: 15 },
+    Blank { ..cr, name: "CR-B", base_curve: 2, price: 90 },
+    Blank {
+      ..cr,
+      name: "PC-A",
+      material: "Poly",
+      index: 1.586,
+      density: 1.2,
+      min_center: 1.5,
+      price: 45,
+    },
+  ])
+}
+
+test "a pair's panel has its name, weight, price and verdict, and each lens's figures" {
+  words = sample_pair_panels().map(panel => {
+    elements(panel, "text").map(element => Text(words_in(element))).join(" | ")
+  })
+
+  expect words.size == 3
+  expect words[0].starts_with("Poly | 8.3 g, price 90.00 | 1.06 mm thinner: visibly thinner | 2.73")
+  expect words[1]
+    == "CR-39 (CR-B, CR-T) | 11.6 g, price 105.00 | 0.21 mm thinner: no visible difference | "
+      + "3.41 | 3.42 | 2.87 | 3.56 | 4.92 | 4.53 | 3.50 | 3.29 | "
+      + "Thickest edge 5.31 mm at 152°, upper temporal | Center 2.00 mm, blank CR-B | "
+      + "3.04 | 2.78 | 2.42 | 2.72 | 3.05 | 2.86 | 2.70 | 3.00 | "
+      + "Thickest edge 3.28 mm at 33°, upper temporal | Center 2.00 mm, blank CR-T"
+  expect words[2].starts_with("CR-39 (CR-A, CR-T) | 11.7 g, price 35.00 | The cheapest of these |")
+}
+
+test "the right lens is on the left, the bridge apart, and every pair is at one scale" {
+  scale = 270.0 / 52.0
+  for index, panel in sample_pair_panels() {
+    shapes = polygons(panel)
+    [right, right_cut, left, left_cut] = shapes else panic("each lens has two views")
+
+    // The outline begins at its nasal end.
+    expect (left[0].x - right[0].x).is_near(17.0 * scale, 0.11) and left[0].y == right[0].y
+    expect right.all(corner => right[0].x - 270.1 <= corner.x <= right[0].x)
+    expect left.all(corner => left[0].x <= corner.x <= left[0].x + 270.1)
+
+    middle = (left[0].x + right[0].x) / 2.0
+    pupils = elements(panel, "path")
+      .filter(path => path.contains("h12"))
+      .filter_map(path => (path.cut('M').1 else "").cut(',').0.to_float())
+    expect (middle - pupils[0]).is_near(30.0 * scale, 0.11)
+    expect (pupils[1] - middle).is_near(34.5 * scale, 0.11)
+
+    // Both thickest edges are at the corner that's 50 mm from the nasal end.
+    rings = elements(panel, "circle").map(circle => attribute(circle, "cx"))
+    expect (right[0].x - rings[0]).is_near(50.0 * scale, 0.11)
+    expect (rings[1] - left[0].x).is_near(50.0 * scale, 0.11)
+
+    (right_edge, left_edge) = [(4.46, 2.61), (5.31, 3.28), (5.52, 3.28)][index]
+    expect right_cut[60].x < middle < left_cut[0].x
+    expect (right_cut[121].y - right_cut[0].y).is_near(right_edge * scale, 0.14)
+    expect (left_cut[61].y - left_cut[60].y).is_near(left_edge * scale, 0.14)
+
+    left_rim = elements(panel, "line").filter(stroke => attribute(stroke, "x1") > middle)
+    widest = left_rim.map(stroke => attribute(stroke, "stroke-width")).max() else 0.0
+    expect widest.is_near(18.0 * left_edge / 5.52, 0.11)
+  }
+}
+
+// The widths of DejaVu Sans from the space to the tilde, in hundredths of an em, from the font's
+// file.
+const regular_widths = [
+  32, 40, 46, 84, 64, 95, 78, 27, 39, 39, 50, 84, 32, 36, 32, 34, 64, 64, 64, 64, 64, 64, 64, 64,
+  64, 64, 34, 34, 84, 84, 84, 53, 100, 68, 69, 70, 77, 63, 58, 77, 75, 29, 29, 66, 56, 86, 75, 79,
+  60, 79, 69, 63, 61, 73, 68, 99, 69, 61, 69, 39, 34, 39, 84, 50, 50, 61, 63, 55, 63, 62, 35, 63,
+  63, 28, 28, 58, 28, 97, 63, 61, 63, 63, 41, 52, 39, 63, 59, 82, 59, 59, 52, 64, 34, 64, 84,
+]
+
+const bold_widths = [
+  35, 46, 52, 84, 70, 100, 87, 31, 46, 46, 52, 84, 38, 42, 38, 37, 70, 70, 70, 70, 70, 70, 70, 70,
+  70, 70, 40, 40, 84, 84, 84, 58, 100, 77, 76, 73, 83, 68, 68, 82, 84, 37, 37, 77, 64, 100, 84, 85,
+  73, 85, 77, 72, 68, 81, 77, 110, 77, 72, 73, 46, 37, 46, 84, 50, 50, 67, 72, 59, 72, 68, 44, 72,
+  71, 34, 34, 67, 34, 104, 71, 69, 72, 72, 49, 60, 48, 71, 65, 92, 65, 65, 58, 71, 37, 71, 84,
+]
+
+fn text_area(element: Str) -> Area {
+  is_bold = element.contains("font-weight")
+  size = if is_bold { attribute(element, "font-size") } else { 13.0 }
+  widths = if is_bold { bold_widths } else { regular_widths }
+  units = words_in(element).replace("°", "*").bytes.sum(letter => widths[Int(letter) - 32])
+  reach = size * F64(units) / 200.0
+  (x, y) = (attribute(element, "x"), attribute(element, "y"))
+  Area { left: x - reach, right: x + reach, top: y - 0.93 * size, bottom: y + 0.24 * size }
+}
+
+fn check_text_is_clear(panel: Str) {
+  border = elements(panel, "rect")[0]
+  texts = elements(panel, "text")
+  expect texts.count(text => words_in(text).to_float() is not none) == 16
+  areas = texts.map(text => text_area(text))
+  for at, a in areas {
+    expect 8.0 < a.left and a.right < 8.0 + attribute(border, "width")
+    expect 8.0 < a.top and a.bottom < 8.0 + attribute(border, "height")
+    for b in areas[..at] {
+      expect a.right <= b.left or b.right <= a.left or a.bottom <= b.top or b.bottom <= a.top
+    }
+  }
+}
+
+test "long names are given in full, and stay in their panel" {
+  name = each("W".repeat(150), "Photochromic gray with a hard coat, ".repeat(6) + "UV")
+  fitting = Fitting { bridge: 16, pd: :single(62), height: :single(20) }
+  job = try fitted(box_frame().outline, fitting, rx("-9"), rx("+2"))
+  long = Blank { ..plain_blank(), name, material: name }
+  panels = pair_panels(job, [long, Blank { ..long, name: "thin", min_center: 1, price: 90 }])
+  for panel in panels { check_text_is_clear(panel) }
+
+  words = elements(panels[1], "text").map(element => Text(words_in(element))).join("")
+  expect words.starts_with("{name} ({name}, {name})") and words.count("blank {name}") == 2
+}
+
+test "no text overlaps at any bridge, even with the pupils in a corner" {
+  bridge: Measurement = each(0.02, 8, 18, 26, 100)
+  inset: Mm = each(0.01, 24, 47.99)
+  pd = bridge.div(2, :down) + inset
+  fitting = Fitting { bridge, pd: :separate(pd, pd), height: :separate(0.01, each(18, 35.99)) }
+  job = try fitted(box_frame().outline, fitting, rx("-3"), rx("-1", "-1", 30))
+  check_text_is_clear(
+    pair_panels(job, [Blank { ..plain_blank(), diameter: 130, base_curve: 1 }])[0]
+  )
+}
+
+test "no text overlaps or leaves its panel, whatever the outline's shape and size" (seed: u64) {
+  var rng = random.new(seed)
+  percents = [2, 20, 100, 100, 200]
+  (across, up) = (percents[rng.below(5)], percents[rng.below(5)])
+  corners = random_order(edit rng).corners.map(corner => Point {
+    x: Mm.units(corner.x.units * across / 100),
+    y: Mm.units(corner.y.units * up / 100),
+  })
+
+  outline = Outline.of(corners)
+  loop {
+    gap = rng.between(1, 10 * percents[rng.below(5)])
+    pd = Mm.units(10 * min(10_000, gap + rng.between(1, 60 * across)))
+    height = Mm.units(10 * rng.between(1, 50 * up))
+    fitting = Fitting { bridge: Mm.units(20 * gap), pd: :separate(pd, pd), height: :single(height) }
+    job = fitted(outline, fitting, rx("-2"), rx("0", "-1", 70)) else continue
+    wide = Blank { ..plain_blank(), diameter: 200, base_curve: 1 }
+    if job.right.frame.least_diameter() > wide.diameter { continue }
+
+    check_text_is_clear(pair_panels(job, [wide])[0])
+    return
+  }
 }

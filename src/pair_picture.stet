@@ -1,0 +1,182 @@
+// The picture of each offered pair. The middle of a panel is the middle of the bridge, and each
+// lens keeps its text to its own side of that.
+part of picture
+
+const pair_columns = 2
+const pair_header_height = 110.0
+const name_line_height = 22.0
+const caption_width = 350.0
+const temporal_margin = 75.0
+
+// The figures stay this far from the middle of the bridge, which the other lens's ring may cross.
+const ring_reach = 15.0
+
+// What the pairs' panels share.
+type Layout {
+  pixels_per_mm: F64,
+  thickest_edge: Mm,
+  offset: F64,  // from the middle of the bridge to the middle of a lens
+  drop: F64,    // the room for the longest name's extra lines
+  depth: F64,   // of the deepest cross section
+  caption_rows: Int,
+}
+
+// How far out a cross section and its caption are. They're under their lens, if that leaves room.
+fn Layout.column(self) -> F64 { max(@offset, caption_width / 2.0 + 6.0) }
+
+fn Layout.middle(self) -> F64 { @column() + face_width / 2.0 + temporal_margin }
+fn Layout.caption_top(self) -> F64 { @drop + section_top + @depth + 28.0 }
+
+// Facing the wearer, the right lens is on the left.
+fn Layout.outward(self, eye: Eye, distance: F64) -> F64 {
+  if eye is :right { @middle() - distance } else { @middle() + distance }
+}
+
+// This eye's side of the panel, between the title and the cross section.
+fn Layout.room_for_figures(self, eye: Eye) -> Area {
+  middle = Pixel { x: @outward(eye, @middle() / 2.0), y: @drop + face_top + face_height / 2.0 }
+  Area.around(middle, @middle() - 2.0 * ring_reach, face_height + 84.0)
+}
+
+fn Layout.of(job: PairJob, offers: [Pair]) -> Layout {
+  var thickest_edge_of_all: Mm = 0, depth = 0.0, name_rows = 1, caption_rows = 0
+  for pair in offers {
+    name_rows = max(name_rows, wrapped_name(pair_name(pair, offers)).size)
+    for eye in Eye.all {
+      lens = pair.lens(eye)
+      frame = job.for_eye(eye).frame
+      thickest_edge_of_all = max(thickest_edge_of_all, thickest_edge(lens, frame).thickness)
+      caption_rows = max(caption_rows, wrapped_caption(lens, frame, eye).size)
+      for point in cross_section(lens, frame) { depth = max(depth, point.y) }
+    }
+  }
+
+  bounds = job.right.frame.bounds()
+  pixels_per_mm = magnification(bounds)
+  offset = (F64(job.bridge) + bounds.width()) / 2.0 * pixels_per_mm
+  Layout {
+    pixels_per_mm,
+    thickest_edge: thickest_edge_of_all,
+    offset,
+    drop: name_line_height * F64(name_rows - 1),
+    depth: depth * pixels_per_mm,
+    caption_rows,
+  }
+}
+
+// Returns none if there's no pair to draw.
+pub fn pair_picture(job: PairJob, comparison: PairComparison) -> Text? {
+  cheapest = try comparison.cheapest()
+  offers = comparison.offers[..]
+  layout = Layout.of(job, offers)
+  width = 2.0 * layout.middle()
+  height = layout.caption_top() + line_height * F64(layout.caption_rows) + 6.0
+  baseline = pair_summary(cheapest, offers, job)
+  var panels = List<Html>()
+  for index, pair in offers {
+    summary = pair_summary(pair, offers, job)
+    judged = judgment(summary, baseline, pair.blanks() == cheapest.blanks(), comparison.visible)
+    contents: Html = """
+      {pair_title(summary, judged, layout)}
+      {half_panel(pair.right, job.right.frame, :right, layout)}
+      {half_panel(pair.left, job.left.frame, :left, layout)}
+      """
+    x = width * F64(index % pair_columns)
+    y = pair_header_height + height * F64(index / pair_columns)
+    panels.push(panel(Pixel { x, y }, width, height, contents))
+  }
+
+  header: Html = """
+    <text x="16" y="32" font-size="20" text-anchor="start">Right eye: {job.right.prescription.text()}</text>
+    <text x="16" y="58" font-size="20" text-anchor="start">Left eye: {job.left.prescription.text()}</text>
+    <text x="16" y="81" text-anchor="start">Facing the wearer, with the right lens on the left. A wider, redder rim is a thicker edge, in mm.</text>
+    <text x="16" y="99" text-anchor="start">Below each lens is a cut through its pupil (+) and its thickest edge, to the same scale.</text>
+    """
+  sheet(
+    width * F64(min(offers.size, pair_columns)),
+    pair_header_height + height * F64(offers.size.ceil_div(pair_columns)),
+    header,
+    panels,
+  )
+}
+
+fn wrapped_name(name: Str) -> List<Text> { Style.title.wrap(name, 2.0 * caption_width) }
+
+fn wrapped_caption(lens: Lens, frame: Frame, eye: Eye) -> List<Text> {
+  caption_lines(lens, frame, eye).flat_map(line => Style.plain.wrap(line, caption_width))
+}
+
+fn pair_title(offer: Summary, judged: Str, layout: Layout) -> Html {
+  x = px(layout.middle())
+  var name = List<Html>()
+  for index, line in wrapped_name(offer.name) {
+    y = px(34.0 + name_line_height * F64(index))
+    name.push("<text x='{x}' y='{y}' font-size='17' font-weight='bold'>{line}</text>")
+  }
+
+  """
+    {name}
+    <text x="{x}" y="{px(layout.drop + 54.0)}">{offer.weight.text()} g, price {offer.price.text()}</text>
+    <text x="{x}" y="{px(layout.drop + 72.0)}">{judged}</text>
+    """
+}
+
+fn half_panel(lens: Lens, frame: Frame, eye: Eye, layout: Layout) -> Html {
+  scale = Scale {
+    bounds: frame.bounds(),
+    middle: Pixel {
+      x: layout.outward(eye, layout.offset),
+      y: layout.drop + face_top + face_height / 2.0,
+    },
+    pixels_per_mm: layout.pixels_per_mm,
+    thickest_edge: layout.thickest_edge,
+  }
+
+  x = layout.outward(eye, layout.column())
+  """
+    {face_within(layout.room_for_figures(eye), lens, frame, scale)}
+    {side_view(cross_section(lens, frame), scale, Pixel { x, y: layout.drop + section_top })}
+    {paragraph(wrapped_caption(lens, frame, eye), Pixel { x, y: layout.caption_top() })}
+    """
+}
+
+// The front view, with its figures kept in the room, and off the rim, the marks and each other.
+fn face_within(room: Area, lens: Lens, frame: Frame, scale: Scale) -> Html {
+  points = rim_points(lens, frame, scale)
+  pupil = scale.place(Spot { x: 0.0, y: 0.0 })
+  var parts: List<Html> = [rimmed_outline(points, scale), cross(pupil)]
+  var taken = points.map(point => Area.around(point.pixel, widest_rim, widest_rim))
+  taken.push(Area.around(pupil, 16.0, 16.0))
+  if not has_even_edge(lens, frame) {
+    at = scale.place(thickest_edge(lens, frame).spot)
+    parts.push(ring(at))
+    taken.push(Area.around(at, 2.0 * ring_reach, 2.0 * ring_reach))
+  }
+
+  for degrees in 0..360 by 45 {
+    place = edge_toward(lens, frame, F64(degrees))
+    edge = scale.place(place.spot)
+    width = Style.plain.width("{hundredths(place.thickness)} ")
+    outside = Area.around(beside(edge, degrees), width, line_height)
+    inside = Area.around(beside(edge, degrees + 180), width, line_height)
+    wanted = if room.holds(outside) { outside } else { inside }
+    area = wanted.moved_clear(room, taken) else panic("the room around a lens holds eight figures")
+    if area.middle().distance_to(outside.middle()) > line_height {
+      parts.push(leader(edge, area.nearest_to(edge)))
+    }
+
+    parts.push(figure(place.thickness, area.middle()))
+    taken.push(area)
+  }
+
+  Html.join(parts)
+}
+
+// A pupil's mark can't move out of the other's way, so it's drawn and isn't text.
+fn cross(at: Pixel) -> Html {
+  "<path d='M{px(at.x)},{px(at.y)} m-6,0 h12 m-6,-6 v12' stroke='#1d2730' stroke-width='1.7'/>"
+}
+
+fn leader(edge: Pixel, label: Pixel) -> Html {
+  "<path d='M{px(edge.x)},{px(edge.y)} L{px(label.x)},{px(label.y)}' stroke='#34566f'/>"
+}
