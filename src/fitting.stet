@@ -4,9 +4,8 @@ import ./frame { Frame }
 import ./millimeters { Mm }
 import ./outline { Coordinate, Outline, Point }
 
-pub type Measurement = Mm
-  where 0 < it <= 100 and it.units % 10 == 0,
-    "must be above 0 and at most 100, to at most two places"
+pub type Hundredths = Decimal(2)
+pub type Measurement = Hundredths where 0 < it <= 100  // in millimeters
 
 // A measurement as it's written: one number, or one for each eye.
 pub type Reading = single(Measurement) | separate(right: Measurement, left: Measurement)
@@ -28,29 +27,26 @@ pub Reading is Shown, FromText {
   }
 }
 
-fn read_measurement(text: Str) -> Measurement? { Measurement.of(try Mm.read(text.trim())) }
+fn read_measurement(text: Str) -> Measurement? { Measurement.of(try Hundredths.read(text.trim())) }
 
 // `bridge` is the gap between the boxes around the outlines. `pd` is from its middle to the pupils,
 // and `height` is theirs above the outline's lowest point.
 pub data Fitting { bridge: Measurement, pd: Reading, height: Reading }
 
-fn half(length: Measurement) -> Mm {
-  claim result + result == length
-
-  Mm.units(length.units / 2)
-}
+fn whole(length: Measurement) -> Mm { Mm.units(10 * length.units) }
+fn half(length: Measurement) -> Mm { Mm.units(5 * length.units) }
 
 fn Fitting.pd_of(self, eye: Eye) -> Mm {
   match @pd {
     :single(total) => half(total)
-    :separate(right, left) => if eye is :right { right } else { left }
+    :separate(right, left) => whole(if eye is :right { right } else { left })
   }
 }
 
 fn Fitting.height_of(self, eye: Eye) -> Mm {
   match @height {
-    :single(both) => both
-    :separate(right, left) => if eye is :right { right } else { left }
+    :single(both) => whole(both)
+    :separate(right, left) => whole(if eye is :right { right } else { left })
   }
 }
 

@@ -2,6 +2,7 @@
 import ./advice { Candidate, Visible, best_value_of, shortlist }
 import ./catalog { Blank, Money, Name }
 import ./eye { Eye }
+import ./fitting { Measurement }
 import ./lens { Job, Lens }
 import ./millimeters { Mm }
 import ./pairing { Blanks, Tolerance, contenders }
@@ -9,7 +10,7 @@ import ./trial { Trial, cut_again, try_blanks }
 
 // What the two lenses have to do and to fit, how far apart they are, and how alike their fronts
 // have to be.
-pub data PairJob { right: Job, left: Job, bridge: Mm, tolerance: Tolerance }
+pub data PairJob { right: Job, left: Job, bridge: Measurement, tolerance: Tolerance }
 
 pub fn PairJob.for_eye(self, eye: Eye) -> read Job {
   if eye is :right { @right } else { @left }

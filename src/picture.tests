@@ -335,7 +335,7 @@ test "long names are given in full, and stay in their panel" {
 
 test "no text overlaps at any bridge, even with the pupils in a corner" {
   bridge: Measurement = each(0.02, 8, 18, 26, 100)
-  inset: Mm = each(0.01, 24, 47.99)
+  inset: Measurement = each(0.01, 24, 47.99)
   pd = bridge.div(2, :down) + inset
   fitting = Fitting { bridge, pd: :separate(pd, pd), height: :separate(0.01, each(18, 35.99)) }
   job = try fitted(box_frame().outline, fitting, rx("-3"), rx("-1", "-1", 30))
@@ -356,9 +356,14 @@ test "no text overlaps or leaves its panel, whatever the outline's shape and siz
   outline = Outline.of(corners)
   loop {
     gap = rng.between(1, 10 * percents[rng.below(5)])
-    pd = Mm.units(10 * min(10_000, gap + rng.between(1, 60 * across)))
-    height = Mm.units(10 * rng.between(1, 50 * up))
-    fitting = Fitting { bridge: Mm.units(20 * gap), pd: :separate(pd, pd), height: :single(height) }
+    pd = Measurement.units(min(10_000, gap + rng.between(1, 60 * across)))
+    height = Measurement.units(rng.between(1, 50 * up))
+    fitting = Fitting {
+      bridge: Measurement.units(2 * gap),
+      pd: :separate(pd, pd),
+      height: :single(height),
+    }
+
     job = fitted(outline, fitting, rx("-2"), rx("0", "-1", 70)) else continue
     wide = Blank { ..plain_blank(), diameter: 200, base_curve: 1 }
     if job.right.frame.least_diameter() > wide.diameter { continue }
