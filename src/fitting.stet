@@ -52,6 +52,25 @@ fn Fitting.height_of(self, eye: Eye) -> Mm {
 
 // One eye's frame, given the right lens's outline. Returns none unless the pupil is inside it.
 pub fn Fitting.frame(self, outline: Outline, eye: Eye) -> Frame? {
+  claim if result is some(frame) {
+    frame.outline == if eye is :right { outline } else { outline.mirrored() }
+  }
+
+  // The outline comes to half the bridge from the middle, and to the height below the pupil.
+  claim if result is some(frame) {
+    every point in outline.points {
+      @past_bridge(point, frame.pupil, eye) >= 0 and @above_bottom(point, frame.pupil, eye) >= 0
+    }
+  }
+
+  claim if result is some(frame) {
+    any point in outline.points { @past_bridge(point, frame.pupil, eye) == 0 }
+  }
+
+  claim if result is some(frame) {
+    any point in outline.points { @above_bottom(point, frame.pupil, eye) == 0 }
+  }
+
   nasal_end = outline.points.map(point => point.x).max() else panic("an outline has points")
   bottom = outline.points.map(point => point.y).min() else panic("an outline has points")
 
@@ -65,4 +84,29 @@ pub fn Fitting.frame(self, outline: Outline, eye: Eye) -> Frame? {
     :right => Frame.of(outline, pupil)
     :left => Frame.of(outline.mirrored(), pupil.mirrored())
   }
+}
+
+// How far outward of the bridge this eye has a point of the right outline. Here and below, the
+// result is in thousandths.
+spec fn Fitting.past_bridge(self, point: Point, pupil: Point, eye: Eye) -> Int {
+  pd = match (@pd, eye) {
+    (:single(total), _) => 10 * total.units / 2
+    (:separate(own, _), :right) | (:separate(_, own), :left) => 10 * own.units
+  }
+
+  past_pupil = if eye is :right {
+    pupil.x.units - point.x.units
+  } else {
+    -point.x.units - pupil.x.units
+  }
+
+  pd + past_pupil - 10 * @bridge.units / 2
+}
+
+spec fn Fitting.above_bottom(self, point: Point, pupil: Point, eye: Eye) -> Int {
+  height = match (@height, eye) {
+    (:single(own), _) | (:separate(own, _), :right) | (:separate(_, own), :left) => 10 * own.units
+  }
+
+  height + point.y.units - pupil.y.units
 }

@@ -1,11 +1,13 @@
 // Compares the pairs of lenses that are worth showing.
-import ./advice { Candidate, Visible, best_value_of, shortlist }
+import ./advice {
+  Candidate, Visible, best_value_of, is_best_value, is_cheapest, looks_thinner, shortlist,
+}
 import ./catalog { Blank, Money, Name }
 import ./eye { Eye }
 import ./fitting { Measurement }
-import ./lens { Job, Lens }
+import ./lens { Job, Lens, cut }
 import ./millimeters { Mm }
-import ./pairing { Blanks, Tolerance, contenders }
+import ./pairing { Blanks, Tolerance, contenders, is_allowed }
 import ./trial { Trial, cut_again, try_blanks }
 
 // What the two lenses have to do and to fit, how far apart they are, and how alike their fronts
@@ -40,25 +42,109 @@ pub type PairComparison {
   pub readonly left: Trial,
   pub readonly visible: Visible,
 }
+  claim every i in 0..@offers.size, j in 0..i {
+    as_candidate(@offers[j]).is_no_worse(as_candidate(@offers[i]))
+  }
+  claim every offer in @offers { @candidates.has(as_candidate(offer)) }
+  claim every entry in @candidates { @offers.size > 0 and @offers[0].thickest() <= entry.thickest }
+  claim if best_value_of(@candidates, @visible) is some(best) { is_among(best, @offers) }
+  claim are_pairs_of(@offers, shortlist(@candidates, @visible))
+
+spec fn as_candidate(pair: Pair) -> Candidate<Blanks> {
+  Candidate {
+    source: Blanks { right: pair.right.blank, left: pair.left.blank },
+    material: pair.right.blank.material,
+    thickest: max(pair.right.thickest(), pair.left.thickest()),
+    price: pair.right.blank.price + pair.left.blank.price,
+  }
+}
+
+spec fn is_among(candidate: Candidate<Blanks>, offers: [Pair]) -> Bool {
+  any offer in offers { as_candidate(offer) == candidate }
+}
+
+spec fn are_pairs_of(offers: [Pair], chosen: [Candidate<Blanks>]) -> Bool {
+  offers.size == chosen.size and every at, entry in chosen { as_candidate(offers[at]) == entry }
+}
 
 pub fn compare_pairs(job: PairJob, blanks: [Blank], visible: Visible) -> PairComparison {
+  claim result.visible == visible
+
+  // Both lenses are of one material, with base curves within the tolerance.
+  claim every offer in result.offers {
+    blanks.has(offer.right.blank)
+      and blanks.has(offer.left.blank)
+      and is_allowed(offer.right.blank, offer.left.blank, job.tolerance)
+  }
+
+  // Each is exactly what its blank makes for that eye alone.
+  claim every offer in result.offers {
+    cut(job.right, offer.right.blank) is :made(lens) and identical(lens, offer.right)
+  }
+
+  claim every offer in result.offers {
+    cut(job.left, offer.left.blank) is :made(lens) and identical(lens, offer.left)
+  }
+
+  // Each candidate is an allowed pair, and each allowed pair has one that's as good.
+  claim every entry in result.candidates {
+    blanks.has(entry.source.right)
+      and blanks.has(entry.source.left)
+      and is_allowed(entry.source.right, entry.source.left, job.tolerance)
+      and cut(job.right, entry.source.right) is :made(right)
+      and cut(job.left, entry.source.left) is :made(left)
+      and as_candidate(Pair { right, left }) == entry
+  }
+
+  claim every a in blanks, b in blanks {
+    if is_allowed(a, b, job.tolerance)
+        and cut(job.right, a) is :made(right)
+        and cut(job.left, b) is :made(left) {
+      any entry in result.candidates {
+        entry.material == a.material
+          and entry.thickest == max(right.thickest(), left.thickest())
+          and entry.price <= a.price + b.price
+      }
+    }
+  }
+
+  // No candidate is better than its material's first offer.
+  claim every entry in result.candidates {
+    any offer in result.offers {
+      offer.right.blank.material == entry.material and as_candidate(offer).is_no_worse(entry)
+    }
+  }
+
   right = try_blanks(job.right, blanks)
   left = try_blanks(job.left, blanks)
   candidates = contenders(right.candidates, left.candidates, job.tolerance)
-  offers = shortlist(candidates, visible).map(chosen => Pair {
-    right: cut_again(job.right, chosen.source.right),
-    left: cut_again(job.left, chosen.source.left),
+  chosen = shortlist(candidates, visible)
+  offers = chosen.map(entry => Pair {
+    right: cut_again(job.right, entry.source.right),
+    left: cut_again(job.left, entry.source.left),
   })
 
-  unpaired = Set.of(blanks.map(blank => blank.material))
+  // What the shortlist claims of its entries carries over to their pairs.
+  prove are_pairs_of(offers, chosen)
+  prove every entry in chosen { is_among(entry, offers) }
+
+  unpaired = unpaired_materials(blanks, offers, right, left)
+  PairComparison { offers, candidates, unpaired, right, left, visible }
+}
+
+fn unpaired_materials(
+  blanks: [Blank],
+  offers: [Pair],
+  right: Trial,
+  left: Trial,
+) -> List<Unpaired> {
+  Set.of(blanks.map(blank => blank.material))
     .keys()
     .filter(material => not offers.any(pair => pair.material() == material))
     .map(material => Unpaired {
       material,
       obstacle: obstacle(right.has_lens_in(material), left.has_lens_in(material)),
     })
-
-  PairComparison { offers, candidates, unpaired, right, left, visible }
 }
 
 // Why a material has no pair.
@@ -70,8 +156,87 @@ table obstacle(makes_right: Bool, makes_left: Bool) -> Obstacle {
 }
 
 // The cheapest pair in the catalog, which the other offers are judged against.
-pub fn PairComparison.cheapest(self) -> read Pair? { @offers.min_by(offer => offer.price()) }
+pub fn PairComparison.cheapest(self) -> read Pair? {
+  claim (result is none) == @offers.is_empty()
+  claim if result is some(chosen) {
+    is_cheapest(as_candidate(chosen), @candidates)
+      and any offer in @offers { identical(offer, chosen) }
+  }
+
+  @offers.min_by(offer => offer.price())
+}
 
 pub fn PairComparison.best_value(self) -> Candidate<Blanks>? {
+  claim (result is none) == @offers.is_empty()
+  claim if result is some(best) {
+    is_best_value(best, @candidates, @visible) and is_among(best, @offers)
+  }
+
+  // Whatever costs less is visibly thicker than the thinnest pair.
+  claim if result is some(best) {
+    every other in @candidates {
+      if other.price < best.price {
+        looks_thinner(@offers[0].thickest(), other.thickest, @visible)
+      }
+    }
+  }
+
+  // Paying more than the least always shows.
+  claim if result is some(best) {
+    every other in @candidates {
+      if other.price < best.price and is_cheapest(other, @candidates) {
+        looks_thinner(best.thickest, other.thickest, @visible)
+      }
+    }
+  }
+
   best_value_of(@candidates, @visible)
+}
+
+// She can't do better by choosing two blanks herself.
+pub proof fn no_allowed_pair_beats_the_advice(
+  job: PairJob,
+  blanks: [Blank],
+  a: Blank,
+  b: Blank,
+  visible: Visible,
+) {
+  require blanks.has(a), blanks.has(b), is_allowed(a, b, job.tolerance)
+  claim if compare_pairs(job, blanks, visible) returns comparison {
+    if cut(job.right, a) is :made(right) and cut(job.left, b) is :made(left) {
+      comparison.offers.first() is some(thinnest)
+        and thinnest.thickest() <= max(right.thickest(), left.thickest())
+    }
+  }
+
+  claim if compare_pairs(job, blanks, visible) returns comparison {
+    if cut(job.right, a) is :made(right) and cut(job.left, b) is :made(left) {
+      any offer in comparison.offers {
+        offer.right.blank.material == a.material
+          and offer.thickest() <= max(right.thickest(), left.thickest())
+      }
+    }
+  }
+
+  claim if compare_pairs(job, blanks, visible) returns comparison {
+    if cut(job.right, a) is :made(_) and cut(job.left, b) is :made(_) {
+      if comparison.cheapest() returns found {
+        found is some(cheapest) and cheapest.price() <= a.price + b.price
+      }
+    }
+  }
+
+  // It goes by way of the candidate that stands in for these two blanks.
+  if compare_pairs(job, blanks, visible) returns comparison {
+    if cut(job.right, a) is :made(right) and cut(job.left, b) is :made(left) {
+      thickest = max(right.thickest(), left.thickest())
+      found = comparison.candidates.first_where(entry => {
+        entry.material == a.material
+          and entry.thickest == thickest
+          and entry.price <= a.price + b.price
+      })
+
+      prove found is some(entry) and comparison.candidates.has(entry)
+    }
+  }
 }
