@@ -457,3 +457,28 @@ test "--svg draws the pairs, leaves the report as it was and never replaces an i
     expect pair_with("--svg missing/out.svg").exit_code == 3
   })
 }
+
+// From the sketch to the curves.
+fn details_in(text: Str, eye: Eye) -> Text {
+  sections = text.split_text("\n\n").list()
+  start = sections.find_where(part => part.starts_with("The {eye.name} lens in "))
+    else panic("there's a sketch")
+  sections[start..start + 4].join("\n").trim()
+}
+
+test "each lens of a pair is what a run for that eye gives" (right: Mild, left: Mild, axis: Axis)
+    with scenarios {
+  with_tool(() => {
+    write_file("blanks.csv", "{blanks.lines()[0]}\nsteep,Plain,1.6,1.25,80,8,2,1,20")
+    write_file("box.csv", lopsided)
+    right_eye = options_for(right, -5, axis)
+    left_eye = options_for(left, -7, (axis + 25) % 180)
+    fitting = "--bridge 17.01 --pd 30.5,35 --height 18,20.25"
+    pair = run_with("{right_eye} {left_eye.replace("--", "--left-")} {fitting}").stdout
+    expect details_in(pair, :right) == details_in(lens_for(right_eye, "3.005,-1").stdout, :right)
+
+    write_file("box.csv", "x,y\n22,-16\n-10,-19\n-25,-4\n-16,3\n-23,15\n26,18\n")
+    expect details_in(pair, :left)
+      == details_in(lens_for("{left_eye} --eye left", "1.495,1.25").stdout, :left)
+  })
+}
