@@ -121,7 +121,7 @@ Proved, for every input on which the command finishes. That it never panics or h
 | The advice | "The cheapest of these" is the cheapest lens that any blank can make, and the thinnest at that price. "Best value" is the cheapest blank in the whole catalog whose lens isn't visibly thicker than the thinnest, if that's visibly thinner than the cheapest lens, and otherwise it's the cheapest lens. So paying more always shows, and no cheaper blank looks as thin as the thinnest. If any lens is visibly thinner than the best value, the least price of one is found. A verdict is "visibly thinner" or "visibly thicker" exactly when the two thicknesses, rounded as they're shown, differ that way by at least `--visible`. | That the verdicts are given against the cheapest lens is only tested, and so is a full tie. |
 | A pair's frames | The left outline is the right one's points in order, with x negated. Each pupil is exactly where the bridge, its distance and its height put it. | Which pupils are refused is only tested, and so is that each eye is given its own options. |
 | A pair's lenses | They're from blanks of one material in the catalog, with base curves within `--match`. Each is exactly the lens that its blank makes for that eye alone, so what's proved of a lens holds for it. | |
-| The pairs shown | No allowed pair is thinner than the one called thinnest, or than the first of its material, or cheaper than the one called cheapest. The best value is shown too. It and the verdicts follow the rules for a lens. Not every combination is listed, but each allowed pair has one in the running that's of its material, exactly as thick, and costs no more. | Which pair wins a tie in thickness and price is only tested, against a list of every combination. Its weight, and why a material has no pair, are only tested too. |
+| The pairs shown | No allowed pair is thinner than the one called thinnest, or than the first of its material, or cheaper than the one called cheapest. The best value is shown too. It and the verdicts follow the rules for a lens. Not every combination is listed, but each allowed pair has one in the running that's of its material, exactly as thick, and costs no more. | Which pair wins a tie in thickness and price is only tested, against a list of every combination. Its weight, why a material has no pair, and that the verdicts are against the cheapest pair are only tested too. |
 
 No proof reaches the printed text or the picture. These are only tested:
 - **The report.** Its thicknesses, angles, curves and weights are read back and compared with a
