@@ -7,7 +7,8 @@ None.
 1. My prescription is held exactly, in quarter diopters. It's never rounded to fit.
 2. The plus-cylinder and minus-cylinder forms of a prescription give the same lens.
 3. I'm never offered a blank that can't cover the outline once it's centered on the pupil.
-4. No lens is thinner than its blank's minimums, at the center or anywhere on the edge.
+4. No lens is thinner than its blank's minimums, at the center or anywhere on the edge. Nor has any
+   lens that I'm offered, alone or in a pair, less edge anywhere than `--min-edge`.
 5. No lens is thicker than it has to be: with 0.01 mm less at the center, it would break rule 4,
    or leave under 0.001 mm of edge to spare.
 6. The lens has the power that I prescribed, in both meridians, at the thickness that's shown.
@@ -27,8 +28,12 @@ None.
 ## Other rules
 - The thinnest lens is the one whose thickest point, at the center or on the edge, is least.
 - A difference at the thickest point is visible if it's at least `--visible`, 0.5 mm by default.
+- A lens's minimum edge is the greater of its blank's and `--min-edge`. The report and the picture
+  give the figure that I entered, even where a blank needs more.
 - A blank whose back would be convex at its least center is turned down as too flat, however
   slightly, and even if that leaves no lens.
+- A back is judged at the center that `--min-edge` calls for, and a thicker lens has a steeper back.
+  So the option can bring in a blank that was just too flat, or rule out one that only just reached.
 - The toric back is a circle in each meridian, by the sine-squared rule.
 - Every base curve in the catalog is acceptable. Off-axis optics aren't judged.
 - A blank is always thick enough to grind the lens from.
@@ -68,6 +73,7 @@ None.
 
 ## Other rules for a pair
 - The rules above on what's advised and shown apply with pairs in place of lenses.
+- One `--min-edge` serves both eyes. Each lens is thickened only as far as its own edge needs.
 - Any two blanks of one material may make a pair, or one blank twice, if their base curves differ by
   `--match` or less.
 - A pair's thickness is the thickest point of either lens. Its price is the sum of the two prices,
