@@ -1,12 +1,12 @@
 // Cuts the thinnest lens that one blank can make.
-import ./catalog { Blank }
+import ./catalog { Blank, Minimum }
 import ./frame { Frame, Spot }
 import ./millimeters { Mm }
 import ./prescription { Prescription }
 import ./surfaces { Surfaces }
 
-// What the lens has to do and to fit.
-pub data Job { prescription: Prescription, frame: Frame }
+// What the lens has to do and to fit. `mount_edge` is the edge that a groove or a hole needs.
+pub data Job { prescription: Prescription, frame: Frame, mount_edge: Minimum? = none }
 
 // Only `cut` makes a Lens. `edge` has the thickness at each of the frame's spots.
 pub type Lens {
@@ -146,7 +146,7 @@ fn least_center(job: Job, blank: Blank) -> Mm {
   claim every at in 0..job.frame.edge.size { not is_too_thin(job, blank, result, at) }
   claim nothing_thinner_will_do(job, blank, result)
   claim every spot in job.frame.edge {
-    not has_too_little(Surfaces.solve(job.prescription, blank, result), blank, spot)
+    not has_too_little(Surfaces.solve(job.prescription, blank, result), job, blank, spot)
   }
 
   // The back is solved again for each center. A thicker center thickens the whole edge, so the
@@ -173,31 +173,39 @@ fn least_center(job: Job, blank: Blank) -> Mm {
 fn is_too_thin(job: Job, blank: Blank, center: Mm, at: Int) -> Bool {
   require 0 <= at < job.frame.edge.size
   spec solved = Surfaces.solve(job.prescription, blank, center)
-  claim if has_too_little(solved, blank, job.frame.edge[at]) { result }
+  claim if has_too_little(solved, job, blank, job.frame.edge[at]) { result }
   claim if result {
-    has_too_little(solved, blank, job.frame.edge[at]) or any step in 1..fine_steps {
-      has_too_little(solved, blank, fine_spot(job.frame, at, step))
+    has_too_little(solved, job, blank, job.frame.edge[at]) or any step in 1..fine_steps {
+      has_too_little(solved, job, blank, fine_spot(job.frame, at, step))
     }
   }
 
   surfaces = Surfaces.solve(job.prescription, blank, center)
   spot = job.frame.edge[at]
+  needed = edge_needed(job, blank)
 
   // A place that the surfaces can't reach has no thickness to judge. `cut` refuses such a lens.
-  spare = (surfaces.thickness_at(spot) else return false) - blank.min_edge
+  spare = (surfaces.thickness_at(spot) else return false) - needed
   if spare < dip_allowance { return true }
   if spare >= steep_dip_allowance or surfaces.steepness_at(spot) <= steep { return false }
 
   for step in 1..fine_steps {
     thickness = surfaces.thickness_at(fine_spot(job.frame, at, step)) else continue
-    if thickness - blank.min_edge < dip_allowance { return true }
+    if thickness - needed < dip_allowance { return true }
   }
 
   false
 }
 
-spec fn has_too_little(surfaces: Surfaces, blank: Blank, spot: Spot) -> Bool {
-  surfaces.thickness_at(spot) is some(thickness) and thickness.units < blank.min_edge.units + 1
+fn edge_needed(job: Job, blank: Blank) -> Mm {
+  mount_edge = job.mount_edge else return blank.min_edge
+  max(blank.min_edge, mount_edge)
+}
+
+spec fn has_too_little(surfaces: Surfaces, job: Job, blank: Blank, spot: Spot) -> Bool {
+  surfaces.thickness_at(spot) is some(thickness)
+    and (thickness.units < blank.min_edge.units + 1
+      or (job.mount_edge is some(needed) and thickness.units < needed.units + 1))
 }
 
 fn fine_spot(frame: Frame, at: Int, step: Int) -> Spot {

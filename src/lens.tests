@@ -1,6 +1,6 @@
 import math { tau }
 import random
-import ./model { Order, Place, random_blank, random_order }
+import ./model { Order, Place, random_blank, random_mount_edge, random_order }
 import ./outline { Coordinate, Point }
 import ./prescription { Form, Power }
 import ./samples { box_frame, frame_of, made, plain_blank, point_at, round_frame, rx }
@@ -23,6 +23,30 @@ test "the thinnest edge may be in the middle of a side" {
   // At 18 mm, a center of 1.65 mm leaves 1.993 mm, and one of 1.66 mm leaves 2.003 mm.
   lens = made(rx("-1"), box_frame(), Blank { ..plain_blank(), min_center: 1, min_edge: 2 })
   expect lens.surfaces.center == 1.66
+}
+
+fn mounted(prescription: Prescription, mount_edge: Minimum, blank: Blank = plain_blank()) -> Lens {
+  :made(lens) = cut(Job { prescription, frame: box_frame(), mount_edge }, blank)
+    else panic("the blank should do")
+  lens
+}
+
+test "a plus lens is thickened for its mount, worked by hand" {
+  // A center of 5.62 mm needs a back of -1.0955 D, whose sag at 30 mm is 0.987 mm. Less the front's
+  // 4.606 mm, that leaves 2.0009 mm, which hasn't 0.001 mm to spare.
+  expect mounted(rx("+4"), 2).surfaces.center == 5.63
+}
+
+test "a mount changes nothing if the lens has the edge anyway, or its blank needs as much" {
+  expect mounted(rx("-5"), 3).edge == made(rx("-5"), box_frame()).edge
+  expect mounted(rx("+4"), each(0.01, 1)).edge == made(rx("+4"), box_frame()).edge
+}
+
+test "a mount's edge has 0.001 mm to spare too" {
+  plate = Blank { ..plain_blank(), base_curve: 0 }
+  expect mounted(rx("0"), 1.99, plate).surfaces.center == 2
+  expect mounted(rx("0"), 2, plate).surfaces.center == 2.01
+  expect mounted(rx("0"), 20, plate).surfaces.center == 20.01
 }
 
 test "a blank that just reaches the corners covers them, until the pupil moves" {
@@ -77,6 +101,18 @@ test "a back that only just reaches the farthest corner will do" {
   expect cut(Job { prescription: rx("-20"), frame: spike(25.001) }, blank) is :refused(:too_steep)
 }
 
+test "the back is judged at the center that the mount needs" {
+  flat = Blank { ..plain_blank(), base_curve: 8.48 }
+  plus = Job { prescription: rx("+8.25"), frame: spike(23.4) }
+  expect cut(plus, flat) is :refused(:convex_back)
+  expect cut(Job { ..plus, mount_edge: 2 }, flat) is :made(_)
+
+  // The back's radius is 29.354 mm with a center of 2 mm, and 29.325 mm with one of 3 mm.
+  minus = Job { prescription: rx("-12"), frame: spike(29.34) }
+  expect cut(minus, plain_blank()) is :made(_)
+  expect cut(Job { ..minus, mount_edge: 4 }, plain_blank()) is :refused(:too_steep)
+}
+
 test "a steep meridian only has to reach the edge in its own direction" {
   frame = frame_of([
     Point { x: -30, y: 0 },
@@ -126,10 +162,11 @@ test "a blank is too steep exactly when the model's back misses some place on th
 test "any prescription on any blank ends in a lens or a refusal" (
   prescription: Prescription,
   blank: Blank,
+  mount_edge: Minimum?,
 ) {
   reach = F64(blank.diameter) / 2.0 - 0.001
   frame = frame_of([point_at(reach, 0.0), point_at(reach, 2.0), point_at(1.0, 4.0)])
-  expect cut(Job { prescription, frame }, blank) is not :refused(:too_small)
+  expect cut(Job { prescription, frame, mount_edge }, blank) is not :refused(:too_small)
 }
 
 fn thinnest_edge(order: Order, blank: Blank, center: Mm) -> F64 {
@@ -148,9 +185,11 @@ fn has_cause(reason: Refusal, order: Order, blank: Blank) -> Bool {
 }
 
 test "the model finds enough edge everywhere, and too little with a thinner center" {
+  has_mount = each(false, true)
   var rng = random.new(7), made_count = 0, thickened_count = 0, reasons = List<Refusal>()
   for _ in 0..300 {
-    order = random_order(edit rng)
+    var order = random_order(edit rng)
+    if has_mount { order.mount_edge = random_mount_edge(edit rng) }
     job = order.job()
     blank = random_blank(edit rng)
     outcome = cut(job, blank)
@@ -169,10 +208,10 @@ test "the model finds enough edge everywhere, and too little with a thinner cent
       expect -1e-8 <= exact - F64(lens.edge[index]) <= 0.001 + 1e-8
     }
 
-    expect thinnest_edge(order, blank, center) >= F64(blank.min_edge)
+    expect thinnest_edge(order, blank, center) >= order.least_edge(blank)
     if center > blank.min_center {
       thickened_count += 1
-      expect thinnest_edge(order, blank, center - 0.01) < F64(blank.min_edge) + 0.001
+      expect thinnest_edge(order, blank, center - 0.01) < order.least_edge(blank) + 0.001
     }
   }
 
@@ -185,13 +224,14 @@ test "the model finds enough edge everywhere, and too little with a thinner cent
 test "a back that's nearly a hemisphere keeps the minimum between the spots" {
   count = each(61, 115, 160, 281)
   radius = each(12.498, 12.499)
-  order = Order {
+  var order = Order {
     form: Form { sphere: Power { quarters: -160 }, cylinder: Power { quarters: 0 }, axis: 180 },
     corners: List.filled_by(count, step => point_at(radius, tau * F64(step) / F64(count))),
     pupil: Point { x: 0, y: 0 },
   }
 
-  blank = Blank { ..plain_blank(), base_curve: 0, min_center: 1, min_edge: 15 }
+  var blank = Blank { ..plain_blank(), base_curve: 0, min_center: 1 }
+  if each(false, true) { order.mount_edge = 15 } else { blank.min_edge = 15 }
   :made(lens) = cut(order.job(), blank) else panic("the back reaches the corners")
   expect thinnest_edge(order, blank, lens.surfaces.center) >= 15.0
   expect thinnest_edge(order, blank, lens.surfaces.center - 0.01) < 15.001

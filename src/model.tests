@@ -8,7 +8,7 @@ import ./outline { Point }
 import ./prescription { Form, Power, Prescription }
 import ./samples { frame_of, plain_blank, point_at }
 
-pub data Order { form: Form, corners: List<Point>, pupil: Point }
+pub data Order { form: Form, corners: List<Point>, pupil: Point, mount_edge: Minimum? = none }
 
 // A place that's measured from the pupil.
 pub data Place { x: F64, y: F64 }
@@ -74,11 +74,17 @@ pub fn Order.edge(self, blank: Blank, center: F64) -> List<F64> {
   @rim(2000).map(place => @thickness(blank, center, place))
 }
 
+// The edge has to do both for the blank and for the mount.
+pub fn Order.least_edge(self, blank: Blank) -> F64 {
+  if @mount_edge is some(needed) and needed > blank.min_edge { return F64(needed) }
+  F64(blank.min_edge)
+}
+
 // The least center that leaves 0.001 mm of edge to spare, wherever the surfaces reach.
 pub fn Order.least_center(self, blank: Blank) -> F64 {
   var center = F64(blank.min_center)
   for place in @rim(200) {
-    while @thickness(blank, center, place) < F64(blank.min_edge) + 0.001 { center += 0.01 }
+    while @thickness(blank, center, place) < @least_edge(blank) + 0.001 { center += 0.01 }
   }
 
   center
@@ -108,7 +114,7 @@ pub fn Order.grams(self, blank: Blank, center: F64) -> F64 {
 // The same order, as the program holds it.
 pub fn Order.job(self) -> Job {
   prescription = Prescription.of(@form) else panic("the order is in range")
-  Job { prescription, frame: frame_of(@corners, @pupil) }
+  Job { prescription, frame: frame_of(@corners, @pupil), mount_edge: @mount_edge }
 }
 
 // Either cylinder form, in a lopsided shape that's often concave, with the pupil off center.
@@ -126,6 +132,12 @@ pub fn random_order(edit rng: random.Rng) -> Order {
 
   if rng.below(2) == 0 { corners.reverse() }
   Order { form, corners, pupil: point_at(4.0 * rng.float(), tau * rng.float()) }
+}
+
+// Most are near a blank's own minimum, on either side of it.
+pub fn random_mount_edge(edit rng: random.Rng) -> Minimum {
+  most = if rng.below(4) == 0 { 2000 } else { 400 }
+  Minimum.units(10 * rng.between(1, most))
 }
 
 pub fn random_blank(edit rng: random.Rng) -> Blank {
