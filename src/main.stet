@@ -3,10 +3,10 @@ import cli
 import io
 import system
 import ./advice { Visible }
-import ./catalog { Blank, read_blanks }
+import ./catalog { Blank, Minimum, read_blanks }
 import ./comparison { compare }
 import ./eye { Eye }
-import ./fitting { Fitting, Measurement, Reading }
+import ./fitting { Fitting, Hundredths, Measurement, Reading }
 import ./frame { Frame }
 import ./glasses { PairJob, compare_pairs }
 import ./lens { Job }
@@ -15,6 +15,8 @@ import ./pairing { Tolerance }
 import ./picture { pair_picture, picture }
 import ./prescription { Axis, Form, Power, Prescription }
 import ./report { pair_report, report }
+
+type MountEdge = Hundredths where 0.01 <= it <= 20  // in millimeters
 
 // Finds the thinnest lens, or pair of lenses, for a prescription and a frame, and compares
 // materials. Lengths are in millimeters, as seen facing the wearer, with x to the right and y
@@ -32,6 +34,8 @@ data Options {
   eye: Eye?,
   visible: Visible = 0.5,  // the least difference in thickness that counts as visible
   svg: cli.File?,          // also save a picture of each lens or pair that's shown
+  // the least edge that a grooved or drilled mount needs, all around each lens, in steps of 0.01
+  min_edge: MountEdge?,
   // asks for a pair: the left eye's sphere. --sphere, --cylinder and --axis are then the right
   // eye's
   left_sphere: Power?,
@@ -52,6 +56,7 @@ Options is cli.Cli {
   pupil as "--pupil X,Y"
   eye as "--eye"
   visible as "--visible MM"
+  min_edge as "--min-edge MM"
   left_sphere as "--left-sphere D"
   left_cylinder as "--left-cylinder D"
   left_axis as "--left-axis DEGREES"
@@ -60,6 +65,8 @@ Options is cli.Cli {
   height as "--height R,L"
   tolerance as "--match D"
 }
+
+fn Options.mount_edge(self) -> Minimum? { @min_edge.map(edge => Minimum.units(10 * edge.units)) }
 
 type Failure = no_lens | no_pair | bad_input(Text) | write_failed(Text)
 
@@ -103,7 +110,7 @@ fn read_job(options: Options) -> Job {
   prescription = Prescription.of(form) else fail Failure.bad_input(too_strong)
   frame = Frame.of(read_outline(options), pupil)
     else fail Failure.bad_input("the pupil at {pupil} isn't inside the outline")
-  Job { prescription, frame }
+  Job { prescription, frame, mount_edge: options.mount_edge() }
 }
 
 fn read_pair_job(options: Options, left_sphere: Power) -> PairJob {

@@ -482,3 +482,81 @@ test "each lens of a pair is what a run for that eye gives" (right: Mild, left: 
       == details_in(lens_for("{left_eye} --eye left", "1.495,1.25").stdout, :left)
   })
 }
+
+const mount_plus_report: Str = embed "../test/mount_plus.out"
+
+test "--min-edge thickens a plus lens, and the advice follows" with scenarios {
+  catalog = """
+    name,material,index,density,diameter,base_curve,min_center,min_edge,price
+    CR-2,CR-39,1.498,1.32,70,2,2.0,1.0,20
+    CR-5,CR-39,1.498,1.32,70,5,2.0,1.0,20
+    PC-5,Polycarbonate,1.586,1.2,70,5,1.5,0.8,45
+    HI-5,1.67 high index,1.665,1.35,70,5,1.4,1.2,120
+    """
+  options = "--sphere +3.00 --cylinder -1.00 --axis 40 --pupil 38.5,27 --min-edge 2"
+  expect_report(traced, catalog, options, mount_plus_report)
+}
+
+const shallow_blanks = """
+  name,material,index,density,diameter,base_curve,min_center,min_edge,price
+  CR-2,CR-39,1.498,1.32,70,2,2.0,1.0,20
+  PC-2,Polycarbonate,1.586,1.2,70,2,1.5,1.0,45
+  HI-2,1.67 high index,1.665,1.35,70,2,1.4,1.0,120
+  """
+
+const mount_weak_minus_report: Str = embed "../test/mount_weak_minus.out"
+
+test "--min-edge takes away the advantage of a thin center in a weak minus" with scenarios {
+  options = "--sphere -1.00 --pupil 38.5,27 --min-edge 2.2"
+  expect_report(traced, shallow_blanks, options, mount_weak_minus_report)
+}
+
+const mount_strong_minus_report: Str = embed "../test/mount_strong_minus.out"
+
+test "for a strong minus, --min-edge only adds its line" with scenarios {
+  options = "--sphere -6.00 --cylinder -0.75 --axis 170 --pupil 38.5,27 --eye left"
+  if each(true, false) {
+    expect_report(traced, shallow_blanks, "{options} --min-edge 1.75", mount_strong_minus_report)
+  } else {
+    line = "Mount needs    an edge of at least 1.75 mm\n"
+    expect_report(traced, shallow_blanks, options, mount_strong_minus_report.replace(line, ""))
+  }
+}
+
+const mount_none_report: Str = embed "../test/mount_none.out"
+
+test "what the mount needs is given even with no lens" with scenarios {
+  with_tool(() => {
+    write_file("box.csv", traced)
+    write_file("blanks.csv", shallow_blanks)
+    expect lens_for("--sphere +6.00 --min-edge 1.8", pupil: "38.5,27") == CommandResult {
+      exit_code: 1,
+      stdout: mount_none_report,
+      stderr: "lens: no blank in the catalog can make this lens\n",
+    }
+  })
+}
+
+test "the mount's line has the figure that was entered, even if the blanks need more"
+    with scenarios {
+  with_tool(() => {
+    (written, shown) = each(("0.01", "0.01"), ("0.5", "0.50"), ("20", "20.00"))
+    expect lens_for("--sphere -1 --min-edge {written}").stdout.lines()[2]
+      == "Mount needs    an edge of at least {shown} mm"
+  })
+}
+
+const bad_edges = ["0", "-2", "0.009", "2.005", "2.0001", "20.01", "2,2", "thick"]
+
+fn expect_bad_edge(result: CommandResult) {
+  expect result.exit_code == 2 and result.stdout == ""
+  expect result.stderr.starts_with("lens: --min-edge")
+}
+
+test "a bad --min-edge is refused by name" with scenarios {
+  with_tool(() => {
+    for value in bad_edges {
+      expect_bad_edge(lens_for("--sphere -1.00 --min-edge {value}"))
+    }
+  })
+}

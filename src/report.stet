@@ -56,8 +56,13 @@ fn details(job: Job, shown: [Named], eye: Eye) -> List<Text> {
 
 fn heading(job: Job) -> Text {
   diameter = exactly(job.frame.least_diameter())
-  "Prescription   {job.prescription}\n"
-    + "Blank needed   {diameter} mm across, with the pupil at {job.frame.pupil}\n"
+  var text = "Prescription   {job.prescription}\n"
+  text += "Blank needed   {diameter} mm across, with the pupil at {job.frame.pupil}\n"
+  if job.mount_edge is some(needed) {
+    text += "Mount needs    an edge of at least {hundredths(needed)} mm\n"
+  }
+
+  text
 }
 
 fn advice_lines(comparison: Comparison) -> Text {

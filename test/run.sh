@@ -40,3 +40,4 @@ expect_text err 'steps of 0.25'
 
 expect_exit 0 "$PROGRAM" --help
 expect_text out usage
+expect_text out '--min-edge MM'
