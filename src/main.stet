@@ -127,19 +127,25 @@ fn read_pair_job(options: Options, left_sphere: Power) -> PairJob {
   left = read_form("--left-", left_sphere, options.left_cylinder, options.left_axis)
   outline = read_outline(options)
   PairJob {
-    right: fitted_job(right, outline, fitting, :right),
-    left: fitted_job(left, outline, fitting, :left),
+    right: fitted_job(right, outline, fitting, :right, options.mount_edge()),
+    left: fitted_job(left, outline, fitting, :left, options.mount_edge()),
     bridge: fitting.bridge,
     tolerance: options.tolerance else 1,
   }
 }
 
-fn fitted_job(form: Form, outline: Outline, fitting: Fitting, eye: Eye) -> Job {
+fn fitted_job(
+  form: Form,
+  outline: Outline,
+  fitting: Fitting,
+  eye: Eye,
+  mount_edge: Minimum?,
+) -> Job {
   prescription =
     Prescription.of(form) else fail Failure.bad_input("the {eye.name} eye: {too_strong}")
   frame = fitting.frame(outline, eye)
     else fail Failure.bad_input("the {eye.name} pupil isn't inside its outline")
-  Job { prescription, frame }
+  Job { prescription, frame, mount_edge }
 }
 
 fn read_catalog(options: Options) -> List<Blank> {

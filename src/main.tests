@@ -466,12 +466,17 @@ fn details_in(text: Str, eye: Eye) -> Text {
   sections[start..start + 4].join("\n").trim()
 }
 
-test "each lens of a pair is what a run for that eye gives" (right: Mild, left: Mild, axis: Axis)
-    with scenarios {
+test "each lens of a pair is what a run for that eye gives" (
+  right: Mild,
+  left: Mild,
+  axis: Axis,
+  min_edge: MountEdge?,
+) with scenarios {
   with_tool(() => {
     write_file("blanks.csv", "{blanks.lines()[0]}\nsteep,Plain,1.6,1.25,80,8,2,1,20")
     write_file("box.csv", lopsided)
-    right_eye = options_for(right, -5, axis)
+    mount: Text = if min_edge is some(edge) { " --min-edge {edge}" } else { "" }
+    right_eye = options_for(right, -5, axis) + mount
     left_eye = options_for(left, -7, (axis + 25) % 180)
     fitting = "--bridge 17.01 --pd 30.5,35 --height 18,20.25"
     pair = run_with("{right_eye} {left_eye.replace("--", "--left-")} {fitting}").stdout
@@ -479,7 +484,7 @@ test "each lens of a pair is what a run for that eye gives" (right: Mild, left: 
 
     write_file("box.csv", "x,y\n22,-16\n-10,-19\n-25,-4\n-16,3\n-23,15\n26,18\n")
     expect details_in(pair, :left)
-      == details_in(lens_for("{left_eye} --eye left", "1.495,1.25").stdout, :left)
+      == details_in(lens_for("{left_eye} --eye left{mount}", "1.495,1.25").stdout, :left)
   })
 }
 
@@ -546,17 +551,34 @@ test "the mount's line has the figure that was entered, even if the blanks need 
   })
 }
 
-const bad_edges = ["0", "-2", "0.009", "2.005", "2.0001", "20.01", "2,2", "thick"]
-
-fn expect_bad_edge(result: CommandResult) {
-  expect result.exit_code == 2 and result.stdout == ""
-  expect result.stderr.starts_with("lens: --min-edge")
-}
-
 test "a bad --min-edge is refused by name" with scenarios {
   with_tool(() => {
-    for value in bad_edges {
-      expect_bad_edge(lens_for("--sphere -1.00 --min-edge {value}"))
+    option = "--min-edge {each("0", "-2", "0.009", "2.005", "2.0001", "20.01", "2,2", "thick")}"
+    for result in [lens_for("--sphere -1.00 {option}"), pair_with(option)] {
+      expect result.exit_code == 2 and result.stdout == ""
+      expect result.stderr.starts_with("lens: --min-edge")
+    }
+  })
+}
+
+const mount_pair_report: Str = embed "../test/mount_pair.out"
+
+test "one --min-edge serves both eyes" with scenarios {
+  options = "--sphere +0.75 --cylinder -0.50 --axis 90 --left-sphere -3.00 "
+    + "--bridge 17 --pd 64 --height 22 --min-edge 2.00"
+  expect_report(traced, shallow_blanks, options, mount_pair_report)
+}
+
+const mount_pair_none_report: Str = embed "../test/mount_pair_none.out"
+
+test "what the mount needs is given for each eye, even with no pair" with scenarios {
+  with_tool(() => {
+    write_file("box.csv", traced)
+    write_file("blanks.csv", shallow_blanks.lines()[..3].join("\n"))
+    expect pair_with("--sphere -1.00 --left-sphere +6.00 --min-edge 2.5") == CommandResult {
+      exit_code: 1,
+      stdout: mount_pair_none_report,
+      stderr: "lens: no material in the catalog can make this pair\n",
     }
   })
 }
