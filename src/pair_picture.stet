@@ -72,6 +72,7 @@ pub fn pair_picture(job: PairJob, comparison: PairComparison) -> Text? {
   width = 2.0 * layout.middle()
   height = layout.caption_top() + line_height * F64(layout.caption_rows) + 6.0
   baseline = pair_summary(cheapest, offers, job)
+  note = mount_note(job.right, pair_header_height)  // Both eyes have the same mount.
   var panels = List<Html>()
   for index, pair in offers {
     summary = pair_summary(pair, offers, job)
@@ -82,7 +83,7 @@ pub fn pair_picture(job: PairJob, comparison: PairComparison) -> Text? {
       {half_panel(pair.left, job.left.frame, :left, layout)}
       """
     x = width * F64(index % pair_columns)
-    y = pair_header_height + height * F64(index / pair_columns)
+    y = note.bottom + height * F64(index / pair_columns)
     panels.push(panel(Pixel { x, y }, width, height, contents))
   }
 
@@ -90,11 +91,11 @@ pub fn pair_picture(job: PairJob, comparison: PairComparison) -> Text? {
     <text x="16" y="32" font-size="20" text-anchor="start">Right eye: {job.right.prescription.text()}</text>
     <text x="16" y="58" font-size="20" text-anchor="start">Left eye: {job.left.prescription.text()}</text>
     <text x="16" y="81" text-anchor="start">Facing the wearer, with the right lens on the left. A wider, redder rim is a thicker edge, in mm.</text>
-    <text x="16" y="99" text-anchor="start">Below each lens is a cut through its pupil (+) and its thickest edge, to the same scale.</text>
+    <text x="16" y="99" text-anchor="start">Below each lens is a cut through its pupil (+) and its thickest edge, to the same scale.</text>{note.line}
     """
   sheet(
     width * F64(min(offers.size, pair_columns)),
-    pair_header_height + height * F64(offers.size.ceil_div(pair_columns)),
+    note.bottom + height * F64(offers.size.ceil_div(pair_columns)),
     header,
     panels,
   )

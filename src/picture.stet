@@ -50,10 +50,11 @@ pub fn picture(job: Job, comparison: Comparison, eye: Eye) -> Text? {
     else panic("a lens reaches its own center")
   panel_height = section_top + depth * scale.pixels_per_mm + 70.0
   baseline = lens_summary(cheapest, offers, job.frame)
+  note = mount_note(job, header_height)
   var panels = List<Html>()
   for index, lens in offers {
     x = panel_width * F64(index % columns)
-    y = header_height + panel_height * F64(index / columns)
+    y = note.bottom + panel_height * F64(index / columns)
     summary = lens_summary(lens, offers, job.frame)
     panels.push(panel(Pixel { x, y }, panel_width, panel_height, """
       {title(summary, judgment(summary, baseline, lens.blank == cheapest.blank, comparison.visible))}
@@ -64,13 +65,26 @@ pub fn picture(job: Job, comparison: Comparison, eye: Eye) -> Text? {
   }
 
   width = panel_width * F64(offers.size.clamp(2, columns))
-  height = header_height + panel_height * F64(offers.size.ceil_div(columns))
+  height = note.bottom + panel_height * F64(offers.size.ceil_div(columns))
   header: Html = """
     <text x="16" y="32" font-size="20" text-anchor="start">The {eye.name} eye: {job.prescription.text()}</text>
     <text x="16" y="55" text-anchor="start">Facing the wearer, with the {eye.rightward} side on the right. A wider, redder rim is a thicker edge, in mm.</text>
-    <text x="16" y="73" text-anchor="start">Below each lens is a cut through its pupil (+) and its thickest edge, to the same scale.</text>
+    <text x="16" y="73" text-anchor="start">Below each lens is a cut through its pupil (+) and its thickest edge, to the same scale.</text>{note.line}
     """
   sheet(width, height, header, panels)
+}
+
+// The last line of a header. The panels begin at its bottom.
+data MountNote { line: Html, bottom: F64 }
+
+// It's empty, and takes no room, if the job has no mount.
+fn mount_note(job: Job, top: F64) -> MountNote {
+  needed = job.mount_edge else return MountNote { line: "", bottom: top }
+  line: Html = """
+
+    <text x="16" y="{px(top + 7.0)}" text-anchor="start">The mount needs an edge of at least {hundredths(needed)} mm.</text>
+    """
+  MountNote { line, bottom: top + line_height }
 }
 
 // In pixels per millimeter.

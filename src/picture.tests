@@ -1,5 +1,5 @@
 import random
-import ./catalog { Blank, RefractiveIndex }
+import ./catalog { Blank, Minimum, RefractiveIndex }
 import ./comparison { compare }
 import ./fitting { Fitting, Measurement }
 import ./glasses { compare_pairs }
@@ -32,10 +32,14 @@ test "the cross section is as thick as the lens, at its middle and its ends" {
   expect (section[121].y - section[0].y).is_near(7.436, 0.001)
 }
 
-test "any lens that can be made can be drawn" (prescription: Prescription, blank: Blank) {
+test "any lens that can be made can be drawn" (
+  prescription: Prescription,
+  blank: Blank,
+  mount_edge: Minimum?,
+) {
   reach = F64(blank.diameter) / 2.0 - 0.001
   frame = frame_of([point_at(reach, 0.0), point_at(reach / 2.0, 2.0), point_at(1.0, 4.0)])
-  job = Job { prescription, frame }
+  job = Job { prescription, frame, mount_edge }
   if cut(job, blank) is :refused(_) { return }
 
   svg = drawn(job, blank) else ""
@@ -203,6 +207,10 @@ fn fitted(outline: Outline, fitting: Fitting, right: Prescription, left: Prescri
   }
 }
 
+fn with_mount(job: PairJob, mount_edge: Minimum?) -> PairJob {
+  PairJob { ..job, right: Job { ..job.right, mount_edge }, left: Job { ..job.left, mount_edge } }
+}
+
 fn pair_panels(job: PairJob, blanks: [Blank]) -> List<Text> {
   svg = pair_picture(job, compare_pairs(job, blanks, 0.5)) else panic("there's a pair")
   svg.split_text("<g ").list()[1..].map(part => Text(part))
@@ -344,7 +352,10 @@ test "no text overlaps at any bridge, even with the pupils in a corner" {
   )
 }
 
-test "no text overlaps or leaves its panel, whatever the outline's shape and size" (seed: u64) {
+test "no text overlaps or leaves its panel, whatever the outline's shape and size" (
+  seed: u64,
+  mount_edge: Minimum?,
+) {
   var rng = random.new(seed)
   percents = [2, 20, 100, 100, 200]
   (across, up) = (percents[rng.below(5)], percents[rng.below(5)])
@@ -368,7 +379,51 @@ test "no text overlaps or leaves its panel, whatever the outline's shape and siz
     wide = Blank { ..plain_blank(), diameter: 200, base_curve: 1 }
     if job.right.frame.least_diameter() > wide.diameter { continue }
 
-    check_text_is_clear(pair_panels(job, [wide])[0])
+    check_text_is_clear(pair_panels(with_mount(job, mount_edge), [wide])[0])
     return
   }
+}
+
+// These fill two rows of panels.
+fn four_materials() -> List<Blank> {
+  List.filled_by(4, number => Blank { ..plain_blank(), material: "M{number}" })
+}
+
+// How far down the sheet a panel begins.
+fn panel_top(panel: Str) -> F64 {
+  (panel.cut(')').0.cut(' ').1 else "").to_float() else panic("a panel begins with its place")
+}
+
+fn check_mount_note(svg: Str, words: Str) {
+  parts = svg.split_text("<g ").list()
+  [above, note] = elements(parts[0], "text").last_items(2) else panic("the header has two lines")
+  expect words_in(note) == words and svg.count("mount") == 1
+
+  // A line of 13 pixels reaches 12.1 above its baseline, and 3.2 below it.
+  expect attribute(above, "y") + 3.2 < attribute(note, "y") - 12.1
+  sheet_height = attribute(elements(parts[0], "rect")[0], "height")
+  expect parts.size == 5
+  for panel in parts[1..] {
+    expect attribute(note, "y") + 3.2 < panel_top(panel)
+    expect panel_top(panel) + 8.0 + attribute(elements(panel, "rect")[0], "height") < sheet_height
+  }
+}
+
+test "a mount's need is said once, between the header and the lenses" {
+  job = Job { prescription: rx("+4"), frame: box_frame(), mount_edge: 2 }
+  svg = picture(job, compare(job, four_materials(), 0.5), :right) else ""
+  check_mount_note(svg, "The mount needs an edge of at least 2.00 mm.")
+  expect svg.count("Center 5.63 mm") == 4
+  expect not (try drawn(Job { ..job, mount_edge: none }, plain_blank())).contains("mount")
+}
+
+test "a mount's need is said once, between the header and the pairs" {
+  fitting = Fitting { bridge: 16, pd: :single(64), height: :single(18) }
+  plain = try fitted(box_frame().outline, fitting, rx("+4"), rx("-1"))
+  job = with_mount(plain, 0.75)
+  svg = pair_picture(job, compare_pairs(job, four_materials(), 0.5)) else ""
+  check_mount_note(svg, "The mount needs an edge of at least 0.75 mm.")
+
+  without = try pair_picture(plain, compare_pairs(plain, four_materials(), 0.5))
+  expect without.contains("translate(0.0 110.0)") and not without.contains("mount")
 }
