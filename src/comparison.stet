@@ -41,6 +41,8 @@ pub fn compare(job: Job, blanks: [Blank], visible: Visible) -> Comparison {
     cut(job, offer.blank) is :made(lens) and identical(lens, offer)
   }
 
+  claim every offer in result.offers { offer.can_be_mounted(job) }
+
   // No blank makes a better lens than its material's first offer.
   claim every blank in blanks {
     if cut(job, blank) is :made(lens) { has_rival(result.offers, lens) }

@@ -86,6 +86,10 @@ pub fn compare_pairs(job: PairJob, blanks: [Blank], visible: Visible) -> PairCom
     cut(job.left, offer.left.blank) is :made(lens) and identical(lens, offer.left)
   }
 
+  claim every offer in result.offers {
+    offer.right.can_be_mounted(job.right) and offer.left.can_be_mounted(job.left)
+  }
+
   // Each candidate is an allowed pair, and each allowed pair has one that's as good.
   claim every entry in result.candidates {
     blanks.has(entry.source.right)

@@ -27,6 +27,14 @@ pub fn Lens.thickest(self) -> Mm {
   max(@surfaces.center, edge)
 }
 
+pub spec fn Lens.can_be_mounted(self, job: Job) -> Bool {
+  if job.mount_edge is some(needed) {
+    every thickness in @edge { thickness >= needed }
+  } else {
+    true
+  }
+}
+
 pub type Refusal = too_small | convex_back | too_steep
 pub type Outcome = made(Lens) | refused(Refusal)
 
@@ -50,6 +58,8 @@ pub fn cut(job: Job, blank: Blank) -> Outcome {
   claim if result is :made(lens) {
     lens.blank == blank and lens.edge.size == job.frame.edge.size
   }
+
+  claim if result is :made(lens) { lens.can_be_mounted(job) }
 
   // The edge that's reported is that of the surfaces that are reported, solved for this job.
   claim if result is :made(lens) {

@@ -68,6 +68,14 @@ Options is cli.Cli {
 
 fn Options.mount_edge(self) -> Minimum? { @min_edge.map(edge => Minimum.units(10 * edge.units)) }
 
+// Whether the job asks for just the edge that was entered, or for none if none was.
+spec fn has_entered_edge(job: Job, options: Options) -> Bool {
+  match options.min_edge {
+    some(entered) => job.mount_edge is some(needed) and needed.units == 10 * entered.units
+    none => job.mount_edge is none
+  }
+}
+
 type Failure = no_lens | no_pair | bad_input(Text) | write_failed(Text)
 
 // The names of the three options begin with `prefix`.
@@ -174,6 +182,11 @@ fn refuse_to_overwrite_inputs(output: Path, options: Options) {
 }
 
 fn advise_on_lens(options: Options) {
+  claim before compare(asked, _, _) { has_entered_edge(asked, options) }
+  claim before report(asked, shown, _) {
+    has_entered_edge(asked, options) and every offer in shown.offers { offer.can_be_mounted(asked) }
+  }
+
   job = read_job(options)
   eye = options.eye else :right
   comparison = compare(job, read_catalog(options), options.visible)
@@ -187,6 +200,17 @@ fn advise_on_lens(options: Options) {
 }
 
 fn advise_on_pair(options: Options, left_sphere: Power) {
+  claim before compare_pairs(asked, _, _) {
+    has_entered_edge(asked.right, options) and has_entered_edge(asked.left, options)
+  }
+
+  // One figure serves both eyes.
+  claim before pair_report(asked, shown) {
+    has_entered_edge(asked.right, options) and every offer in shown.offers {
+      offer.right.can_be_mounted(asked.right) and offer.left.can_be_mounted(asked.right)
+    }
+  }
+
   job = read_pair_job(options, left_sphere)
   comparison = compare_pairs(job, read_catalog(options), options.visible)
   if options.svg is some(file) {
