@@ -3,7 +3,7 @@ import random
 import ./catalog { Blank, Price }
 import ./comparison { compare }
 import ./lens { cut }
-import ./model { Order, Place, random_blank, random_order }
+import ./model { Order, Place, random_blank, random_mount_edge, random_order }
 import ./samples { plain_blank, round_frame, rx }
 
 // The cells of the table whose title starts this way. An empty cell is left out.
@@ -50,7 +50,7 @@ fn Printed.name_among(self, lenses: [Printed]) -> Text {
 
 fn check_measures(order: Order, lens: Printed) {
   edge = order.edge(lens.blank, lens.center)
-  expect lens.center >= F64(lens.blank.min_center) and lens.thinnest >= F64(lens.blank.min_edge)
+  expect lens.center >= F64(lens.blank.min_center) and lens.thinnest >= order.least_edge(lens.blank)
   expect lens.thinnest.is_near(edge.min() else 0.0, thickness_tolerance)
   expect lens.thickest.is_near(edge.max() else 0.0, thickness_tolerance)
   expect lens.grams.is_near(order.grams(lens.blank, lens.center), 0.05 + lens.grams / 1000.0)
@@ -212,10 +212,7 @@ fn random_catalog(edit rng: random.Rng) -> List<Blank> {
   blanks
 }
 
-test "the printed figures are the model's, for any prescription in a lopsided frame" (seed: u64) {
-  var rng = random.new(seed)
-  order = random_order(edit rng)
-  blanks = random_catalog(edit rng)
+fn check_figures(order: Order, blanks: [Blank]) {
   job = order.job()
   text = report(job, compare(job, blanks, 0.5), :right)
   lenses = printed_lenses(text, blanks)
@@ -225,6 +222,18 @@ test "the printed figures are the model's, for any prescription in a lopsided fr
   check_thickest_edges(text, order, lenses)
   check_edges(text, order, lenses)
   check_curves(text, order, lenses)
+}
+
+test "the printed figures are the model's, for any prescription in a lopsided frame" (seed: u64) {
+  var rng = random.new(seed)
+  order = random_order(edit rng)
+  check_figures(order, random_catalog(edit rng))
+}
+
+test "the printed figures are the model's for any mount too" (seed: u64) {
+  var rng = random.new(seed)
+  order = Order { ..random_order(edit rng), mount_edge: random_mount_edge(edit rng) }
+  check_figures(order, random_catalog(edit rng))
 }
 
 test "the advice follows from the printed figures and prices" (seed: u64) {

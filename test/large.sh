@@ -22,3 +22,9 @@ awk 'BEGIN {
   --catalog catalog.csv --svg lens.svg > out
 grep -q 'Thinnest lens  M49, from blank B49:' out
 test "$(grep -c 'Thickest edge' lens.svg)" = 50
+
+# The thickest mount takes the most steps to solve.
+"$PROGRAM" --sphere +4 --cylinder -2 --axis 30 --frame frame.csv --pupil 3,2 \
+  --catalog catalog.csv --svg lens.svg --min-edge 20 > out
+test "$(grep -cE '^  M[0-9]+ +B[0-9]+ +[0-9.]+ +20\.0[01] ' out)" = 50
+test "$(grep -c 'The mount needs an edge of at least 20.00 mm.' lens.svg)" = 1

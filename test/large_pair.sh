@@ -18,3 +18,10 @@ for materials in 10 1; do
   grep -q 'Thinnest pair  M0, from blanks B0 and B0:' out
   test "$(grep -c 'Thickest edge' pair.svg)" = $((2 * materials))
 done
+
+# The thickest mount takes the most steps to solve.
+"$PROGRAM" --sphere -6 --cylinder -2 --axis 30 --left-sphere -4 --bridge 18 --pd 64 --height 21 \
+  --match 25 --frame "$examples/rectangle.csv" --catalog catalog.csv --svg pair.svg \
+  --min-edge 20 > out
+test "$(grep -cE '^  M0 +B[0-9]+ +[0-9.]+ +20\.0[01] ' out)" = 2
+test "$(grep -c 'The mount needs an edge of at least 20.00 mm.' pair.svg)" = 1
