@@ -45,6 +45,7 @@ the right, y is upward, and angles turn counterclockwise from the right.
 | `--catalog` | A CSV file of blanks, with the columns below. The sample's figures are only illustrations. |
 | `--eye` | `right` (the default) or `left`. It names the nasal and temporal sides, and mirrors nothing. |
 | `--visible` | The least difference in thickness that counts as visible, 0.5 by default. |
+| `--min-edge MM` | The edge that [a grooved or drilled mount](#a-grooved-or-drilled-mount) needs: 0.01 to 20, in steps of 0.01. |
 | `--svg` | A file for a picture of each lens that's shown, from the front and in cross section. |
 
 | Column | Holds |
@@ -105,6 +106,25 @@ looks facing the wearer.
 `--bridge`, `--pd` and `--height` are all needed, in place of `--pupil` and `--eye`. Each number is
 above 0 and at most 100, to at most two places.
 
+## A grooved or drilled mount
+A half-rim or rimless frame needs about 2 mm of edge, or the lens chips. `--min-edge` has each lens
+cut to leave that much all the way around. For a pair, the one figure serves both eyes.
+
+    out/lens --sphere +3.00 --cylinder -1.00 --axis 40 --pupil 3,2 --min-edge 2 \
+      --frame examples/rectangle.csv --catalog examples/catalog.csv
+
+The report begins:
+
+    Prescription   +3.00 -1.00 x 40 (or +2.00 +1.00 x 130)
+    Blank needed   60.754 mm across, with the pupil at 3,2
+    Mount needs    an edge of at least 2.00 mm
+    Thinnest lens  1.74 high index, from blank UH-5: 3.79 mm at its thickest
+    Best value     CR-39, from blank CR-4: 4.63 mm for 20.00, the cheapest; a visibly thinner lens costs 120.00
+
+The picture gives the figure too. A blank's own minimums still apply, and a lens that has plenty of
+edge anyway, such as a strong minus, stays as it is. Everything else follows from the lenses cut this
+way, so the thinnest lens, the best value and the blanks that are turned down may change.
+
 ## What's proved, and what's only tested
 Proved, for every input on which the command finishes. That it never panics or hangs is only tested.
 
@@ -114,7 +134,7 @@ Proved, for every input on which the command finishes. That it never panics or h
 | The frame | It keeps the outline's points, in order, and the pupil. Every side has spots, which begin at its corner and divide it into equal steps of at most 0.1 mm, to within a nanometer. There are no other spots. | Whether the outline crosses itself, and whether the pupil is inside, are only tested. |
 | Covering | A blank is turned down as too small exactly when, centered on the pupil, it misses a corner of the outline, and such a blank is never offered. One that covers the corners covers the sides too. | |
 | The curves | The front is the blank's, and each principal back curve gives its prescribed power at the lens's own center thickness, to a millionth of a diopter. | It's for rays near the axis, and centers up to 30 mm. |
-| Minimums | A lens has at least its blank's minimum center, and its computed edge has at least the minimum at every spot. No thinner center, in steps of 0.01 mm, would keep both with 0.001 mm of edge to spare. | The true edge between the spots is only tested. |
+| Minimums | A lens has at least its blank's minimum center, and its computed edge has at least the blank's minimum and any `--min-edge` at every spot. No thinner center, in steps of 0.01 mm, would keep them all with 0.001 mm of edge to spare. The lenses offered, alone or for either eye of a pair, are cut for exactly the `--min-edge` that was entered, or for none if none was. | The true edge between the spots is only tested. It starts once `--min-edge` has been read as a decimal. |
 | Computed thickness | Each surface's sag at a spot lies on its circle, and a thickness is what the two sags add to the center, rounded down to 0.001 mm. | It's for up to 100 mm from the pupil, on curves whose radius is at least 1 mm. Which curve the back has at a spot, given the cylinder's axis, is only tested. |
 | Other refusals | A blank that covers the outline is turned down only if, at that least center, its back is found to be convex or a surface can't reach a spot or a place between two. Otherwise it makes the lens. Each blank that's turned down is listed with its reason, and no other is. | The test for a convex back is taken as written, and is only tested. So is that an offered lens's back reaches between the spots. A thicker center isn't tried (see NOTES.md). |
 | The lenses shown | They're each material's thinnest lens, the cheapest lens and the best value, and no others. Each comes once, in order of computed thickness and then of price. No blank makes a thinner lens than the first of its material, or an equally thin one for less. | That a full tie goes to the first in the catalog is only tested. |
@@ -125,9 +145,9 @@ Proved, for every input on which the command finishes. That it never panics or h
 
 No proof reaches the printed text or the picture. These are only tested:
 - **The report.** Its thicknesses, angles, curves and weights are read back and compared with a
-  textbook model, for generated prescriptions in lopsided frames. Its advice is worked out again from
-  its own figures. Fourteen whole reports are compared exactly, five of them on pairs. Each half of
-  a pair's report is compared with a run for that eye.
+  textbook model, for generated prescriptions and mounts in lopsided frames. Its advice is worked out
+  again from its own figures. Twenty whole reports are compared exactly, seven of them on pairs. Each
+  half of a pair's report is compared with a run for that eye.
 - **The optics.** Rays are traced through the curves. Thicknesses and refusals are compared with the
   model, at 2,000 places on each side, and with cases worked by hand.
 - **The drawings,** and reading the options and files. That a pair's text neither overlaps nor leaves
