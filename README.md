@@ -65,7 +65,8 @@ is a steeper one.
 The toric back is taken to be a circle in each meridian. A lab's true torus can differ between the
 principal meridians. In the sample rectangle, the thickest edge of -8.00 -4.00 x 160 in CR-39 moves
 by 0.16 mm for the tire form and 0.33 mm for the barrel form. On the samples, a thinnest edge could
-fall about 0.001 mm under its minimum. NOTES.md has the model's other assumptions.
+fall about 0.001 mm under its blank's minimum. That wasn't measured with `--min-edge`.
+NOTES.md has the model's other assumptions.
 
 ## A pair of glasses
 `--left-sphere` asks for a pair: a right and a left lens of one material, with like base curves.
