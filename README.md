@@ -127,24 +127,33 @@ edge anyway, such as a strong minus, stays as it is. Everything else follows fro
 way, so the thinnest lens, the best value and the blanks that are turned down may change.
 
 ## What's proved, and what's only tested
-Proved, for every input on which the command finishes. That it never panics or hangs is only tested.
+The rules below are proved for every input on which the command finishes. They all share these gaps,
+which are only tested:
+- **Input and output.** The proofs begin once the options and files have been read, and end before
+  anything is printed or drawn. They don't show that the command never panics or hangs.
+- **The edge between spots.** The edge is computed at spots at most 0.1 mm apart. Every rule about
+  thickness goes by those spots and the center.
+- **The cylinder's direction.** Which curve the back has toward each spot isn't proved, and the
+  thickness there depends on it.
 
-| About | Proved | Where the proof stops |
+| About | Proved | Only tested |
 |-|-|-|
-| The prescription | A power is held exactly in quarter diopters or refused, never rounded. The two cylinder forms become the same prescription, with the written power in each meridian, and that's all that the solver is given. | It starts once a power has been read as a decimal. |
-| The frame | It keeps the outline's points, in order, and the pupil. Every side has spots, which begin at its corner and divide it into equal steps of at most 0.1 mm, to within a nanometer. There are no other spots. | Whether the outline crosses itself, and whether the pupil is inside, are only tested. |
-| Covering | A blank is turned down as too small exactly when, centered on the pupil, it misses a corner of the outline, and such a blank is never offered. One that covers the corners covers the sides too. | |
-| The curves | The front is the blank's, and each principal back curve gives its prescribed power at the lens's own center thickness, to a millionth of a diopter. | It's for rays near the axis, and centers up to 30 mm. |
-| Minimums | A lens has at least its blank's minimum center, and its computed edge has at least the blank's minimum and any `--min-edge` at every spot. No thinner center, in steps of 0.01 mm, would keep them all with 0.001 mm of edge to spare. The lenses offered, alone or for either eye of a pair, are cut for exactly the `--min-edge` that was entered, or for none if none was. | The true edge between the spots is only tested. It starts once `--min-edge` has been read as a decimal. |
-| Computed thickness | Each surface's sag at a spot lies on its circle, and a thickness is what the two sags add to the center, rounded down to 0.001 mm. | It's for up to 100 mm from the pupil, on curves whose radius is at least 1 mm. Which curve the back has at a spot, given the cylinder's axis, is only tested. |
-| Other refusals | A blank that covers the outline is turned down only if, at that least center, its back is found to be convex or a surface can't reach a spot or a place between two. Otherwise it makes the lens. Each blank that's turned down is listed with its reason, and no other is. | The test for a convex back is taken as written, and is only tested. So is that an offered lens's back reaches between the spots. A thicker center isn't tried (see NOTES.md). |
-| The lenses shown | They're each material's thinnest lens, the cheapest lens and the best value, and no others. Each comes once, in order of computed thickness and then of price. No blank makes a thinner lens than the first of its material, or an equally thin one for less. | That a full tie goes to the first in the catalog is only tested. |
-| The advice | "The cheapest of these" is the cheapest lens that any blank can make, and the thinnest at that price. "Best value" is the cheapest blank in the whole catalog whose lens isn't visibly thicker than the thinnest, if that's visibly thinner than the cheapest lens, and otherwise it's the cheapest lens. So paying more always shows, and no cheaper blank looks as thin as the thinnest. If any lens is visibly thinner than the best value, the least price of one is found. A verdict is "visibly thinner" or "visibly thicker" exactly when the two thicknesses, rounded as they're shown, differ that way by at least `--visible`. | That the verdicts are given against the cheapest lens is only tested, and so is a full tie. |
-| A pair's frames | The left outline is the right one's points in order, with x negated. Each pupil is exactly where the bridge, its distance and its height put it. | Which pupils are refused is only tested, and so is that each eye is given its own options. |
-| A pair's lenses | They're from blanks of one material in the catalog, with base curves within `--match`. Each is exactly the lens that its blank makes for that eye alone, so what's proved of a lens holds for it. | |
-| The pairs shown | No allowed pair is thinner than the one called thinnest, or than the first of its material, or cheaper than the one called cheapest. The best value is shown too. It and the verdicts follow the rules for a lens. Not every combination is listed, but each allowed pair has one in the running that's of its material, exactly as thick, and costs no more. | Which pair wins a tie in thickness and price is only tested, against a list of every combination. Its weight, why a material has no pair, and that the verdicts are against the cheapest pair are only tested too. |
+| The prescription | A power is held exactly in quarter diopters or refused, never rounded. The plus-cylinder and minus-cylinder forms give the same lens. | |
+| The frame | The outline and the pupil are kept as given. The spots go all the way around, through every corner. | Refusing an outline that crosses itself, or a pupil that isn't inside it. |
+| Covering | A blank is turned down as too small exactly when, centered on the pupil, it can't cover the outline. Such a blank is never offered. | |
+| The curves | The front is the blank's. The two back curves give the prescribed powers at the lens's own center thickness, to a millionth of a diopter. That's for light near the optical center, in a lens whose center is at most 30 mm thick. | |
+| Thickness | The thickness at a spot is the distance between the front and back curves there, rounded down to 0.001 mm. | Weights. |
+| Minimums | Every lens offered has its blank's minimum center and edge, and any `--min-edge`. No thinner center, in steps of 0.01 mm, would keep them all with 0.001 mm of edge to spare. | |
+| Other refusals | A blank that covers the outline makes the lens, unless at that least center its back is found to be convex or can't reach the edge. For one lens, just the blanks that are turned down are listed, each with its reason. | Finding that a back is convex, and each eye's list for a pair. |
+| The lenses shown | They're each material's thinnest lens, the cheapest lens and the best value, and no others. Each comes once, thinnest first. Of equally thin lenses, the cheaper wins. | Which wins a tie in both thickness and price. |
+| The cheapest | No blank in the catalog makes a cheaper lens, or a thinner one at that price. | |
+| The best value | It's the cheapest lens that looks as thin as the thinnest, if that's visibly thinner than the cheapest of all. Otherwise it's the cheapest of all. If any lens is visibly thinner than the best value, the least price of one is found. | |
+| The verdicts | A lens is "visibly thinner" or "visibly thicker" than another exactly when their thickest points, to 0.01 mm, differ that way by at least `--visible`. | That the other is the cheapest lens. |
+| A pair's frames | The left outline is the mirror image of the right. Each pupil is exactly where the bridge, its distance and its height put it. | That each eye is given its own prescription and frame. |
+| A pair's lenses | Both are from the catalog and of one material, with base curves within `--match`. Each is exactly the lens that its blank makes for that eye alone. | |
+| The pairs shown | No allowed pair is thinner than the one called thinnest, or than the first shown of its material, or cheaper than the one called cheapest. The best value is shown too. It and the verdicts follow the rules for a lens, going by each pair's thicker lens. | Which pair wins a tie in both thickness and price, and why a material has no pair. |
 
-No proof reaches the printed text or the picture. These are only tested:
+The tests cover:
 - **The report.** Its thicknesses, angles, curves and weights are read back and compared with a
   textbook model, for generated prescriptions and mounts in lopsided frames. Its advice is worked out
   again from its own figures. Twenty whole reports are compared exactly, seven of them on pairs. Each
