@@ -60,3 +60,66 @@ Two that the owner has already settled still happen:
 - **Past the proof:** a center of 32.7 mm has the model's curves.
 - **Size:** a pair from 20,000 blanks takes 4 s, and from 2,000 materials 2 s. The slowest run took
   44 s: -16.00 with `--min-edge 20`, on 2,000 blanks and a circle of 20,000 points.
+
+## 2027-01-07, a second review, at 6c0168b
+One more minor bug, also in the picture of one lens. No figure, refusal or advice was found that
+breaks a rule. The program hasn't changed since the review above, so that one's findings stand.
+
+The frame and the catalog are again the samples, unless another is named. cat-eye.csv is a right lens
+with the columns `x,y` and these eight rows:
+
+    24,2   17,10   -5,13   -24,19   -24,2   -16,-13   0,-17   17,-11
+
+### Bug: the ring strikes out an edge's figure in the picture of one lens
+**Input.** `--sphere +1 --cylinder -1 --axis 50 --pupil 2,2 --frame cat-eye.csv --svg lens.svg`
+
+**Right answer.** All eight figures around each lens can be read. SPEC.md has the command show the edge
+all the way around and draw where it's thickest, and this is the figure at that very place.
+
+**What it did.** It exits with 0. In all five panels, the ring runs through the upper temporal figure,
+in the same color. CR-39's "2.00" also lies partly on the dark red rim, and can hardly be read. This
+was seen in the picture as librsvg draws it. It's rare: the ring went this far into a figure in 7 of
+888 runs on this frame. The caption and the report still give the thickness.
+
+### For the owner to decide
+These follow the rules as they're written, but could hurt a user. Each gives a report, and no warning.
+
+1. **The best value can cost far more than a lens that looks the same as it does.** With
+   `--sphere -3 --pupil 3,2`, it's 1.67 high index: 3.54 mm for 120.00. Polycarbonate is 3.94 mm for
+   45.00, so the patient pays 75.00 for 0.40 mm, which doesn't count as visible. Polycarbonate loses
+   only because the 1.74 lens, which isn't advised, is visibly thinner than it. This is common: it
+   happens for every sphere from -2.00 to -3.75, and from +2.75 to +5.00. Should the best value have
+   to be visibly thinner than every cheaper lens, and not just than the cheapest?
+2. **The other eye's outline can get a blank that's too small.** README.md says that `--eye` mirrors
+   nothing, but a pair does mirror the same file, and `--help` doesn't say which eye `--frame` is of.
+   `--sphere -4 --eye left --pupil -3,2 --frame cat-eye.csv` gives 3.31 mm from the 60 mm blank UH-1.
+   The real left lens needs 63.813 mm, and is 4.17 mm thick. A pair from a tracing of the left lens
+   goes wrong in the same way. Should `--help` or the report say whose outline it takes this to be?
+3. **Ditto marks in an extra column lose blanks.** Add a column `note` to the catalog, and type a lone
+   `"` in it for HI-2, HI-5, UH-1 and UH-2. That's valid CSV, in which HI-5 and UH-2 are inside notes.
+   `--sphere -4 --pupil 3,2` then names neither, and its thinnest lens is 4.14 mm, not 3.90 mm.
+   Should a cell with a line break be refused?
+4. **A row that's commented out is still advised.** With `#` before HI-2's row, the same run's best
+   value is "from blank #HI-2".
+5. **A decimal comma in `--height` gives two heights.** Take a box of 50 by 30 mm, with
+   `--sphere -4 --left-sphere -4 --bridge 16 --pd 66`. The thinnest pair is 3.78 mm with
+   `--height 16.5`, and 6.01 mm with `--height 16,5`, which also changes the advice. The report
+   gives each pupil's coordinates, but not the heights as they were read.
+
+### What was tried
+Most runs used nine new frames, such as an aviator, a cat-eye, a half-eye, a hexagon and a child's.
+
+- **The sketch in the terminal,** in 2,800 reports. Each had its pupil, and the table's eight figures.
+- **600 jobs, each put five other ways:** in the other cylinder form, far from the origin, mirrored,
+  turned by 90°, and traced backward from another point. The advice, thicknesses and weights held.
+  Tracing backward can move the thickest edge's mark, as the rule for ties allows. It moved by up to
+  25° along one side, or to the opposite side where one meridian has no power.
+- **574 pairs' pictures, measured against the options and the report.** The bridge, the pupils and the
+  cross sections were right to 0.05 mm, and the rings to 0.6°.
+- **About 3,600 pictures of one lens,** for figures under the ring. Four pictures were also viewed.
+- **3,000 awkward pairs with `--svg`:** spiky outlines, pupils almost on the edge, bridges from 0.02 to
+  60 mm, and extreme blanks. None panicked or took over 5 s, and every picture was well formed.
+- **Input as people write it:** axes such as 090, "plano", decimal commas, an empty price, and a
+  catalog that isn't UTF-8. Apart from the cases above, each was read rightly or refused.
+- **Saving:** eight runs at once onto one picture left a whole one, and a file keeps its permissions.
+  An input that's read through /dev/stdin isn't overwritten. `--svg f > f` keeps only the picture.
