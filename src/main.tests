@@ -582,3 +582,34 @@ test "what the mount needs is given for each eye, even with no pair" with scenar
     }
   })
 }
+
+const costs_less_report: Str = embed "../test/costs_less.out"
+
+test "a cheaper lens that looks as thin as the best value is named" with scenarios {
+  expect_report(rectangle, sample_blanks, "--sphere -3.00 --pupil 3,2", costs_less_report)
+}
+
+const costs_less_unshown_report: Str = embed "../test/costs_less_unshown.out"
+
+// PC-D is exactly 0.50 mm thicker than the best value, and PC-B costs the same as PC-C.
+test "the lens that costs less needn't be in the tables" with scenarios {
+  catalog = """
+    name,material,index,density,diameter,base_curve,min_center,min_edge,price
+    CR-2,CR-39,1.498,1.32,70,2.00,2.0,1.0,20
+    PC-A,Polycarbonate,1.586,1.20,72,2.00,1.4,1.0,90
+    PC-B,Polycarbonate,1.586,1.20,72,2.00,1.55,1.0,45
+    PC-C,Polycarbonate,1.586,1.20,72,2.00,1.5,1.0,45
+    PC-D,Polycarbonate,1.586,1.20,72,2.00,1.6,1.0,40
+    HI-2,1.67 high index,1.665,1.35,70,2.00,1.4,1.0,120
+    UH-2,1.74 high index,1.735,1.47,70,2.00,1.3,1.0,210
+    """
+  expect_report(rectangle, catalog, "--sphere -3.00 --pupil 3,2", costs_less_unshown_report)
+}
+
+const pair_costs_less_report: Str = embed "../test/pair_costs_less.out"
+
+test "a cheaper pair that looks as thin as the best value is named" with scenarios {
+  options = "--sphere -3.00 --cylinder -0.50 --axis 10 --left-sphere -2.50 "
+    + "--bridge 18 --pd 64 --height 20"
+  expect_report(rectangle, sample_blanks, options, pair_costs_less_report)
+}

@@ -1,0 +1,81 @@
+Prescription   -3.00 sphere
+Blank needed   60.754 mm across, with the pupil at 3,2
+Thinnest lens  1.74 high index, from blank UH-2: 3.23 mm at its thickest
+Best value     1.67 high index, from blank HI-2: 3.54 mm for 120.00, the cheapest that looks as thin
+Costs less     Polycarbonate, from blank PC-C: 3.94 mm for 45.00, the cheapest that looks as thin as the best value
+
+The thinnest lens in each material (mm)
+  Material         Blank  Center  Thinnest edge  Thickest edge  Weight   Price
+  1.74 high index  UH-2     1.30           1.85           3.23   5.0 g  210.00
+  1.67 high index  HI-2     1.40           2.01           3.54   5.0 g  120.00
+  Polycarbonate    PC-A     1.40           2.09           3.84   4.7 g   90.00
+  CR-39            CR-2     2.00           2.82           4.88   6.8 g   20.00
+
+Against CR-39, the cheapest of these (0.5 mm at the thickest point counts as visible)
+  1.74 high index  visibly thinner  1.65 mm thinner  1.8 g lighter  +190.00
+  1.67 high index  visibly thinner  1.34 mm thinner  1.8 g lighter  +100.00
+  Polycarbonate    visibly thinner  1.04 mm thinner  2.1 g lighter   +70.00
+
+The right lens in 1.74 high index, facing the wearer (nasal side on the right)
+                 2.44                1.85
+                 #ooooooo........................     2.21
+             #####                              ......oo
+           ###                                         oooo
+           X                                              oo
+          ##                                               oo
+          #                                                 o
+          #                                                 o
+          #                                                 o
+     3.08 #                           +                     o 2.42
+          ##                                               oo
+           #                                               o
+           #                                               o
+           #                                               o
+            #                                             o
+            ##                                           oo
+             ###                                       ooo
+               ###                                   ooo
+                  ####ooooo                 ...oooooo   2.53
+               2.84        oooo.............
+                                     2.17
+  + pupil   . o # thin to thick   X thickest: 3.23 mm at 161°, temporal
+
+Where the thickest edge falls
+  1.74 high index  3.23 mm at 161°, temporal
+  1.67 high index  3.54 mm at 161°, temporal
+  Polycarbonate    3.84 mm at 161°, temporal
+  CR-39            4.88 mm at 161°, temporal
+
+Edge thickness all the way around the right lens (mm)
+  Angle  Toward          1.74 high index  1.67 high index  Polycarbonate  CR-39
+     0°  nasal                      2.42             2.64           2.80   3.66
+    15°                             2.51             2.74           2.92   3.80
+    30°                             2.47             2.69           2.87   3.73
+    45°  upper nasal                2.21             2.40           2.54   3.34
+    60°                             1.99             2.16           2.27   3.02
+    75°                             1.88             2.04           2.13   2.86
+    90°  top                        1.85             2.01           2.10   2.82
+   105°                             1.90             2.07           2.16   2.90
+   120°                             2.07             2.25           2.36   3.14
+   135°  upper temporal             2.44             2.66           2.83   3.68
+   150°                             3.02             3.30           3.57   4.56
+   165°                             3.22             3.53           3.82   4.86
+   180°  temporal                   3.08             3.37           3.64   4.65
+   195°                             3.10             3.39           3.67   4.68
+   210°                             3.13             3.43           3.71   4.73
+   225°  lower temporal             2.84             3.10           3.33   4.28
+   240°                             2.45             2.67           2.84   3.70
+   255°                             2.23             2.43           2.57   3.38
+   270°  bottom                     2.17             2.36           2.49   3.29
+   285°                             2.22             2.42           2.56   3.36
+   300°                             2.37             2.58           2.74   3.58
+   315°  lower nasal                2.53             2.76           2.95   3.83
+   330°                             2.53             2.76           2.95   3.83
+   345°                             2.43             2.65           2.82   3.68
+
+Curves (diopters at index 1.530, and radii in mm)
+  Material         Front  Back at 180°  Radius  Back at 90°  Radius
+  1.74 high index   2.00         -4.17  127.18        -4.17  127.18
+  1.67 high index   2.00         -4.40  120.59        -4.40  120.59
+  Polycarbonate     2.00         -4.72  112.35        -4.72  112.35
+  CR-39             2.00         -5.20  101.97        -5.20  101.97
