@@ -1,8 +1,10 @@
 // These tests read the figures back out of the report, and hold them to the model.
 import random
-import ./catalog { Blank, Price }
+import ./catalog { BaseCurve, Blank, Minimum, Price, RefractiveIndex }
 import ./comparison { compare }
+import ./glasses { compare_pairs }
 import ./lens { cut }
+import ./millimeters { Mm }
 import ./model { Order, Place, random_blank, random_mount_edge, random_order }
 import ./samples { plain_blank, round_frame, rx }
 
@@ -169,6 +171,32 @@ fn check_best_value(text: Str, lenses: [Printed], visible: Visible) {
     == "Best value     {best.blank.material}, from blank {best.blank.name}: {figures}, {ending}"
 }
 
+// A lens or a pair that could be ordered. Its thickness is in hundredths of a millimeter.
+data Choice { origin: Text, bulk: Int, price: Price }
+
+fn Printed.choice(self) -> Choice {
+  origin: Text = "{@blank.material}, from blank {@blank.name}"
+  Choice { origin, bulk: @bulk(), price: @blank.price }
+}
+
+// Whatever the report calls the best value, the patient hears of the cheapest choice that costs
+// less and looks as thin. The choices come in the order that settles a tie in price.
+fn check_costs_less(text: Str, choices: [Choice], visible: Visible) {
+  best_line = text.lines()[3]
+  best = choices.first_where(choice => best_line.starts_with("Best value     {choice.origin}: "))
+    else panic("the best value can be ordered")
+  alike = choices.filter(choice => {
+    choice.price < best.price and 10 * (choice.bulk - best.bulk) < visible.units
+  })
+
+  expected = alike.sorted_by(choice => choice.price).first_items(1).map(choice => {
+    figures = "{(F64(choice.bulk) / 100.0).to_fixed(2)} mm for {choice.price}"
+    "Costs less     {choice.origin}: {figures}, the cheapest that looks as thin as the best value"
+  })
+
+  expect text.split_text("\n\n").list()[0].lines()[4..].map(line => Text(line)) == expected
+}
+
 // Words such as "0.4 g lighter".
 fn change(saved: F64, places: Int, unit: Str, words: [Str; 3]) -> Text {
   if saved.abs() < 0.001 { return words[1] }
@@ -236,22 +264,91 @@ test "the printed figures are the model's for any mount too" (seed: u64) {
   check_figures(order, random_catalog(edit rng))
 }
 
+// These are right at each difference between two thicknesses, and just above it.
+fn telling_thresholds(bulks: [Int]) -> List<Visible> {
+  gaps = bulks.flat_map(bulk => bulks.map(other => 10 * (bulk - other)))
+  Set.of(gaps.flat_map(gap => [gap, gap + 1]).filter(gap => gap > 0)).map(gap => Visible.units(gap))
+}
+
 test "the advice follows from the printed figures and prices" (seed: u64) {
   var rng = random.new(seed)
   job = random_order(edit rng).job()
   blanks = random_catalog(edit rng)
   every_lens = lenses_alone(job, blanks)
-
-  // These thresholds are right at each difference between two lenses, and just above it.
-  gaps = every_lens.flat_map(lens => every_lens.map(other => 10 * (lens.bulk() - other.bulk())))
-  for units in Set.of(gaps.flat_map(gap => [gap, gap + 1]).filter(gap => gap > 0)) {
-    visible = Visible.units(units)
+  for visible in telling_thresholds(every_lens.map(lens => lens.bulk())) {
     text = report(job, compare(job, blanks, visible), :right)
     lenses = printed_lenses(text, blanks)
     expect lenses == shown_among(every_lens, visible)
     check_heading(text, lenses)
     check_best_value(text, every_lens, visible)
     check_verdicts(text, lenses, visible)
+  }
+}
+
+// As in a real catalog, a higher index costs more. With so few values, blanks often tie.
+fn graded_catalog(edit rng: random.Rng) -> List<Blank> {
+  var blanks = List<Blank>()
+  for number in 0..8 {
+    grade = number % 4
+    blanks.push(Blank {
+      ..plain_blank(),
+      name: "B{number}",
+      material: "M{grade}",
+      index: RefractiveIndex.units(15_000 + 800 * grade),
+      base_curve: BaseCurve.units(100 * rng.between(2, 4)),
+      min_center: Minimum.units(100 * rng.between(14, 15)),
+      price: Price.units(1000 * (grade + rng.between(1, 2))),
+    })
+  }
+
+  blanks
+}
+
+fn minus_job(edit rng: random.Rng) -> Job {
+  Job { prescription: rx("-{rng.between(1, 8)}"), frame: round_frame(20.0) }
+}
+
+test "no cheaper lens that looks as thin as the best value goes unmentioned" (seed: u64) {
+  var rng = random.new(seed)
+  job = minus_job(edit rng)
+  blanks = graded_catalog(edit rng)
+  choices = lenses_alone(job, blanks).map(lens => lens.choice())
+  for visible in telling_thresholds(choices.map(lens => lens.bulk)) {
+    check_costs_less(report(job, compare(job, blanks, visible), :right), choices, visible)
+  }
+}
+
+// A pair and the thicknesses of its two lenses, the thicker first.
+data Mates { choice: Choice, thicknesses: List<Mm> }
+
+// Every allowed pair, thinnest first, from a run for each eye and blank.
+fn pairs_alone(job: PairJob, blanks: [Blank]) -> List<Choice> {
+  var found = List<Mates>()
+  for a in blanks {
+    :made(right) = cut(job.right, a) else continue
+    for b in blanks {
+      if a.material != b.material or (a.base_curve - b.base_curve).abs() > job.tolerance {
+        continue
+      }
+
+      :made(left) = cut(job.left, b) else continue
+      thicknesses = [right.thickest(), left.thickest()].sorted().reversed()
+      origin: Text = "{a.material}, from blanks {a.name} and {b.name}"
+      bulk = (thicknesses[0].units + 5) / 10
+      found.push(Mates { choice: Choice { origin, bulk, price: a.price + b.price }, thicknesses })
+    }
+  }
+
+  found.sorted_by(mates => mates.thicknesses).map(mates => mates.choice)
+}
+
+test "no cheaper pair that looks as thin as the best value goes unmentioned" (seed: u64) {
+  var rng = random.new(seed)
+  job = PairJob { right: minus_job(edit rng), left: minus_job(edit rng), bridge: 18, tolerance: 1 }
+  blanks = graded_catalog(edit rng)
+  choices = pairs_alone(job, blanks)
+  for visible in telling_thresholds(choices.map(pair => pair.bulk)) {
+    check_costs_less(pair_report(job, compare_pairs(job, blanks, visible)), choices, visible)
   }
 }
 
