@@ -24,6 +24,8 @@ None.
 13. Each lens of a pair is exactly what a run for that eye, outline, pupil and blank gives.
 14. No allowed pair is thinner than the one that's called thinnest, or cheaper than the one that's
     called cheapest. Rules 7 to 10 hold with pairs in place of lenses.
+15. Whenever a cheaper lens or pair looks as thin as the best value, the report names the cheapest
+    one.
 
 ## Other rules
 - The thinnest lens is the one whose thickest point, at the center or on the edge, is least.
@@ -53,8 +55,8 @@ None.
   than the cheapest lens. Otherwise it's the cheapest lens.
 - If any lens in the catalog is visibly thinner than the best value, its line gives the least price
   of one. That lens may not be among those shown.
-- Of equally cheap lenses, the cheapest or the best value is the thinnest, and then the first in the
-  catalog.
+- Of equally cheap lenses, the cheapest, the best value or the one that "costs less" is the thinnest,
+  and then the first in the catalog.
 - The tables and the picture show each material's thinnest lens, the cheapest and the best value,
   once each and thinnest first. Every lens but the cheapest gets a verdict against the cheapest.
 - Materials are told apart by their exact names. If one is shown more than once, the first table's

@@ -30,6 +30,12 @@ thinner than the cheapest of all. Otherwise it's the cheapest of all, as for +3.
 
     Best value     CR-39, from blank CR-4: 3.64 mm for 20.00, the cheapest; a visibly thinner lens costs 120.00
 
+If any lens costs less than the best value, and the best value isn't visibly thinner than it, the next
+line names the cheapest such lens. The tables and the picture may not show it. For -3.00:
+
+    Best value     1.67 high index, from blank HI-2: 3.54 mm for 120.00, the cheapest that looks as thin
+    Costs less     Polycarbonate, from blank PC-2: 3.94 mm for 45.00, the cheapest that looks as thin as the best value
+
 `lens` exits with 0, or with 1 if no blank can make the lens or there's no pair, 2 for a mistake in
 the input, and 3 if it can't write its output. A closed pipe ends it quietly, with 141.
 
@@ -92,8 +98,9 @@ The report begins:
       CR-39            CR-2   CR-2      6.41  14.8 g   40.00
 
 Then come the verdicts, any materials that can't make the pair, and each eye's lenses in full. A
-pair is as thick as its thicker lens, and its two blanks may differ. `--svg` draws each pair as it
-looks facing the wearer.
+pair is as thick as its thicker lens, and its two blanks may differ. A cheaper pair that looks as thin
+as the best value gets a "Costs less" line, as a lens does. `--svg` draws each pair as it looks facing
+the wearer.
 
 | Option | Gives |
 |-|-|
@@ -156,7 +163,7 @@ which are only tested:
 The tests cover:
 - **The report.** Its thicknesses, angles, curves and weights are read back and compared with a
   textbook model, for generated prescriptions and mounts in lopsided frames. Its advice is worked out
-  again from its own figures. Twenty whole reports are compared exactly, seven of them on pairs. Each
+  again from its own figures. Over twenty whole reports are compared exactly, eight of them on pairs. Each
   half of a pair's report is compared with a run for that eye.
 - **The optics.** Rays are traced through the curves. Thicknesses and refusals are compared with the
   model, at 2,000 places on each side, and with cases worked by hand.

@@ -166,6 +166,17 @@ pub fn cheapest_thinner_than<S: Key + Copy>(
   )
 }
 
+// The cheapest lens that costs less than this one and looks as thin, if any does.
+pub fn cheaper_lookalike<S: Key + Copy>(
+  lens: Candidate<S>,
+  candidates: [Candidate<S>],
+  visible: Visible,
+) -> Candidate<S>? {
+  cheapest_of(candidates.filter(other => {
+    other.price < lens.price and not is_visibly_thinner(lens.thickest, other.thickest, visible)
+  }))
+}
+
 // It goes by the figures that are shown, so that a reader who subtracts them gets the same answer.
 pub fn thickness_saved(thickness: Thickness, other: Thickness) -> Mm {
   claim result.units == shown_units(other) - shown_units(thickness)

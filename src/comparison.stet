@@ -1,7 +1,7 @@
 // Compares the lenses that are worth showing for one eye.
 import ./advice {
-  Candidate, Visible, best_value_of, cheapest_of, is_best_value, is_cheapest, is_visibly_thinner,
-  looks_thinner, shortlist,
+  Candidate, Visible, best_value_of, cheaper_lookalike, cheapest_of, is_best_value, is_cheapest,
+  is_visibly_thinner, looks_thinner, shortlist,
 }
 import ./catalog { Blank }
 import ./lens { Job, Lens, cut }
@@ -117,6 +117,11 @@ pub fn Comparison.best_value(self) -> Candidate<Blank>? {
   }
 
   best_value_of(@candidates, @visible)
+}
+
+// The cheapest lens that costs less than the best value and looks as thin. It may not be an offer.
+pub fn Comparison.costs_less(self) -> Candidate<Blank>? {
+  cheaper_lookalike(try @best_value(), @candidates, @visible)
 }
 
 // Whoever takes the best value misses nothing in the whole catalog that would look thinner, unless

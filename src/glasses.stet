@@ -1,6 +1,7 @@
 // Compares the pairs of lenses that are worth showing.
 import ./advice {
-  Candidate, Visible, best_value_of, is_best_value, is_cheapest, looks_thinner, shortlist,
+  Candidate, Visible, best_value_of, cheaper_lookalike, is_best_value, is_cheapest, looks_thinner,
+  shortlist,
 }
 import ./catalog { Blank, Money, Name }
 import ./eye { Eye }
@@ -195,6 +196,11 @@ pub fn PairComparison.best_value(self) -> Candidate<Blanks>? {
   }
 
   best_value_of(@candidates, @visible)
+}
+
+// The cheapest pair that costs less than the best value and looks as thin. It may not be an offer.
+pub fn PairComparison.costs_less(self) -> Candidate<Blanks>? {
+  cheaper_lookalike(try @best_value(), @candidates, @visible)
 }
 
 // She can't do better by choosing two blanks herself.

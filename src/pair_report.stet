@@ -34,6 +34,10 @@ fn pair_heading(job: PairJob, comparison: PairComparison) -> Text {
     text += why_best("pair", best, comparison.candidates, comparison.visible)
   }
 
+  if comparison.costs_less() is some(cheaper) {
+    text += "Costs less     {origin(cheaper.source)}: {why_cheaper(cheaper)}"
+  }
+
   text
 }
 

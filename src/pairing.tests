@@ -1,5 +1,5 @@
 import random
-import ./advice { best_value_of, cheapest_of, cheapest_thinner_than, shortlist }
+import ./advice { best_value_of, cheaper_lookalike, cheapest_of, cheapest_thinner_than, shortlist }
 import ./catalog { Price }
 import ./millimeters { Mm }
 import ./samples { plain_blank }
@@ -89,6 +89,7 @@ test "the advice is the same as from every allowed pair" (seed: u64) {
     expect best_value_of(few, 0.5) == best_value_of(pairs, 0.5)
     if best_value_of(pairs, 0.5) is some(best) {
       expect cheapest_thinner_than(best, few, 0.5) == cheapest_thinner_than(best, pairs, 0.5)
+      expect cheaper_lookalike(best, few, 0.5) == cheaper_lookalike(best, pairs, 0.5)
     }
   }
 }

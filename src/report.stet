@@ -77,6 +77,11 @@ fn advice_lines(comparison: Comparison) -> Text {
     text += why_best("lens", best, comparison.candidates, comparison.visible)
   }
 
+  if comparison.costs_less() is some(cheaper) {
+    text += "Costs less     {cheaper.material}, from blank {cheaper.source.name}: "
+    text += why_cheaper(cheaper)
+  }
+
   text
 }
 
@@ -93,6 +98,11 @@ fn why_best<S: Key + Copy>(
   }
 
   "{hundredths(best.thickest)} mm for {best.price}, {reason}\n"
+}
+
+fn why_cheaper<S: Key + Copy>(cheaper: Candidate<S>) -> Text {
+  reason = "the cheapest that looks as thin as the best value"
+  "{hundredths(cheaper.thickest)} mm for {cheaper.price}, {reason}\n"
 }
 
 fn offers_title(noun: Str, repeats_material: Bool) -> Text {
