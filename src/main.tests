@@ -613,3 +613,19 @@ test "a cheaper pair that looks as thin as the best value is named" with scenari
     + "--bridge 18 --pd 64 --height 20"
   expect_report(rectangle, sample_blanks, options, pair_costs_less_report)
 }
+
+test "a left cylinder without its prefix doesn't replace the right one" with scenarios {
+  with_tool(() => {
+    eyes =
+      "--sphere -4.00 --cylinder -1.25 --axis 20 --left-sphere -3.00 --cylinder -0.50 --axis 70"
+    expect run_with("{eyes} --bridge 18 --pd 64 --height 20") == given_twice("--cylinder")
+  })
+}
+
+test "an option can't be given twice, even with the same value" with scenarios {
+  with_tool(() => {
+    expect run_with("--sphere -4.00 --pupil 3,2 --sphere -4.00") == given_twice("--sphere")
+  })
+}
+
+fn given_twice(name: Str) -> CommandResult { refused("{name} was given twice (see --help)") }
