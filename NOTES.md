@@ -26,6 +26,7 @@ None.
     called cheapest. Rules 7 to 10 hold with pairs in place of lenses.
 15. Whenever a cheaper lens or pair looks as thin as the best value, the report names the cheapest
     one.
+16. An option that I give twice never silently takes one of its values.
 
 ## Other rules
 - The thinnest lens is the one whose thickest point, at the center or on the edge, is least.
@@ -71,6 +72,7 @@ None.
   are within 1,000 mm of its origin, and the pupil has to be strictly inside it.
 - One bad row refuses the whole catalog. So does a repeated name, or a base curve whose sphere is no
   wider than its blank. Extra columns are ignored.
+- If several options are given twice, the one whose second use comes first is named.
 - `--svg` replaces its file, unless that's one of the inputs. With no lens, it leaves the file alone.
 
 ## Other rules for a pair

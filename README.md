@@ -41,7 +41,8 @@ the input, and 3 if it can't write its output. A closed pipe ends it quietly, wi
 
 ## What to enter
 Lengths are in millimeters, to at most three places. Everything is seen facing the wearer: x is to
-the right, y is upward, and angles turn counterclockwise from the right.
+the right, y is upward, and angles turn counterclockwise from the right. An option that's given twice
+is refused, even if its values agree.
 
 | Option | Gives |
 |-|-|

@@ -234,7 +234,7 @@ fn report_error(exit_code: u8, message: Str) -> u8 {
 }
 
 fn main() -> u8 {
-  options = cli.read<Options>("lens") catch e { return cli.report(e) }
+  options = cli.read<Options>("lens", reject_repeats: true) catch e { return cli.report(e) }
   run(options) catch failure {
     return match failure {
       :no_lens => report_error(1, "no blank in the catalog can make this lens")

@@ -355,9 +355,11 @@ fn run_with(options: Str) -> CommandResult {
 
 const two_eyes = "--sphere -2.00 --left-sphere -2.50"
 
-// An option that's given again replaces the one here.
+// Each of the usual options is added, unless it's given.
 fn pair_with(options: Str) -> CommandResult {
-  run_with("{two_eyes} --bridge 17 --pd 64 --height 22 {options}")
+  usual = ["--sphere -2.00", "--left-sphere -2.50", "--bridge 17", "--pd 64", "--height 22"]
+  missing = usual.filter(option => not options.words().has(option.cut(' ').0))
+  run_with("{missing.join(" ")} {options}")
 }
 
 test "base curves may differ by 1 diopter, unless --match says otherwise" with scenarios {
@@ -625,6 +627,29 @@ test "a left cylinder without its prefix doesn't replace the right one" with sce
 test "an option can't be given twice, even with the same value" with scenarios {
   with_tool(() => {
     expect run_with("--sphere -4.00 --pupil 3,2 --sphere -4.00") == given_twice("--sphere")
+  })
+}
+
+test "no option that --help lists can be given twice" with scenarios {
+  with_tool(() => {
+    names = run_command("--help").stdout.lines().filter_map(line => {
+      if line.starts_with("  --") { line.words().first() } else { none }
+    })
+
+    expect names.has("--sphere") and names.has("--match")
+    for name in names {
+      expect run_command("{name} 1 {name} 2") == given_twice(name)
+      expect run_command("{name}=1 {name} 1") == given_twice(name)
+    }
+  })
+}
+
+test "the first repeat is named, and no picture is written" with scenarios {
+  with_tool(() => {
+    expect lens_for("--svg a.svg --sphere -5 --eye left --eye left --sphere -4")
+      == given_twice("--eye")
+    expect pair_with("--svg a.svg --svg b.svg") == given_twice("--svg")
+    expect read_file("a.svg") is none and read_file("b.svg") is none
   })
 }
 
