@@ -1,5 +1,6 @@
 // These tests run the real main on a simulated machine.
 import server/scenarios { CommandResult, read_file, run_command, write_file }
+import ./samples { cat_eye }
 
 const box = "x,y\n-24,-18\n24,-18\n24,18\n-24,18\n"
 
@@ -654,3 +655,20 @@ test "the first repeat is named, and no picture is written" with scenarios {
 }
 
 fn given_twice(name: Str) -> CommandResult { refused("{name} was given twice (see --help)") }
+
+const left_outline_report: Str = embed "../test/left_outline.out"
+
+test "a left lens's report says whose outline it takes" with scenarios {
+  options = "--sphere -4.00 --eye left --pupil -3,2"
+  expect_report(cat_eye, sample_blanks, options, left_outline_report)
+}
+
+test "--help says whose outline --frame has to be" with scenarios {
+  with_tool(() => {
+    help = run_command("--help").stdout.words().list().join(" ")
+    about_frame = (help.cut_text(" --frame PATH ").1 else "").cut_text(" --pupil ").0
+    expect about_frame.contains(
+      "One lens needs that eye's own outline, and a pair needs the right lens's. This isn't checked"
+    )
+  })
+}

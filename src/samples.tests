@@ -57,6 +57,9 @@ pub fn box_frame(pupil: Point = Point { x: 0, y: 0 }) -> Frame {
   )
 }
 
+// A right lens, whose upper temporal corner is swept up to a point.
+pub const cat_eye = "x,y\n24,2\n17,10\n-5,13\n-24,19\n-24,2\n-16,-13\n0,-17\n17,-11\n"
+
 pub fn made(prescription: Prescription, frame: Frame, blank: Blank = plain_blank()) -> Lens {
   :made(lens) = cut(Job { prescription, frame }, blank) else panic("the blank should do")
   lens
