@@ -672,3 +672,22 @@ test "--help says whose outline --frame has to be" with scenarios {
     )
   })
 }
+
+// The strongest of these have no lens.
+test "every report on a left lens alone says whose outline it takes, and no other does" (
+  sphere: Power,
+  min_edge: MountEdge?,
+) with scenarios {
+  with_tool(() => {
+    mount: Text = if min_edge is some(edge) { " --min-edge {edge}" } else { "" }
+    options = options_for(sphere.quarters, 0, 180) + mount
+    right = lens_for(options)
+    left = lens_for("{options} --eye left")
+    expect left.exit_code == right.exit_code
+    expect left.stdout.lines()[1] == "Outline        taken as the left lens's own, not mirrored"
+    expect left.stdout.count("Outline") == 1
+    for other in [right, lens_for("{options} --eye right"), pair_with(options)] {
+      expect other.stdout.contains("Prescription") and not other.stdout.contains("Outline")
+    }
+  })
+}
