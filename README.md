@@ -47,10 +47,10 @@ is refused, even if its values agree.
 | Option | Gives |
 |-|-|
 | `--sphere`, `--cylinder`, `--axis` | The prescription, in steps of 0.25 D and in either cylinder form. Leave out the last two for a sphere. |
-| `--frame` | A CSV file with the columns `x` and `y`: points in order around the outline, which straight sides join. |
+| `--frame` | A CSV file with the columns `x` and `y`: points in order around the outline, which straight sides join. One lens needs that eye's own outline, and a pair needs the right lens's. This isn't checked. |
 | `--pupil X,Y` | The pupil, in the outline's coordinates. The sample frames are right lenses, centered on 0,0. |
 | `--catalog` | A CSV file of blanks, with the columns below. The sample's figures are only illustrations. |
-| `--eye` | `right` (the default) or `left`. It names the nasal and temporal sides, and mirrors nothing. |
+| `--eye` | `right` (the default) or `left`. It names the nasal and temporal sides, and mirrors nothing. A left lens's report says so under its prescription, even if there's no lens. |
 | `--visible` | The least difference in thickness that counts as visible, 0.5 by default. |
 | `--min-edge MM` | The edge that [a grooved or drilled mount](#a-grooved-or-drilled-mount) needs: 0.01 to 20, in steps of 0.01. |
 | `--svg` | A file for a picture of each lens that's shown, from the front and in cross section. |

@@ -25,8 +25,10 @@ data Options {
   sphere: Power,     // in diopters, in steps of 0.25
   cylinder: Power?,  // in plus or minus form
   axis: Axis?,       // the cylinder's axis
-  frame: cli.File,   // the outline: a CSV file with the columns x and y
-  pupil: Point?,     // where the pupil is, in the outline's coordinates (required for one lens)
+  // the outline: a CSV file with the columns x and y. One lens needs that eye's own outline, and a
+  // pair needs the right lens's. This isn't checked
+  frame: cli.File,
+  pupil: Point?,  // where the pupil is, in the outline's coordinates (required for one lens)
   // the blanks: a CSV file with the columns name, material, index, density, diameter, base_curve,
   // min_center, min_edge and price
   catalog: cli.File,

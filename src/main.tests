@@ -673,14 +673,16 @@ test "--help says whose outline --frame has to be" with scenarios {
   })
 }
 
-// The strongest of these have no lens.
+// Any sphere up to 40 diopters, in quarters. The strongest have no lens.
+type Allowed = Int where -160 <= it <= 160
+
 test "every report on a left lens alone says whose outline it takes, and no other does" (
-  sphere: Power,
+  sphere: Allowed,
   min_edge: MountEdge?,
 ) with scenarios {
   with_tool(() => {
     mount: Text = if min_edge is some(edge) { " --min-edge {edge}" } else { "" }
-    options = options_for(sphere.quarters, 0, 180) + mount
+    options = options_for(sphere, 0, 180) + mount
     right = lens_for(options)
     left = lens_for("{options} --eye left")
     expect left.exit_code == right.exit_code

@@ -21,7 +21,7 @@ import ./wording {
 
 pub fn report(job: Job, comparison: Comparison, eye: Eye) -> Text {
   offers = comparison.offers[..]
-  var sections: List<Text> = [heading(job) + advice_lines(comparison)]
+  var sections: List<Text> = [heading(job, outline_line(eye)) + advice_lines(comparison)]
   if comparison.cheapest() is some(cheapest) {
     shown = offers.map(lens => Named { name: lens_name(lens, offers), lens })
     title = offers_title("lens", offers.any(lens => shares_material(lens, offers)))
@@ -54,9 +54,15 @@ fn details(job: Job, shown: [Named], eye: Eye) -> List<Text> {
   ]
 }
 
-fn heading(job: Job) -> Text {
+// A pair mirrors a right lens's outline, so a left lens alone might be expected to as well.
+table outline_line(eye: Eye) -> Str {
+  :right => ""
+  :left  => "Outline        taken as the left lens's own, not mirrored\n"
+}
+
+fn heading(job: Job, about_outline: Str = "") -> Text {
   diameter = exactly(job.frame.least_diameter())
-  var text = "Prescription   {job.prescription}\n"
+  var text = "Prescription   {job.prescription}\n{about_outline}"
   text += "Blank needed   {diameter} mm across, with the pupil at {job.frame.pupil}\n"
   if job.mount_edge is some(needed) {
     text += "Mount needs    an edge of at least {hundredths(needed)} mm\n"

@@ -1,4 +1,5 @@
 Prescription   -5.00 -1.00 x 20 (or -6.00 +1.00 x 110)
+Outline        taken as the left lens's own, not mirrored
 Blank needed   60.927 mm across, with the pupil at -3,2
 Thinnest lens  1.67 high index, from blank HI-1: 5.33 mm at its thickest
 Best value     1.67 high index, from blank HI-3: 5.52 mm for 110.00, the cheapest that looks as thin

@@ -1,4 +1,5 @@
 Prescription   +1.75 -6.25 x 35 (or -4.50 +6.25 x 125)
+Outline        taken as the left lens's own, not mirrored
 Blank needed   58.592 mm across, with the pupil at -3,1.5
 Thinnest lens  High, from blank high: 4.19 mm at its thickest
 Best value     High, from blank high: 4.19 mm for 90.00, the cheapest that looks as thin

@@ -1,4 +1,5 @@
 Prescription   -6.00 -0.75 x 170 (or -6.75 +0.75 x 80)
+Outline        taken as the left lens's own, not mirrored
 Blank needed   60.902 mm across, with the pupil at 38.5,27
 Mount needs    an edge of at least 1.75 mm
 Thinnest lens  1.67 high index, from blank HI-2: 5.89 mm at its thickest
