@@ -1,6 +1,6 @@
 // These tests run the real main on a simulated machine.
 import server/scenarios { CommandResult, read_file, run_command, write_file }
-import ./samples { cat_eye }
+import ./samples { cat_eye, long_named_blanks }
 
 const box = "x,y\n-24,-18\n24,-18\n24,18\n-24,18\n"
 
@@ -692,4 +692,11 @@ test "every report on a left lens alone says whose outline it takes, and no othe
       expect other.stdout.contains("Prescription") and not other.stdout.contains("Outline")
     }
   })
+}
+
+const long_names_report: Str = embed "../test/long_names.out"
+
+test "the report doesn't wrap a long name" with scenarios {
+  options = "--sphere -4.00 --pupil 3,2 --svg lens.svg"
+  expect_report(rectangle, long_named_blanks, options, long_names_report)
 }

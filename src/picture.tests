@@ -1,5 +1,5 @@
 import random
-import ./catalog { Blank, Minimum, RefractiveIndex }
+import ./catalog { Blank, Minimum, RefractiveIndex, read_blanks }
 import ./comparison { compare }
 import ./fitting { Fitting, Measurement }
 import ./glasses { compare_pairs }
@@ -7,7 +7,9 @@ import ./lens { cut }
 import ./model { Order, Place, random_order }
 import ./outline { Outline, Point }
 import ./prescription { Form, Power, Prescription }
-import ./samples { box_frame, frame_of, made, plain_blank, point_at, round_frame, rx }
+import ./samples {
+  box_frame, frame_of, long_named_blanks, made, plain_blank, point_at, round_frame, rx,
+}
 
 fn drawn(job: Job, blank: Blank) -> Text? { picture(job, compare(job, [blank], 0.5), :right) }
 
@@ -315,10 +317,10 @@ fn text_area(element: Str) -> Area {
   Area { left: x - reach, right: x + reach, top: y - 0.93 * size, bottom: y + 0.24 * size }
 }
 
-fn check_text_is_clear(panel: Str) {
+fn check_text_is_clear(panel: Str, figures: Int = 16) {
   border = elements(panel, "rect")[0]
   texts = elements(panel, "text")
-  expect texts.count(text => words_in(text).to_float() is not none) == 16
+  expect texts.count(text => words_in(text).to_float() is not none) == figures
   areas = texts.map(text => text_area(text))
   for at, a in areas {
     expect 8.0 < a.left and a.right < 8.0 + attribute(border, "width")
@@ -426,4 +428,27 @@ test "a mount's need is said once, between the header and the pairs" {
 
   without = try pair_picture(plain, compare_pairs(plain, four_materials(), 0.5))
   expect without.contains("translate(0.0 110.0)") and not without.contains("mount")
+}
+
+fn lens_panels(job: Job, blanks: [Blank]) -> List<Text> {
+  svg = picture(job, compare(job, blanks, 0.5), :right) else panic("there's a lens")
+  svg.split_text("<g ").list()[1..].map(part => Text(part))
+}
+
+// All of a panel's text, with its lines run together.
+fn all_words(panel: Str) -> Text {
+  elements(panel, "text").map(element => Text(words_in(element))).join("")
+}
+
+const rectangle: Str = embed "../examples/rectangle.csv"
+
+test "two long titles of one material can each be read, with their blanks" {
+  frame = try Frame.of(Outline.read(rectangle), Point { x: 3, y: 2 })
+  blanks = read_blanks(long_named_blanks)
+  panels = lens_panels(Job { prescription: rx("-4"), frame }, blanks)
+  expect panels.size == 2
+  for at, panel in panels {
+    check_text_is_clear(panel, figures: 8)
+    expect all_words(panel).starts_with("{blanks[at].material} ({blanks[at].name})")
+  }
 }

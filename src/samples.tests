@@ -60,6 +60,12 @@ pub fn box_frame(pupil: Point = Point { x: 0, y: 0 }) -> Frame {
 // A right lens, whose upper temporal corner is swept up to a point.
 pub const cat_eye = "x,y\n24,2\n17,10\n-5,13\n-24,19\n-24,2\n-16,-13\n0,-17\n17,-11\n"
 
+pub const long_named_blanks = """
+  name,material,index,density,diameter,base_curve,min_center,min_edge,price
+  HI-PG-70-200,"1.67 high index, photochromic gray, anti-reflective",1.665,1.35,70,2,1.4,1,180
+  HI-PG-70-600,"1.67 high index, photochromic gray, anti-reflective",1.665,1.35,70,6,2.0,1,120
+  """
+
 pub fn made(prescription: Prescription, frame: Frame, blank: Blank = plain_blank()) -> Lens {
   :made(lens) = cut(Job { prescription, frame }, blank) else panic("the blank should do")
   lens
