@@ -452,3 +452,61 @@ test "two long titles of one material can each be read, with their blanks" {
     expect all_words(panel).starts_with("{blanks[at].material} ({blanks[at].name})")
   }
 }
+
+// From one letter to several lines, in words of any length or as a single word.
+fn random_name(edit rng: random.Rng) -> Text {
+  letters = ["W", "mw@%", "il.,-", "abcdefghnorstuvxyz 0123456789 ", "ABCDGHMNOQ() "][rng.below(5)]
+  var name = "N"
+  for _ in 0..rng.below([20, 60, 200][rng.below(3)]) { name.push(letters[rng.below(letters.size)]) }
+  name
+}
+
+fn box_around(corners: [Pixel]) -> Area {
+  (xs, ys) = (corners.map(at => at.x).sorted(), corners.map(at => at.y).sorted())
+  Area { left: xs[0], right: xs[xs.size - 1], top: ys[0], bottom: ys[ys.size - 1] }
+}
+
+// The title is above the lens and its ring, and the caption is below the cross section.
+fn check_words_cover_no_drawing(panel: Str) {
+  [front, cut_through] =
+    polygons(panel).map(corners => box_around(corners)) else panic("a lens has two views")
+  expect front.bottom < cut_through.top
+  for text in elements(panel, "text") {
+    if words_in(text) == "+" or words_in(text).to_float() is not none { continue }
+    expect text_area(text).bottom < front.top - 15.0 or cut_through.bottom < text_area(text).top
+  }
+}
+
+// Each panel is on the sheet, and below any that's in the row above.
+fn check_panels_fit(svg: Str) {
+  parts = svg.split_text("<g ").list()
+  panels = parts[1..]
+  for at, panel in panels {
+    bottom = panel_top(panel) + 8.0 + attribute(elements(panel, "rect")[0], "height")
+    expect bottom < attribute(elements(parts[0], "rect")[0], "height")
+    if panels.get(at + 3) is some(below) { expect bottom < panel_top(below) }
+  }
+}
+
+test "any name is given in full in one lens's panel, and covers nothing" (seed: u64) {
+  var rng = random.new(seed)
+  material = "{random_name(edit rng)}A"
+  blanks: List<Blank> = [
+    Blank { ..plain_blank(), name: "{random_name(edit rng)}a", material, min_center: 1, price: 90 },
+    Blank { ..plain_blank(), name: "{random_name(edit rng)}b", material, price: 10 },
+    Blank { ..plain_blank(), name: "{random_name(edit rng)}c", material: "Short", min_center: 3 },
+    Blank { ..plain_blank(), material: "{random_name(edit rng)}B", min_center: 4 },
+  ]
+  job = Job { prescription: rx("-{rng.between(1, 9)}"), frame: box_frame() }
+  svg = picture(job, compare(job, blanks, 0.5), :right) else ""
+  check_panels_fit(svg)
+  panels = svg.split_text("<g ").list()[1..]
+  expect panels.size == 4
+  for at, panel in panels {
+    check_text_is_clear(panel, figures: 8)
+    check_words_cover_no_drawing(panel)
+    blank = blanks[at]
+    name: Text = if at < 2 { "{material} ({blank.name})" } else { blank.material }
+    expect all_words(panel).starts_with(name) and all_words(panel).ends_with("blank {blank.name}")
+  }
+}
