@@ -67,6 +67,7 @@ None.
 - Directions are from the pupil. If one meets the outline more than once, it shows the outer edge.
 - If several places tie for the thickest edge, the first in the outline's order is marked. An edge
   that varies by less than 0.01 mm has no mark.
+- In a picture, a long name is wrapped, and never cut short. Every panel grows to fit the longest.
 - The picture's cross section is drawn solid, even where it crosses a notch in the outline.
 - An outline may run either way and may be concave, but can't cross or touch itself. Its coordinates
   are within 1,000 mm of its origin, and the pupil has to be strictly inside it.
@@ -92,6 +93,6 @@ None.
   Its half may have three places.
 - `--pupil` and `--eye` are refused with a pair, and a pair's options without `--left-sphere`, even
   if they give the default. If neither pupil is inside its outline, the right one is named.
-- In the picture, all the rims share one scale of thickness. A long name is wrapped, and never cut
-  short. A figure that has no room at the bridge goes inside its lens. One that would cover another,
-  a mark or its rim moves to the nearest clear place, with a line to its edge if that's far.
+- In the picture, all the rims share one scale of thickness. A figure that has no room at the bridge
+  goes inside its lens. One that would cover another, a mark or its rim moves to the nearest clear
+  place, with a line to its edge if that's far.

@@ -4,8 +4,6 @@ part of picture
 
 const pair_columns = 2
 const pair_header_height = 110.0
-const name_line_height = 22.0
-const caption_width = 350.0
 const temporal_margin = 75.0
 
 // The figures stay this far from the middle of the bridge, which the other lens's ring may cross.
@@ -78,7 +76,7 @@ pub fn pair_picture(job: PairJob, comparison: PairComparison) -> Text? {
     summary = pair_summary(pair, offers, job)
     judged = judgment(summary, baseline, pair.blanks() == cheapest.blanks(), comparison.visible)
     contents: Html = """
-      {pair_title(summary, judged, layout)}
+      {title(wrapped_name(summary.name), summary, judged, layout.middle(), layout.drop)}
       {half_panel(pair.right, job.right.frame, :right, layout)}
       {half_panel(pair.left, job.left.frame, :left, layout)}
       """
@@ -102,25 +100,6 @@ pub fn pair_picture(job: PairJob, comparison: PairComparison) -> Text? {
 }
 
 fn wrapped_name(name: Str) -> List<Text> { Style.title.wrap(name, 2.0 * caption_width) }
-
-fn wrapped_caption(lens: Lens, frame: Frame, eye: Eye) -> List<Text> {
-  caption_lines(lens, frame, eye).flat_map(line => Style.plain.wrap(line, caption_width))
-}
-
-fn pair_title(offer: Summary, judged: Str, layout: Layout) -> Html {
-  x = px(layout.middle())
-  var name = List<Html>()
-  for index, line in wrapped_name(offer.name) {
-    y = px(34.0 + name_line_height * F64(index))
-    name.push("<text x='{x}' y='{y}' font-size='17' font-weight='bold'>{line}</text>")
-  }
-
-  """
-    {name}
-    <text x="{x}" y="{px(layout.drop + 54.0)}">{offer.weight.text()} g, price {offer.price.text()}</text>
-    <text x="{x}" y="{px(layout.drop + 72.0)}">{judged}</text>
-    """
-}
 
 fn half_panel(lens: Lens, frame: Frame, eye: Eye, layout: Layout) -> Html {
   scale = Scale {

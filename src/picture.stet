@@ -13,8 +13,8 @@ import ./measures { edge_toward, thickest_edge }
 import ./millimeters { Mm }
 import ./placement { Area, Pixel }
 import ./wording {
-  Summary, has_even_edge, hundredths, lens_summary, pair_name, pair_summary, thickness_change,
-  verdict, where_thickest,
+  Summary, has_even_edge, hundredths, lens_name, lens_summary, pair_name, pair_summary,
+  thickness_change, verdict, where_thickest,
 }
 
 // Sizes are in pixels.
@@ -26,6 +26,8 @@ const face_height = 200.0
 const face_top = 120.0
 const section_top = 372.0
 const line_height = 18.0
+const name_line_height = 22.0
+const caption_width = 350.0
 const widest_rim = 18.0
 
 // What the panels share, so that they can be compared by eye. The box around the outline is
@@ -36,11 +38,14 @@ type Scale { bounds: Bounds, middle: Pixel, pixels_per_mm: F64, thickest_edge: M
 pub fn picture(job: Job, comparison: Comparison, eye: Eye) -> Text? {
   cheapest = try comparison.cheapest()
   offers = comparison.offers[..]
+  names = offers.map(lens => Style.title.wrap(lens_name(lens, offers), caption_width))
+  captions = offers.map(lens => wrapped_caption(lens, job.frame, eye))
+  drop = name_line_height * F64(most_rows(names) - 1)
   bounds = job.frame.bounds()
   thickest_edges = offers.map(lens => thickest_edge(lens, job.frame).thickness)
   scale = Scale {
     bounds,
-    middle: Pixel { x: panel_width / 2.0, y: face_top + face_height / 2.0 },
+    middle: Pixel { x: panel_width / 2.0, y: drop + face_top + face_height / 2.0 },
     pixels_per_mm: magnification(bounds),
     thickest_edge: thickest_edges.max() else panic("there's an offer"),
   }
@@ -48,7 +53,8 @@ pub fn picture(job: Job, comparison: Comparison, eye: Eye) -> Text? {
   sections = offers.map(lens => cross_section(lens, job.frame))
   depth = sections.flat_map(section => section.map(point => point.y)).max()
     else panic("a lens reaches its own center")
-  panel_height = section_top + depth * scale.pixels_per_mm + 70.0
+  caption_top = drop + section_top + depth * scale.pixels_per_mm + 28.0
+  panel_height = caption_top + line_height * F64(most_rows(captions)) + 6.0
   baseline = lens_summary(cheapest, offers, job.frame)
   note = mount_note(job, header_height)
   var panels = List<Html>()
@@ -56,11 +62,12 @@ pub fn picture(job: Job, comparison: Comparison, eye: Eye) -> Text? {
     x = panel_width * F64(index % columns)
     y = note.bottom + panel_height * F64(index / columns)
     summary = lens_summary(lens, offers, job.frame)
+    judged = judgment(summary, baseline, lens.blank == cheapest.blank, comparison.visible)
     panels.push(panel(Pixel { x, y }, panel_width, panel_height, """
-      {title(summary, judgment(summary, baseline, lens.blank == cheapest.blank, comparison.visible))}
+      {title(names[index], summary, judged, panel_width / 2.0, drop)}
       {face(lens, job.frame, scale)}
-      {side_view(sections[index], scale, Pixel { x: panel_width / 2.0, y: section_top })}
-      {paragraph(caption_lines(lens, job.frame, eye), Pixel { x: panel_width / 2.0, y: panel_height - 42.0 })}
+      {side_view(sections[index], scale, Pixel { x: panel_width / 2.0, y: drop + section_top })}
+      {paragraph(captions[index], Pixel { x: panel_width / 2.0, y: caption_top })}
       """))
   }
 
@@ -72,6 +79,11 @@ pub fn picture(job: Job, comparison: Comparison, eye: Eye) -> Text? {
     <text x="16" y="73" text-anchor="start">Below each lens is a cut through its pupil (+) and its thickest edge, to the same scale.</text>{note.line}
     """
   sheet(width, height, header, panels)
+}
+
+// Every panel has room for the longest, so that the lenses line up.
+fn most_rows(paragraphs: [List<Text>]) -> Int {
+  paragraphs.map(lines => lines.size).max() else panic("there's an offer")
 }
 
 // The last line of a header. The panels begin at its bottom.
@@ -120,20 +132,29 @@ fn judgment(offer: Summary, cheapest: Summary, is_cheapest: Bool, visible: Visib
   "{thickness_change(offer, cheapest)}: {verdict(offer, cheapest, visible)}"
 }
 
-fn title(offer: Summary, judged: Str) -> Html {
+// `drop` is the room for the longest name's extra lines.
+fn title(name_lines: [Text], offer: Summary, judged: Str, middle: F64, drop: F64) -> Html {
+  x = px(middle)
+  var name = List<Html>()
+  for index, line in name_lines {
+    y = px(34.0 + name_line_height * F64(index))
+    name.push("<text x='{x}' y='{y}' font-size='17' font-weight='bold'>{line}</text>")
+  }
+
   """
-    <text x="200" y="34" font-size="17" font-weight="bold">{offer.name}</text>
-    <text x="200" y="54">{offer.weight.text()} g, price {offer.price.text()}</text>
-    <text x="200" y="72">{judged}</text>
+    {name}
+    <text x="{x}" y="{px(drop + 54.0)}">{offer.weight.text()} g, price {offer.price.text()}</text>
+    <text x="{x}" y="{px(drop + 72.0)}">{judged}</text>
     """
 }
 
-fn caption_lines(lens: Lens, frame: Frame, eye: Eye) -> List<Text> {
+fn wrapped_caption(lens: Lens, frame: Frame, eye: Eye) -> List<Text> {
   thickest = hundredths(thickest_edge(lens, frame).thickness)
-  [
+  lines: List<Text> = [
     "Thickest edge {thickest} mm {where_thickest(lens, frame, eye)}",
     "Center {hundredths(lens.surfaces.center)} mm, blank {lens.blank.name}",
   ]
+  lines.flat_map(line => Style.plain.wrap(line, caption_width))
 }
 
 // `start` is the middle of the first line's baseline.
