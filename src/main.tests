@@ -700,3 +700,10 @@ test "the report doesn't wrap a long name" with scenarios {
   options = "--sphere -4.00 --pupil 3,2 --svg lens.svg"
   expect_report(rectangle, long_named_blanks, options, long_names_report)
 }
+
+const cat_eye_report: Str = embed "../test/cat_eye.out"
+
+test "the whole report, for a weak plus in a cat-eye frame" with scenarios {
+  options = "--sphere +1.00 --cylinder -1.00 --axis 50 --pupil 2,2 --svg lens.svg"
+  expect_report(cat_eye, sample_blanks, options, cat_eye_report)
+}

@@ -8,7 +8,7 @@ import ./model { Order, Place, random_order }
 import ./outline { Outline, Point }
 import ./prescription { Form, Power, Prescription }
 import ./samples {
-  box_frame, frame_of, long_named_blanks, made, plain_blank, point_at, round_frame, rx,
+  box_frame, cat_eye, frame_of, long_named_blanks, made, plain_blank, point_at, round_frame, rx,
 }
 
 fn drawn(job: Job, blank: Blank) -> Text? { picture(job, compare(job, [blank], 0.5), :right) }
@@ -309,7 +309,7 @@ const bold_widths = [
 
 fn text_area(element: Str) -> Area {
   is_bold = element.contains("font-weight")
-  size = if is_bold { attribute(element, "font-size") } else { 13.0 }
+  size = if element.contains("font-size") { attribute(element, "font-size") } else { 13.0 }
   widths = if is_bold { bold_widths } else { regular_widths }
   units = words_in(element).replace("°", "*").bytes.sum(letter => widths[Int(letter) - 32])
   reach = size * F64(units) / 200.0
@@ -509,4 +509,46 @@ test "any name is given in full in one lens's panel, and covers nothing" (seed: 
     name: Text = if at < 2 { "{material} ({blank.name})" } else { blank.material }
     expect all_words(panel).starts_with(name) and all_words(panel).ends_with("blank {blank.name}")
   }
+}
+
+fn pixel_in(element: Str, x: Str, y: Str) -> Pixel {
+  Pixel { x: attribute(element, x), y: attribute(element, y) }
+}
+
+fn Area.gap_to(self, at: Pixel) -> F64 {
+  max(0.0, max(@left - at.x, at.x - @right)).hypot(max(0.0, max(@top - at.y, at.y - @bottom)))
+}
+
+fn figure_areas(panel: Str) -> List<Area> {
+  figures = elements(panel, "text").filter(text => words_in(text).to_float() is not none)
+  figures.map(text => text_area(text))
+}
+
+// No figure touches other text, the pupil's mark, the ring or the rim.
+fn check_figures_are_clear(panel: Str) {
+  check_text_is_clear(panel, figures: 8)
+  areas = figure_areas(panel)
+  for circle in elements(panel, "circle") {
+    reach = attribute(circle, "r") + attribute(circle, "stroke-width") / 2.0
+    for area in areas { expect area.gap_to(pixel_in(circle, "cx", "cy")) > reach }
+  }
+
+  // The strokes are about 3 pixels long, and each begins where the last ended.
+  for stroke in elements(panel, "line") {
+    reach = attribute(stroke, "stroke-width") / 2.0
+    start = pixel_in(stroke, "x1", "y1")
+    for area in areas { expect area.gap_to(start) > reach }
+  }
+}
+
+const sample_blanks: Str = embed "../examples/catalog.csv"
+
+test "in a cat-eye frame, the ring stays on the thickest edge and strikes out no figure" {
+  frame = try Frame.of(Outline.read(cat_eye), Point { x: 2, y: 2 })
+  job = Job { prescription: rx("+1", "-1", 50), frame }
+  panels = lens_panels(job, read_blanks(sample_blanks))
+
+  // CR-39 is thickest at 139°, on the upper side.
+  expect panels.size == 5 and panels[4].contains("<circle cx='122.9' cy='138.3'")
+  for panel in panels { check_figures_are_clear(panel) }
 }
