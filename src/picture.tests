@@ -354,19 +354,22 @@ test "no text overlaps at any bridge, even with the pupils in a corner" {
   )
 }
 
+const percents = [2, 20, 100, 100, 200]
+
+fn stretched_outline(edit rng: random.Rng, across: Int, up: Int) -> Outline {
+  Outline.of(random_order(edit rng).corners.map(corner => Point {
+    x: Mm.units(corner.x.units * across / 100),
+    y: Mm.units(corner.y.units * up / 100),
+  }))
+}
+
 test "no text overlaps or leaves its panel, whatever the outline's shape and size" (
   seed: u64,
   mount_edge: Minimum?,
 ) {
   var rng = random.new(seed)
-  percents = [2, 20, 100, 100, 200]
   (across, up) = (percents[rng.below(5)], percents[rng.below(5)])
-  corners = random_order(edit rng).corners.map(corner => Point {
-    x: Mm.units(corner.x.units * across / 100),
-    y: Mm.units(corner.y.units * up / 100),
-  })
-
-  outline = Outline.of(corners)
+  outline = stretched_outline(edit rng, across, up)
   loop {
     gap = rng.between(1, 10 * percents[rng.below(5)])
     pd = Measurement.units(min(10_000, gap + rng.between(1, 60 * across)))
@@ -524,7 +527,21 @@ fn figure_areas(panel: Str) -> List<Area> {
   figures.map(text => text_area(text))
 }
 
-// No figure touches other text, the pupil's mark, the ring or the rim.
+// The two ends of each line that leads from an edge to its figure.
+fn leaders(panel: Str) -> List<(Pixel, Pixel)> {
+  elements(panel, "path").map(path => {
+    steps = path.split('"').get(1) else panic("its steps come first")
+    [x1, y1, x2, y2] = steps
+        .replace("M", "")
+        .replace(" L", ",")
+        .split(',')
+        .filter_map(number => { number.to_float() })
+      else panic("it's a straight line")
+    (Pixel { x: x1, y: y1 }, Pixel { x: x2, y: y2 })
+  })
+}
+
+// No figure touches other text, the pupil's mark, the ring, the rim, a line or the cross section.
 fn check_figures_are_clear(panel: Str) {
   check_text_is_clear(panel, figures: 8)
   areas = figure_areas(panel)
@@ -539,6 +556,17 @@ fn check_figures_are_clear(panel: Str) {
     start = pixel_in(stroke, "x1", "y1")
     for area in areas { expect area.gap_to(start) > reach }
   }
+
+  for (start, end) in leaders(panel) {
+    for step in 0..=400 {
+      part = F64(step) / 400.0
+      at = Pixel { x: start.x + (end.x - start.x) * part, y: start.y + (end.y - start.y) * part }
+      expect areas.all(area => area.gap_to(at) > 0.0)
+    }
+  }
+
+  section_box = box_around(polygons(panel)[1])
+  expect areas.all(area => area.bottom < section_box.top)
 }
 
 const sample_blanks: Str = embed "../examples/catalog.csv"
@@ -551,4 +579,36 @@ test "in a cat-eye frame, the ring stays on the thickest edge and strikes out no
   // CR-39 is thickest at 139°, on the upper side.
   expect panels.size == 5 and panels[4].contains("<circle cx='122.9' cy='138.3'")
   for panel in panels { check_figures_are_clear(panel) }
+}
+
+test "no figure of one lens is covered, even with the pupil at the rim or in a corner" {
+  pupil = Point { x: each(-23.99, -21, 0, 23.99), y: each(-17.99, 0, 15, 17.99) }
+  job = Job { prescription: rx(each("-3", "+1"), "-1", 30), frame: box_frame(pupil) }
+  check_figures_are_clear(
+    lens_panels(job, [Blank { ..plain_blank(), diameter: 130, base_curve: 2 }])[0]
+  )
+}
+
+test "no figure of one lens is covered, whatever the outline's shape and size" (
+  seed: u64,
+  mount_edge: Minimum?,
+) {
+  var rng = random.new(seed)
+  (across, up) = (percents[rng.below(5)], percents[rng.below(5)])
+  outline = stretched_outline(edit rng, across, up)
+  wide = Blank { ..plain_blank(), material: random_name(edit rng), diameter: 200, base_curve: 2 }
+  var checked = 0
+  while checked < 5 {
+    pupil = Point {
+      x: Mm.units(rng.between(-300 * across, 300 * across)),
+      y: Mm.units(rng.between(-300 * up, 300 * up)),
+    }
+
+    frame = Frame.of(outline, pupil) else continue
+    if frame.least_diameter() > wide.diameter { continue }
+
+    prescription = rx(["-1", "0", "+1"][rng.below(3)], "-1", rng.between(1, 180))
+    check_figures_are_clear(lens_panels(Job { prescription, frame, mount_edge }, [wide])[0])
+    checked += 1
+  }
 }
