@@ -27,6 +27,7 @@ None.
 15. Whenever a cheaper lens or pair looks as thin as the best value, the report names the cheapest
     one.
 16. An option that I give twice never silently takes one of its values.
+17. In the picture of one lens, no name or figure is cut off or covered.
 
 ## Other rules
 - The thinnest lens is the one whose thickest point, at the center or on the edge, is least.
@@ -68,6 +69,9 @@ None.
 - If several places tie for the thickest edge, the first in the outline's order is marked. An edge
   that varies by less than 0.01 mm has no mark.
 - In a picture, a long name is wrapped, and never cut short. Every panel grows to fit the longest.
+- A figure that would cover another, a mark or its rim, or come within a few pixels of one, moves to
+  the nearest clear place, with a line to its edge if that's far. In the picture of one lens, that
+  line breaks off where it would cross another figure.
 - The picture's cross section is drawn solid, even where it crosses a notch in the outline.
 - An outline may run either way and may be concave, but can't cross or touch itself. Its coordinates
   are within 1,000 mm of its origin, and the pupil has to be strictly inside it.
@@ -94,5 +98,4 @@ None.
 - `--pupil` and `--eye` are refused with a pair, and a pair's options without `--left-sphere`, even
   if they give the default. If neither pupil is inside its outline, the right one is named.
 - In the picture, all the rims share one scale of thickness. A figure that has no room at the bridge
-  goes inside its lens. One that would cover another, a mark or its rim moves to the nearest clear
-  place, with a line to its edge if that's far.
+  goes inside its lens.

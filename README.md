@@ -168,7 +168,8 @@ The tests cover:
   half of a pair's report is compared with a run for that eye.
 - **The optics.** Rays are traced through the curves. Thicknesses and refusals are compared with the
   model, at 2,000 places on each side, and with cases worked by hand.
-- **The drawings,** and reading the options and files. That a pair's text neither overlaps nor leaves
-  its panel is tested with the widths of DejaVu Sans. The viewer picks the font, and most are narrower.
+- **The drawings,** and reading the options and files. That a picture's text neither overlaps nor
+  leaves its panel is tested with the widths of DejaVu Sans. So is that nothing covers a name or a
+  figure of one lens. The viewer picks the font, and most are narrower.
 
 The ranges of the inputs are checked as they're read.

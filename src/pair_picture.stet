@@ -6,9 +6,6 @@ const pair_columns = 2
 const pair_header_height = 110.0
 const temporal_margin = 75.0
 
-// The figures stay this far from the middle of the bridge, which the other lens's ring may cross.
-const ring_reach = 15.0
-
 // What the pairs' panels share.
 type Layout {
   pixels_per_mm: F64,
@@ -30,10 +27,11 @@ fn Layout.outward(self, eye: Eye, distance: F64) -> F64 {
   if eye is :right { @middle() - distance } else { @middle() + distance }
 }
 
-// This eye's side of the panel, between the title and the cross section.
+// This eye's side of the panel, between the title and the cross section. It stops short of the
+// middle of the bridge, which the other lens's ring may cross.
 fn Layout.room_for_figures(self, eye: Eye) -> Area {
   middle = Pixel { x: @outward(eye, @middle() / 2.0), y: @drop + face_top + face_height / 2.0 }
-  Area.around(middle, @middle() - 2.0 * ring_reach, face_height + 84.0)
+  Area.around(middle, @middle() - 2.0 * ring_reach, figures_height)
 }
 
 fn Layout.of(job: PairJob, offers: [Pair]) -> Layout {
@@ -120,33 +118,23 @@ fn half_panel(lens: Lens, frame: Frame, eye: Eye, layout: Layout) -> Html {
     """
 }
 
-// The front view, with its figures kept in the room, and off the rim, the marks and each other.
+// The front view, with its figures kept in the room.
 fn face_within(room: Area, lens: Lens, frame: Frame, scale: Scale) -> Html {
   points = rim_points(lens, frame, scale)
   pupil = scale.place(Spot { x: 0.0, y: 0.0 })
   var parts: List<Html> = [rimmed_outline(points, scale), cross(pupil)]
-  var taken = points.map(point => Area.around(point.pixel, widest_rim, widest_rim))
-  taken.push(Area.around(pupil, 16.0, 16.0))
-  if not has_even_edge(lens, frame) {
-    at = scale.place(thickest_edge(lens, frame).spot)
-    parts.push(ring(at))
-    taken.push(Area.around(at, 2.0 * ring_reach, 2.0 * ring_reach))
-  }
+  if ring_place(lens, frame, scale) is some(at) { parts.push(ring(at)) }
 
-  for degrees in 0..360 by 45 {
-    place = edge_toward(lens, frame, F64(degrees))
-    edge = scale.place(place.spot)
-    width = Style.plain.width("{hundredths(place.thickness)} ")
-    outside = Area.around(beside(edge, degrees), width, line_height)
-    inside = Area.around(beside(edge, degrees + 180), width, line_height)
-    wanted = if room.holds(outside) { outside } else { inside }
-    area = wanted.moved_clear(room, taken) else panic("the room around a lens holds eight figures")
-    if area.middle().distance_to(outside.middle()) > line_height {
-      parts.push(leader(edge, area.nearest_to(edge)))
-    }
-
-    parts.push(figure(place.thickness, area.middle()))
-    taken.push(area)
+  rim_areas = points.map(point => Area.around(point.pixel, widest_rim, widest_rim))
+  for label in placed_labels(
+    room,
+    rim_areas + [Area.around(pupil, 16.0, 16.0)],
+    lens,
+    frame,
+    scale,
+  ) {
+    if label.leader is some(line) { parts.push(leader(line)) }
+    parts.push(figure(label.thickness, label.area.middle()))
   }
 
   Html.join(parts)
@@ -155,8 +143,4 @@ fn face_within(room: Area, lens: Lens, frame: Frame, scale: Scale) -> Html {
 // A pupil's mark can't move out of the other's way, so it's drawn and isn't text.
 fn cross(at: Pixel) -> Html {
   "<path d='M{px(at.x)},{px(at.y)} m-6,0 h12 m-6,-6 v12' stroke='#1d2730' stroke-width='1.7'/>"
-}
-
-fn leader(edge: Pixel, label: Pixel) -> Html {
-  "<path d='M{px(edge.x)},{px(edge.y)} L{px(label.x)},{px(label.y)}' stroke='#34566f'/>"
 }

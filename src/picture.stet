@@ -11,7 +11,7 @@ import ./lens { Job, Lens }
 import ./lettering { Style }
 import ./measures { edge_toward, thickest_edge }
 import ./millimeters { Mm }
-import ./placement { Area, Pixel }
+import ./placement { Area, Line, Pixel }
 import ./wording {
   Summary, has_even_edge, hundredths, lens_name, lens_summary, pair_name, pair_summary,
   thickness_change, verdict, where_thickest,
@@ -24,11 +24,13 @@ const panel_width = 400.0
 const face_width = 270.0
 const face_height = 200.0
 const face_top = 120.0
+const figures_height = face_height + 84.0  // from the title to the cross section
 const section_top = 372.0
 const line_height = 18.0
 const name_line_height = 22.0
 const caption_width = 350.0
 const widest_rim = 18.0
+const ring_reach = 15.0
 
 // What the panels share, so that they can be compared by eye. The box around the outline is
 // centered on `middle`.
@@ -177,6 +179,9 @@ fn Scale.place(self, spot: Spot) -> Pixel {
   }
 }
 
+// The thickness as a part of the greatest in the picture.
+fn Scale.share_of(self, thickness: Mm) -> F64 { F64(thickness) / F64(@thickest_edge) }
+
 fn polygon(corners: [Pixel]) -> Html {
   points = corners.map(corner => "{px(corner.x)},{px(corner.y)}").join(" ")
   "<polygon points='{points}' fill='#dcecf7' stroke='#34566f'/>"
@@ -200,7 +205,7 @@ fn rimmed_outline(points: [RimPoint], scale: Scale) -> Html {
   var parts: List<Html> = [polygon(points.map(point => point.pixel))]
   for index, start in points {
     end = points[(index + 1) % points.size]
-    parts.push(rim(start.pixel, end.pixel, F64(start.thickness) / F64(scale.thickest_edge)))
+    parts.push(rim(start.pixel, end.pixel, scale.share_of(start.thickness)))
   }
 
   Html.join(parts)
@@ -220,23 +225,76 @@ fn ring(at: Pixel) -> Html {
   "<circle cx='{px(at.x)}' cy='{px(at.y)}' r='13' fill='none' stroke='#1d2730' stroke-width='2.5'/>"
 }
 
-fn face(lens: Lens, frame: Frame, scale: Scale) -> Html {
-  var parts: List<Html> = [rimmed_outline(rim_points(lens, frame, scale), scale)]
+// An edge that's even has no ring.
+fn ring_place(lens: Lens, frame: Frame, scale: Scale) -> Pixel? {
+  if has_even_edge(lens, frame) { return none }
+  scale.place(thickest_edge(lens, frame).spot)
+}
+
+fn leader(line: Line) -> Html {
+  Line { start, end } = line
+  "<path d='M{px(start.x)},{px(start.y)} L{px(end.x)},{px(end.y)}' stroke='#34566f'/>"
+}
+
+// A figure and its place. One that has moved far has a line from its edge.
+data Label { thickness: Mm, area: Area, leader: Line? }
+
+// The eight figures, kept in the room, and off what's drawn, the ring and each other.
+fn placed_labels(room: Area, drawn: [Area], lens: Lens, frame: Frame, scale: Scale) -> List<Label> {
+  var taken = copy drawn
+  if ring_place(lens, frame, scale) is some(at) {
+    taken.push(Area.around(at, 2.0 * ring_reach, 2.0 * ring_reach))
+  }
+
+  var labels = List<Label>()
   for degrees in 0..360 by 45 {
     place = edge_toward(lens, frame, F64(degrees))
-    parts.push(figure(place.thickness, beside(scale.place(place.spot), degrees)))
+    edge = scale.place(place.spot)
+    width = Style.plain.width("{hundredths(place.thickness)} ")
+    outside = Area.around(beside(edge, degrees), width, line_height)
+    inside = Area.around(beside(edge, degrees + 180), width, line_height)
+    wanted = if room.holds(outside) { outside } else { inside }
+    area = wanted.moved_clear(room, taken) else panic("the room around a lens holds eight figures")
+    is_far = area.middle().distance_to(outside.middle()) > line_height
+    labels.push(Label {
+      thickness: place.thickness,
+      area,
+      leader: if is_far { Line { start: edge, end: area.nearest_to(edge) } } else { none },
+    })
+
+    taken.push(area)
   }
 
+  labels
+}
+
+// The front view of a lens that has its panel to itself.
+fn face(lens: Lens, frame: Frame, scale: Scale) -> Html {
+  room = Area.around(scale.middle, panel_width - 16.0, figures_height)
+  points = rim_points(lens, frame, scale)
   pupil = scale.place(Spot { x: 0.0, y: 0.0 })
-  parts.push("<text x='{px(pupil.x)}' y='{px(pupil.y + 6.0)}' font-size='20'>+</text>")
-  if not has_even_edge(lens, frame) {
-    parts.push(ring(scale.place(thickest_edge(lens, frame).spot)))
+
+  // The rim counts only for its own width, so a figure that's clear of it stays where it is.
+  rim_areas = points.map(point => {
+    width = widest_rim * scale.share_of(point.thickness)
+    Area.around(point.pixel, width, width)
+  })
+
+  labels = placed_labels(room, rim_areas + [Area.around(pupil, 18.0, 26.0)], lens, frame, scale)
+  areas = labels.map(label => label.area)
+  var parts: List<Html> = [rimmed_outline(points, scale)]
+  for label in labels {
+    // A line breaks off where it would strike out another figure.
+    if label.leader is some(line) { parts.append(line.parts_outside(areas).map(leader)) }
+    parts.push(figure(label.thickness, label.area.middle()))
   }
 
+  parts.push("<text x='{px(pupil.x)}' y='{px(pupil.y + 6.0)}' font-size='20'>+</text>")
+  if ring_place(lens, frame, scale) is some(at) { parts.push(ring(at)) }
   Html.join(parts)
 }
 
-// `share` is the thickness as a part of the greatest in the picture. Yellow darkens to red with it.
+// Yellow darkens to red with the share of the greatest thickness.
 fn rim(start: Pixel, end: Pixel, share: F64) -> Html {
   red = (255.0 - 85.0 * share * share).to_int_clamped(0, 255)
   green = (245.0 - 225.0 * share * share).to_int_clamped(0, 255)

@@ -1,4 +1,4 @@
-// Finds room for a label in a picture.
+// Finds room for a label in a picture, and keeps lines off it.
 import math { tau }
 
 // A place in a panel, with y downward.
@@ -31,6 +31,25 @@ pub fn Area.holds(self, other: Area) -> Bool {
 
 fn Area.overlaps(self, other: Area) -> Bool {
   @left < other.right and other.left < @right and @top < other.bottom and other.top < @bottom
+}
+
+fn Area.surrounds(self, place: Pixel) -> Bool {
+  @left < place.x < @right and @top < place.y < @bottom
+}
+
+pub data Line { start: Pixel, end: Pixel }
+
+// What's left of the line once the areas are cut out of it, to within a pixel.
+pub fn Line.parts_outside(self, areas: [Area]) -> List<Line> {
+  steps = 1 + (@start.distance_to(@end).floor().to_int() else panic("a line is finite"))
+  places = List.filled_by(steps + 1, step => {
+    part = F64(step) / F64(steps)
+    Pixel { x: @start.x + (@end.x - @start.x) * part, y: @start.y + (@end.y - @start.y) * part }
+  })
+
+  places
+    .split_where(place => areas.any(area => area.surrounds(place)))
+    .filter_map(run => Line { start: try run.first(), end: try run.last() })
 }
 
 const search_step = 3.0

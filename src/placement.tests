@@ -18,3 +18,12 @@ test "a label takes the shortest way off another, and into the room" {
 test "a full room has no place for a label" {
   expect label_at(50.0, 50.0).moved_clear(room, [room]) is none
 }
+
+test "a line breaks off at a label, and goes on beyond it" {
+  line = Line { start: Pixel { x: 0.0, y: 50.0 }, end: Pixel { x: 100.0, y: 50.0 } }
+  expect line.parts_outside([label_at(50.0, 60.0)]) == [line]
+
+  [first, second] = line.parts_outside([label_at(50.0, 50.0)]) else panic("it has two parts")
+  expect first.start == line.start and 34.0 <= first.end.x <= 35.0
+  expect second.end == line.end and 65.0 <= second.start.x <= 66.0
+}
