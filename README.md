@@ -156,6 +156,7 @@ which are only tested:
 | The lenses shown | They're each material's thinnest lens, the cheapest lens and the best value, and no others. Each comes once, thinnest first. Of equally thin lenses, the cheaper wins. | Which wins a tie in both thickness and price. |
 | The cheapest | No blank in the catalog makes a cheaper lens, or a thinner one at that price. | |
 | The best value | It's the cheapest lens that looks as thin as the thinnest, if that's visibly thinner than the cheapest of all. Otherwise it's the cheapest of all. If any lens is visibly thinner than the best value, the least price of one is found. | |
+| What costs less | If any blank makes a lens that costs less than the best value and looks as thin, the cheapest such lens is found, and the thinnest at that price. Otherwise none is. The same holds of the allowed pairs. | That the report prints it, and which wins a tie in both thickness and price. |
 | The verdicts | A lens is "visibly thinner" or "visibly thicker" than another exactly when their thickest points, to 0.01 mm, differ that way by at least `--visible`. | That the other is the cheapest lens. |
 | A pair's frames | The left outline is the mirror image of the right. Each pupil is exactly where the bridge, its distance and its height put it. | That each eye is given its own prescription and frame. |
 | A pair's lenses | Both are from the catalog and of one material, with base curves within `--match`. Each is exactly the lens that its blank makes for that eye alone. | |
@@ -164,7 +165,7 @@ which are only tested:
 The tests cover:
 - **The report.** Its thicknesses, angles, curves and weights are read back and compared with a
   textbook model, for generated prescriptions and mounts in lopsided frames. Its advice is worked out
-  again from its own figures. Over twenty whole reports are compared exactly, eight of them on pairs. Each
+  again from its own figures. Twenty-six whole reports are compared exactly, eight on pairs. Each
   half of a pair's report is compared with a run for that eye.
 - **The optics.** Rays are traced through the curves. Thicknesses and refusals are compared with the
   model, at 2,000 places on each side, and with cases worked by hand.

@@ -166,12 +166,21 @@ pub fn cheapest_thinner_than<S: Key + Copy>(
   )
 }
 
+pub spec fn Candidate.undercuts(self, lens: Candidate<S>, visible: Visible) -> Bool {
+  @price < lens.price and not looks_thinner(lens.thickest, @thickest, visible)
+}
+
 // The cheapest lens that costs less than this one and looks as thin, if any does.
 pub fn cheaper_lookalike<S: Key + Copy>(
   lens: Candidate<S>,
   candidates: [Candidate<S>],
   visible: Visible,
 ) -> Candidate<S>? {
+  claim if result is some(chosen) { candidates.has(chosen) and chosen.undercuts(lens, visible) }
+  claim every other in candidates {
+    if other.undercuts(lens, visible) { result is some(chosen) and chosen.costs_no_more(other) }
+  }
+
   cheapest_of(candidates.filter(other => {
     other.price < lens.price and not is_visibly_thinner(lens.thickest, other.thickest, visible)
   }))

@@ -121,6 +121,16 @@ pub fn Comparison.best_value(self) -> Candidate<Blank>? {
 
 // The cheapest lens that costs less than the best value and looks as thin. It may not be an offer.
 pub fn Comparison.costs_less(self) -> Candidate<Blank>? {
+  claim if result is some(chosen) {
+    @candidates.has(chosen) and @best_value() is some(best) and chosen.undercuts(best, @visible)
+  }
+
+  claim if @best_value() is some(best) {
+    every other in @candidates {
+      if other.undercuts(best, @visible) { result is some(chosen) and chosen.costs_no_more(other) }
+    }
+  }
+
   cheaper_lookalike(try @best_value(), @candidates, @visible)
 }
 
@@ -157,6 +167,21 @@ pub proof fn no_cheaper_blank_looks_as_thin(
       if comparison.best_value() returns found {
         if found is some(best) and blank.price < best.price {
           looks_thinner(comparison.offers[0].thickest(), lens.thickest(), visible)
+        }
+      }
+    }
+  }
+}
+
+// If any blank would save her money on the best value without showing, she's told of a lens that
+// saves at least as much.
+pub proof fn no_unseen_saving_is_missed(job: Job, blanks: [Blank], blank: Blank, visible: Visible) {
+  require blanks.has(blank)
+  claim if compare(job, blanks, visible) returns comparison {
+    if cut(job, blank) is :made(lens) and comparison.best_value() is some(best) {
+      if blank.price < best.price and not looks_thinner(best.thickest, lens.thickest(), visible) {
+        if comparison.costs_less() returns found {
+          found is some(named) and named.price <= blank.price
         }
       }
     }

@@ -200,6 +200,16 @@ pub fn PairComparison.best_value(self) -> Candidate<Blanks>? {
 
 // The cheapest pair that costs less than the best value and looks as thin. It may not be an offer.
 pub fn PairComparison.costs_less(self) -> Candidate<Blanks>? {
+  claim if result is some(chosen) {
+    @candidates.has(chosen) and @best_value() is some(best) and chosen.undercuts(best, @visible)
+  }
+
+  claim if @best_value() is some(best) {
+    every other in @candidates {
+      if other.undercuts(best, @visible) { result is some(chosen) and chosen.costs_no_more(other) }
+    }
+  }
+
   cheaper_lookalike(try @best_value(), @candidates, @visible)
 }
 
@@ -247,6 +257,29 @@ pub proof fn no_allowed_pair_beats_the_advice(
       })
 
       prove found is some(entry) and comparison.candidates.has(entry)
+    }
+  }
+}
+
+// If any allowed pair would save her money on the best value without showing, she's told of a pair
+// that saves at least as much.
+pub proof fn no_unseen_saving_on_a_pair_is_missed(
+  job: PairJob,
+  blanks: [Blank],
+  a: Blank,
+  b: Blank,
+  visible: Visible,
+) {
+  require blanks.has(a), blanks.has(b), is_allowed(a, b, job.tolerance)
+  claim if compare_pairs(job, blanks, visible) returns comparison {
+    if cut(job.right, a) is :made(right) and cut(job.left, b) is :made(left) {
+      if comparison.best_value() is some(best)
+          and a.price + b.price < best.price
+          and not looks_thinner(best.thickest, max(right.thickest(), left.thickest()), visible) {
+        if comparison.costs_less() returns found {
+          found is some(named) and named.price <= a.price + b.price
+        }
+      }
     }
   }
 }
