@@ -44,9 +44,20 @@ test "any lens that can be made can be drawn" (
   job = Job { prescription, frame, mount_edge }
   if cut(job, blank) is :refused(_) { return }
 
-  svg = drawn(job, blank) else ""
+  check_numbers_are_real(drawn(job, blank) else "", blank)
+}
+
+// Only a name may spell NaN, and it may be wrapped in the middle of that.
+fn check_numbers_are_real(svg: Str, blank: Blank) {
   expect svg.ends_with("</svg>\n")
-  expect svg.count("NaN") == blank.name.count("NaN") + blank.material.count("NaN")
+  expect not svg.split('<').any(element => element.cut('>').0.contains("NaN"))
+  expect all_words(svg).count("NaN") == blank.name.count("NaN") + blank.material.count("NaN")
+}
+
+test "a name that's wrapped inside a word loses no letter" {
+  blank = Blank { ..plain_blank(), material: "aaNaNNaNNaNNaNNaNNaNNaN" }
+  job = Job { prescription: rx("-4"), frame: box_frame() }
+  check_numbers_are_real(drawn(job, blank) else "", blank)
 }
 
 // The outline is 280.5 by 203.5 pixels at full scale, so it's shrunk to 270 pixels across.
