@@ -25,8 +25,8 @@ data Options {
   sphere: Power,     // in diopters, in steps of 0.25
   cylinder: Power?,  // in plus or minus form
   axis: Axis?,       // the cylinder's axis
-  // the outline: a CSV file with the columns x and y. One lens needs that eye's own outline, and a
-  // pair needs the right lens's. This isn't checked
+  // the outline. One lens needs that eye's own outline, and a pair needs the right lens's. This
+  // isn't checked. It's a CSV file with the columns x and y
   frame: cli.File,
   pupil: Point?,  // where the pupil is, in the outline's coordinates (required for one lens)
   // the blanks: a CSV file with the columns name, material, index, density, diameter, base_curve,

@@ -125,14 +125,9 @@ fn face_within(room: Area, lens: Lens, frame: Frame, scale: Scale) -> Html {
   var parts: List<Html> = [rimmed_outline(points, scale), cross(pupil)]
   if ring_place(lens, frame, scale) is some(at) { parts.push(ring(at)) }
 
-  rim_areas = points.map(point => Area.around(point.pixel, widest_rim, widest_rim))
-  for label in placed_labels(
-    room,
-    rim_areas + [Area.around(pupil, 16.0, 16.0)],
-    lens,
-    frame,
-    scale,
-  ) {
+  var taken = points.map(point => Area.around(point.pixel, widest_rim, widest_rim))
+  taken.push(Area.around(pupil, 16.0, 16.0))
+  for label in placed_labels(room, taken, lens, frame, scale) {
     if label.leader is some(line) { parts.push(leader(line)) }
     parts.push(figure(label.thickness, label.area.middle()))
   }
