@@ -6,7 +6,7 @@ import ./glasses { compare_pairs }
 import ./lens { cut }
 import ./millimeters { Mm }
 import ./model { Order, Place, random_blank, random_mount_edge, random_order }
-import ./samples { plain_blank, round_frame, rx }
+import ./samples { frame_of, plain_blank, point_at, round_frame, rx }
 
 // The cells of the table whose title starts this way. An empty cell is left out.
 fn table_in(text: Str, title: Str) -> List<List<Text>> {
@@ -304,8 +304,10 @@ fn graded_catalog(edit rng: random.Rng) -> List<Blank> {
   blanks
 }
 
+// A sliver that reaches 20 mm from the pupil. Its edge is short, so it's quick to cut many times.
 fn minus_job(edit rng: random.Rng) -> Job {
-  Job { prescription: rx("-{rng.between(1, 8)}"), frame: round_frame(20.0) }
+  frame = frame_of([point_at(20.0, 0.0), point_at(1.0, 2.0), point_at(1.0, 4.0)])
+  Job { prescription: rx("-{rng.between(1, 8)}"), frame }
 }
 
 test "no cheaper lens that looks as thin as the best value goes unmentioned" (seed: u64) {
