@@ -707,3 +707,83 @@ test "the whole report, for a weak plus in a cat-eye frame" with scenarios {
   options = "--sphere +1.00 --cylinder -1.00 --axis 50 --pupil 2,2 --svg lens.svg"
   expect_report(cat_eye, sample_blanks, options, cat_eye_report)
 }
+
+const just_covers_report: Str = embed "../test/just_covers.out"
+
+test "a blank that just covers the outline is offered, and one 0.001 mm smaller isn't"
+    with scenarios {
+  catalog = """
+    name,material,index,density,diameter,base_curve,min_center,min_edge,price
+    HI-60,1.67 high index,1.665,1.35,60,1,1.4,1,120
+    UH-S,1.74 high index,1.735,1.47,59.999,1,1.3,1,190
+    CR-2,CR-39,1.498,1.32,70,2,2,1,20
+    CR-9,CR-39,1.498,1.32,70,9,2,1,15
+    """
+  options = "--sphere -9.00 --pupil 0,0"
+  expect_report(box, catalog, options, just_covers_report)
+}
+
+const notched_report: Str = embed "../test/notched.out"
+
+test "the whole report, for a notched outline and two materials that tie" with scenarios {
+  notched = "x,y\n-20,-15\n-20,20\n20,20\n20,12\n-5,12\n-5,6\n20,6\n20,-15\n-20,-15\n"
+  catalog = """
+    name,material,index,density,diameter,base_curve,min_center,min_edge,price,maker
+    PC-2,Polycarbonate,1.586,1.2,70,2,1.5,1,25,Acme
+    GL-4,Crown glass,1.523,2.54,70,4,2.2,1,60,Acme
+    PG-2,Gray polycarbonate,1.586,1.2,70,2,1.5,1,80,Acme
+    """
+  options = "--sphere -4.00 --cylinder +1.50 --axis 0 --pupil 1,-1"
+  expect_report(notched, catalog, options, notched_report)
+}
+
+const pair_equal_curves_report: Str = embed "../test/pair_equal_curves.out"
+
+test "--match 0 still lets a pair use two blanks of one base curve" with scenarios {
+  catalog = """
+    name,material,index,density,diameter,base_curve,min_center,min_edge,price
+    CR-2,CR-39,1.498,1.32,70,2,2,1,20
+    PC-A,Polycarbonate,1.586,1.2,72,2,1.4,1,90
+    PC-C,Polycarbonate,1.586,1.2,72,2,1.5,1,45
+    PC-D,Polycarbonate,1.586,1.2,72,2,1.8,1,30
+    PC-E,Polycarbonate,1.586,1.2,72,2.25,1.8,1,25
+    HI-2,1.67 high index,1.665,1.35,70,2,1.4,1,120
+    UH-2,1.74 high index,1.735,1.47,70,2,1.3,1,210
+    """
+  options = "--sphere -3.00 --left-sphere -1.75 --bridge 17 --pd 64 --height 22 --match 0"
+  expect_report(traced, catalog, options, pair_equal_curves_report)
+}
+
+test "a power between two steps is refused, and never rounded" with scenarios {
+  with_tool(() => {
+    expect lens_for("--sphere -1.30")
+      == refused("--sphere must be diopters in steps of 0.25, such as -4.25 (see --help)")
+  })
+}
+
+test "a pupil that's right on the outline is refused" with scenarios {
+  with_tool(() => {
+    expect lens_for("--sphere -2.00", pupil: "24,0")
+      == refused("the pupil at 24,0 isn't inside the outline")
+  })
+}
+
+test "an outline that crosses itself is refused, even with the pupil in a loop" with scenarios {
+  with_tool(() => {
+    write_file("box.csv", "x,y\n-24,-18\n24,18\n24,-18\n-24,18\n")
+    expect lens_for("--sphere -2.00", pupil: "15,0")
+      == refused("box.csv: the side from -24,-18 to 24,18 meets the side from 24,-18 to -24,18")
+  })
+}
+
+test "a catalog that repeats a name is refused" with scenarios {
+  catalog = """
+    name,material,index,density,diameter,base_curve,min_center,min_edge,price
+    CR-2,CR-39,1.498,1.32,70,2,2,1,20
+    CR-2,CR-39,1.498,1.32,70,4,2,1,20
+    """
+  with_tool(() => {
+    write_file("blanks.csv", catalog)
+    expect lens_for("--sphere -2.00") == refused("blanks.csv: more than one blank is named CR-2")
+  })
+}
