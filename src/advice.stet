@@ -9,6 +9,78 @@ pub type Thickness = Mm where it > 0
 // cut from. It leaves out the edge, which is too large to keep for every blank.
 pub data Candidate<S> { source: S, material: Name, thickest: Thickness, price: Money }
 
+// The advice on one lens, or on a pair. `shown` has the candidates that the tables and the picture
+// give, thinnest first.
+pub type Advice<S: Key + Copy> {
+  pub readonly candidates: List<Candidate<S>>,
+  pub readonly shown: List<Candidate<S>>,
+  pub readonly visible: Visible,
+}
+  claim every i in 0..@shown.size, j in 0..i { @shown[j].is_no_worse(@shown[i]) }
+  claim every entry in @shown { @candidates.has(entry) }
+  claim every entry in @candidates { @shown.size > 0 and @shown[0].thickest <= entry.thickest }
+  claim if best_value_of(@candidates, @visible) is some(best) { @shown.has(best) }
+  claim @shown == shortlist(@candidates, @visible)
+
+pub fn advise<S: Key + Copy>(take candidates: List<Candidate<S>>, visible: Visible) -> Advice<S> {
+  claim identical(result.candidates, old candidates) and result.visible == visible
+
+  shown = shortlist(candidates, visible)
+  Advice { candidates, shown, visible }
+}
+
+// The cheapest in the catalog, which the others that are shown are judged against.
+pub fn Advice.cheapest(self) -> Candidate<S>? {
+  claim (result is none) == @shown.is_empty()
+  claim if result is some(chosen) { @shown.has(chosen) and is_cheapest(chosen, @candidates) }
+
+  cheapest_of(@candidates)
+}
+
+pub fn Advice.best_value(self) -> Candidate<S>? {
+  claim (result is none) == @shown.is_empty()
+  claim if result is some(best) {
+    is_best_value(best, @candidates, @visible) and @shown.has(best)
+  }
+
+  // Whatever costs less is visibly thicker than the thinnest.
+  claim if result is some(best) {
+    every other in @candidates {
+      if other.price < best.price { looks_thinner(@shown[0].thickest, other.thickest, @visible) }
+    }
+  }
+
+  // Paying more than the least always shows.
+  claim if result is some(best) {
+    every other in @candidates {
+      if other.price < best.price and @has_none_cheaper(other) {
+        looks_thinner(best.thickest, other.thickest, @visible)
+      }
+    }
+  }
+
+  best_value_of(@candidates, @visible)
+}
+
+spec fn Advice.has_none_cheaper(self, entry: Candidate<S>) -> Bool {
+  every other in @candidates { entry.price <= other.price }
+}
+
+// The cheapest that costs less than the best value and looks as thin. It may not be shown.
+pub fn Advice.costs_less(self) -> Candidate<S>? {
+  claim if result is some(chosen) {
+    @candidates.has(chosen) and @best_value() is some(best) and chosen.undercuts(best, @visible)
+  }
+
+  claim if @best_value() is some(best) {
+    every other in @candidates {
+      if other.undercuts(best, @visible) { result is some(chosen) and chosen.costs_no_more(other) }
+    }
+  }
+
+  cheaper_lookalike(try @best_value(), @candidates, @visible)
+}
+
 // Each material's thinnest, the cheapest and the best value, thinnest first.
 pub fn shortlist<S: Key + Copy>(
   candidates: [Candidate<S>],

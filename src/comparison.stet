@@ -1,25 +1,17 @@
 // Compares the lenses that are worth showing for one eye.
-import ./advice {
-  Candidate, Visible, best_value_of, cheaper_lookalike, cheapest_of, is_best_value, is_cheapest,
-  is_visibly_thinner, looks_thinner, shortlist,
-}
+import ./advice { Advice, Candidate, Visible, advise, is_cheapest, looks_thinner }
 import ./catalog { Blank }
 import ./lens { Job, Lens, cut }
 import ./trial { Refused, Trial, as_candidate, cut_again, try_blanks }
 
-// `offers` are the lenses that are shown, thinnest first: each material's thinnest, the cheapest
-// and the best value. The other two lists divide the whole catalog between them, in its order.
+// `offers` has the lens for each candidate that the advice shows. The advice's candidates and
+// `refused` divide the whole catalog between them, in its order.
 pub type Comparison {
+  pub readonly advice: Advice<Blank>,
   pub readonly offers: List<Lens>,
-  pub readonly candidates: List<Candidate<Blank>>,
   pub readonly refused: List<Refused>,
-  pub readonly visible: Visible,
 }
-  claim every i in 0..@offers.size, j in 0..i { is_no_worse(@offers[j], @offers[i]) }
-  claim every offer in @offers { @candidates.has(as_candidate(offer)) }
-  claim every entry in @candidates { @offers.size > 0 and @offers[0].thickest() <= entry.thickest }
-  claim if best_value_of(@candidates, @visible) is some(best) { is_among(best, @offers) }
-  claim are_lenses_of(@offers, shortlist(@candidates, @visible))
+  claim are_lenses_of(@offers, @advice.shown)
 
 spec fn is_among(candidate: Candidate<Blank>, offers: [Lens]) -> Bool {
   any offer in offers { as_candidate(offer) == candidate }
@@ -30,7 +22,7 @@ spec fn are_lenses_of(offers: [Lens], chosen: [Candidate<Blank>]) -> Bool {
 }
 
 pub fn compare(job: Job, blanks: [Blank], visible: Visible) -> Comparison {
-  claim result.visible == visible
+  claim result.advice.visible == visible
 
   // Each offer is cut from a blank in the catalog, which covers the outline.
   claim every offer in result.offers {
@@ -51,11 +43,11 @@ pub fn compare(job: Job, blanks: [Blank], visible: Visible) -> Comparison {
   // Each blank that can make the lens is a candidate, and no other is.
   claim every blank in blanks {
     if cut(job, blank) is :made(lens) {
-      lens.blank == blank and result.candidates.has(as_candidate(lens))
+      lens.blank == blank and result.advice.candidates.has(as_candidate(lens))
     }
   }
 
-  claim every entry in result.candidates {
+  claim every entry in result.advice.candidates {
     blanks.has(entry.source)
       and cut(job, entry.source) is :made(lens)
       and as_candidate(lens) == entry
@@ -71,14 +63,14 @@ pub fn compare(job: Job, blanks: [Blank], visible: Visible) -> Comparison {
   }
 
   Trial { candidates, refused } = try_blanks(job, blanks)
-  chosen = shortlist(candidates, visible)
-  offers = chosen.map(entry => cut_again(job, entry.source))
+  advice = advise(candidates, visible)
+  offers = advice.shown.map(entry => cut_again(job, entry.source))
 
-  // What the shortlist claims of its entries carries over to their lenses.
-  prove are_lenses_of(offers, chosen)
-  prove every entry in chosen { is_among(entry, offers) }
+  // What the advice claims of the candidates that it shows carries over to their lenses.
+  prove are_lenses_of(offers, advice.shown)
+  prove every entry in advice.shown { is_among(entry, offers) }
 
-  Comparison { offers, candidates, refused, visible }
+  Comparison { advice, offers, refused }
 }
 
 spec fn has_rival(offers: [Lens], lens: Lens) -> Bool {
@@ -89,49 +81,6 @@ spec fn has_rival(offers: [Lens], lens: Lens) -> Bool {
 
 spec fn is_no_worse(lens: Lens, other: Lens) -> Bool {
   as_candidate(lens).is_no_worse(as_candidate(other))
-}
-
-// The cheapest lens in the catalog, which the other offers are judged against.
-pub fn Comparison.cheapest(self) -> read Lens? {
-  claim (result is none) == @offers.is_empty()
-  claim if result is some(chosen) {
-    @has_offer(chosen) and is_cheapest(as_candidate(chosen), @candidates)
-  }
-
-  @offers.min_by(offer => offer.blank.price)
-}
-
-spec fn Comparison.has_offer(self, lens: Lens) -> Bool {
-  any offer in @offers { identical(offer, lens) }
-}
-
-pub fn Comparison.best_value(self) -> Candidate<Blank>? {
-  claim (result is none) == @offers.is_empty()
-  claim if result is some(best) { is_best_value(best, @candidates, @visible) }
-  claim if result is some(best) {
-    every other in @candidates {
-      if other.price < best.price {
-        looks_thinner(@offers[0].thickest(), other.thickest, @visible)
-      }
-    }
-  }
-
-  best_value_of(@candidates, @visible)
-}
-
-// The cheapest lens that costs less than the best value and looks as thin. It may not be an offer.
-pub fn Comparison.costs_less(self) -> Candidate<Blank>? {
-  claim if result is some(chosen) {
-    @candidates.has(chosen) and @best_value() is some(best) and chosen.undercuts(best, @visible)
-  }
-
-  claim if @best_value() is some(best) {
-    every other in @candidates {
-      if other.undercuts(best, @visible) { result is some(chosen) and chosen.costs_no_more(other) }
-    }
-  }
-
-  cheaper_lookalike(try @best_value(), @candidates, @visible)
 }
 
 // Whoever takes the best value misses nothing in the whole catalog that would look thinner, unless
@@ -145,9 +94,9 @@ pub proof fn the_best_value_is_unbeaten_or_cheapest(
   require blanks.has(blank)
   claim if compare(job, blanks, visible) returns comparison {
     if cut(job, blank) is :made(lens) {
-      if comparison.best_value() returns found {
+      if comparison.advice.best_value() returns found {
         found is some(best)
-          and (is_cheapest(best, comparison.candidates)
+          and (is_cheapest(best, comparison.advice.candidates)
             or not looks_thinner(lens.thickest(), best.thickest, visible))
       }
     }
@@ -164,7 +113,7 @@ pub proof fn no_cheaper_blank_looks_as_thin(
   require blanks.has(blank)
   claim if compare(job, blanks, visible) returns comparison {
     if cut(job, blank) is :made(lens) {
-      if comparison.best_value() returns found {
+      if comparison.advice.best_value() returns found {
         if found is some(best) and blank.price < best.price {
           looks_thinner(comparison.offers[0].thickest(), lens.thickest(), visible)
         }
@@ -178,32 +127,14 @@ pub proof fn no_cheaper_blank_looks_as_thin(
 pub proof fn no_unseen_saving_is_missed(job: Job, blanks: [Blank], blank: Blank, visible: Visible) {
   require blanks.has(blank)
   claim if compare(job, blanks, visible) returns comparison {
-    if cut(job, blank) is :made(lens) and comparison.best_value() is some(best) {
+    if cut(job, blank) is :made(lens) and comparison.advice.best_value() is some(best) {
       if blank.price < best.price and not looks_thinner(best.thickest, lens.thickest(), visible) {
-        if comparison.costs_less() returns found {
+        if comparison.advice.costs_less() returns found {
           found is some(named) and named.price <= blank.price
         }
       }
     }
   }
-}
-
-// She's only advised to pay more than the least that she could for a lens that looks thinner.
-pub proof fn paying_more_always_shows(job: Job, blanks: [Blank], blank: Blank, visible: Visible) {
-  require blanks.has(blank)
-  claim if compare(job, blanks, visible) returns comparison {
-    if cut(job, blank) is :made(lens) and comparison.has_none_cheaper(blank) {
-      if comparison.best_value() returns found {
-        if found is some(best) and blank.price < best.price {
-          looks_thinner(best.thickest, lens.thickest(), visible)
-        }
-      }
-    }
-  }
-}
-
-spec fn Comparison.has_none_cheaper(self, blank: Blank) -> Bool {
-  every other in @candidates { blank.price <= other.price }
 }
 
 // She can show and order what she's told about: no blank makes a thinner lens than the first offer
@@ -218,14 +149,16 @@ pub proof fn what_is_advised_is_offered(job: Job, blanks: [Blank], blank: Blank,
 
   claim if compare(job, blanks, visible) returns comparison {
     if cut(job, blank) is :made(lens) {
-      if comparison.cheapest() returns found {
-        found is some(cheapest) and as_candidate(cheapest).costs_no_more(as_candidate(lens))
+      if comparison.advice.cheapest() returns found {
+        found is some(cheapest)
+          and is_among(cheapest, comparison.offers)
+          and cheapest.costs_no_more(as_candidate(lens))
       }
     }
   }
 
   claim if compare(job, blanks, visible) returns comparison {
-    if comparison.best_value() returns found {
+    if comparison.advice.best_value() returns found {
       if found is some(best) {
         any offer in comparison.offers { offer.blank == best.source }
       }

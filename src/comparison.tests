@@ -45,7 +45,7 @@ test "a blank that's too small isn't offered, however thin it would be" {
   comparison = compare(job, [small, plain_blank()], 0.5)
   expect comparison.offers.map(offer => offer.blank) == [plain_blank()]
   expect comparison.refused == [Refused { blank: small, reason: :too_small }]
-  expect comparison.cheapest()?.blank == plain_blank()
+  expect comparison.advice.cheapest()?.source == plain_blank()
   expect offered("-6", [small]) == ""
 }
 
@@ -63,9 +63,9 @@ test "the best value is the cheapest that looks as thin as the thinnest" {
   // Their thickest edges are 7.44, 5.80 and 5.53 mm.
   blanks = [plain_blank(), blank("mid", "Mid", 1.69, 50), blank("high", "High", 1.74, 90)]
   job = Job { prescription: rx("-5"), frame: box_frame() }
-  expect compare(job, blanks, 0.1).best_value()?.source.name == "high"
-  expect compare(job, blanks, 0.5).best_value()?.source.name == "mid"
-  expect compare(job, blanks, 2).best_value()?.source.name == "plain"
+  expect compare(job, blanks, 0.1).advice.best_value()?.source.name == "high"
+  expect compare(job, blanks, 0.5).advice.best_value()?.source.name == "mid"
+  expect compare(job, blanks, 2).advice.best_value()?.source.name == "plain"
 }
 
 type Few = Int where 0 <= it <= 3
@@ -116,8 +116,8 @@ test "the offers and the advice follow from ranking every lens" (
   is_worth_it =
     as_thin is some(lens) and thickness_saved(lens.thickest(), by_price[0].thickest()) >= visible
   best = if is_worth_it { as_thin?.blank } else { cheapest }
-  expect comparison.cheapest()?.blank == cheapest
-  expect comparison.best_value()?.source == best
+  expect comparison.advice.cheapest()?.source == cheapest
+  expect comparison.advice.best_value()?.source == best
 
   var expected = List<Blank>()
   for listed in ranked.map(lens => lens.blank) {

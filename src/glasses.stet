@@ -1,15 +1,12 @@
 // Compares the pairs of lenses that are worth showing.
-import ./advice {
-  Candidate, Visible, best_value_of, cheaper_lookalike, is_best_value, is_cheapest, looks_thinner,
-  shortlist,
-}
+import ./advice { Advice, Candidate, Visible, advise, looks_thinner }
 import ./catalog { Blank, Money, Name }
 import ./eye { Eye }
 import ./fitting { Measurement }
 import ./lens { Job, Lens, cut }
 import ./millimeters { Mm }
 import ./pairing { Blanks, Tolerance, contenders, is_allowed }
-import ./trial { Trial, cut_again, try_blanks }
+import ./trial { Refused, Trial, cut_again, try_blanks }
 
 // What the two lenses have to do and to fit, how far apart they are, and how alike their fronts
 // have to be.
@@ -25,7 +22,6 @@ pub fn Pair.lens(self, eye: Eye) -> read Lens {
   if eye is :right { @right } else { @left }
 }
 
-pub fn Pair.blanks(self) -> Blanks { Blanks { right: @right.blank, left: @left.blank } }
 pub fn Pair.material(self) -> Str { @right.blank.material }
 pub fn Pair.thickest(self) -> Mm { max(@right.thickest(), @left.thickest()) }
 pub fn Pair.price(self) -> Money { @right.blank.price + @left.blank.price }
@@ -33,23 +29,16 @@ pub fn Pair.price(self) -> Money { @right.blank.price + @left.blank.price }
 pub type Obstacle = no_lens | no_right_lens | no_left_lens | unlike_curves
 pub data Unpaired { material: Name, obstacle: Obstacle }
 
-// `offers` are the pairs that are shown, thinnest first: each material's thinnest, the cheapest and
-// the best value. `unpaired` has the other materials, in the catalog's order.
+// `offers` has the pair for each candidate that the advice shows. `unpaired` has the other
+// materials, in the catalog's order.
 pub type PairComparison {
+  pub readonly advice: Advice<Blanks>,
   pub readonly offers: List<Pair>,
-  pub readonly candidates: List<Candidate<Blanks>>,
   pub readonly unpaired: List<Unpaired>,
-  pub readonly right: Trial,
-  pub readonly left: Trial,
-  pub readonly visible: Visible,
+  pub readonly right_refused: List<Refused>,
+  pub readonly left_refused: List<Refused>,
 }
-  claim every i in 0..@offers.size, j in 0..i {
-    as_candidate(@offers[j]).is_no_worse(as_candidate(@offers[i]))
-  }
-  claim every offer in @offers { @candidates.has(as_candidate(offer)) }
-  claim every entry in @candidates { @offers.size > 0 and @offers[0].thickest() <= entry.thickest }
-  claim if best_value_of(@candidates, @visible) is some(best) { is_among(best, @offers) }
-  claim are_pairs_of(@offers, shortlist(@candidates, @visible))
+  claim are_pairs_of(@offers, @advice.shown)
 
 spec fn as_candidate(pair: Pair) -> Candidate<Blanks> {
   Candidate {
@@ -69,7 +58,7 @@ spec fn are_pairs_of(offers: [Pair], chosen: [Candidate<Blanks>]) -> Bool {
 }
 
 pub fn compare_pairs(job: PairJob, blanks: [Blank], visible: Visible) -> PairComparison {
-  claim result.visible == visible
+  claim result.advice.visible == visible
 
   // Both lenses are of one material, with base curves within the tolerance.
   claim every offer in result.offers {
@@ -92,7 +81,7 @@ pub fn compare_pairs(job: PairJob, blanks: [Blank], visible: Visible) -> PairCom
   }
 
   // Each candidate is an allowed pair, and each allowed pair has one that's as good.
-  claim every entry in result.candidates {
+  claim every entry in result.advice.candidates {
     blanks.has(entry.source.right)
       and blanks.has(entry.source.left)
       and is_allowed(entry.source.right, entry.source.left, job.tolerance)
@@ -105,7 +94,7 @@ pub fn compare_pairs(job: PairJob, blanks: [Blank], visible: Visible) -> PairCom
     if is_allowed(a, b, job.tolerance)
         and cut(job.right, a) is :made(right)
         and cut(job.left, b) is :made(left) {
-      any entry in result.candidates {
+      any entry in result.advice.candidates {
         entry.material == a.material
           and entry.thickest == max(right.thickest(), left.thickest())
           and entry.price <= a.price + b.price
@@ -114,7 +103,7 @@ pub fn compare_pairs(job: PairJob, blanks: [Blank], visible: Visible) -> PairCom
   }
 
   // No candidate is better than its material's first offer.
-  claim every entry in result.candidates {
+  claim every entry in result.advice.candidates {
     any offer in result.offers {
       offer.right.blank.material == entry.material and as_candidate(offer).is_no_worse(entry)
     }
@@ -122,19 +111,24 @@ pub fn compare_pairs(job: PairJob, blanks: [Blank], visible: Visible) -> PairCom
 
   right = try_blanks(job.right, blanks)
   left = try_blanks(job.left, blanks)
-  candidates = contenders(right.candidates, left.candidates, job.tolerance)
-  chosen = shortlist(candidates, visible)
-  offers = chosen.map(entry => Pair {
+  advice = advise(contenders(right.candidates, left.candidates, job.tolerance), visible)
+  offers = advice.shown.map(entry => Pair {
     right: cut_again(job.right, entry.source.right),
     left: cut_again(job.left, entry.source.left),
   })
 
-  // What the shortlist claims of its entries carries over to their pairs.
-  prove are_pairs_of(offers, chosen)
-  prove every entry in chosen { is_among(entry, offers) }
+  // What the advice claims of the candidates that it shows carries over to their pairs.
+  prove are_pairs_of(offers, advice.shown)
+  prove every entry in advice.shown { is_among(entry, offers) }
 
   unpaired = unpaired_materials(blanks, offers, right, left)
-  PairComparison { offers, candidates, unpaired, right, left, visible }
+  PairComparison {
+    advice,
+    offers,
+    unpaired,
+    right_refused: right.refused,
+    left_refused: left.refused,
+  }
 }
 
 fn unpaired_materials(
@@ -158,59 +152,6 @@ table obstacle(makes_right: Bool, makes_left: Bool) -> Obstacle {
   false | true  => :no_right_lens
   true  | false => :no_left_lens
   true  | true  => :unlike_curves
-}
-
-// The cheapest pair in the catalog, which the other offers are judged against.
-pub fn PairComparison.cheapest(self) -> read Pair? {
-  claim (result is none) == @offers.is_empty()
-  claim if result is some(chosen) {
-    is_cheapest(as_candidate(chosen), @candidates)
-      and any offer in @offers { identical(offer, chosen) }
-  }
-
-  @offers.min_by(offer => offer.price())
-}
-
-pub fn PairComparison.best_value(self) -> Candidate<Blanks>? {
-  claim (result is none) == @offers.is_empty()
-  claim if result is some(best) {
-    is_best_value(best, @candidates, @visible) and is_among(best, @offers)
-  }
-
-  // Whatever costs less is visibly thicker than the thinnest pair.
-  claim if result is some(best) {
-    every other in @candidates {
-      if other.price < best.price {
-        looks_thinner(@offers[0].thickest(), other.thickest, @visible)
-      }
-    }
-  }
-
-  // Paying more than the least always shows.
-  claim if result is some(best) {
-    every other in @candidates {
-      if other.price < best.price and is_cheapest(other, @candidates) {
-        looks_thinner(best.thickest, other.thickest, @visible)
-      }
-    }
-  }
-
-  best_value_of(@candidates, @visible)
-}
-
-// The cheapest pair that costs less than the best value and looks as thin. It may not be an offer.
-pub fn PairComparison.costs_less(self) -> Candidate<Blanks>? {
-  claim if result is some(chosen) {
-    @candidates.has(chosen) and @best_value() is some(best) and chosen.undercuts(best, @visible)
-  }
-
-  claim if @best_value() is some(best) {
-    every other in @candidates {
-      if other.undercuts(best, @visible) { result is some(chosen) and chosen.costs_no_more(other) }
-    }
-  }
-
-  cheaper_lookalike(try @best_value(), @candidates, @visible)
 }
 
 // She can't do better by choosing two blanks herself.
@@ -240,8 +181,10 @@ pub proof fn no_allowed_pair_beats_the_advice(
 
   claim if compare_pairs(job, blanks, visible) returns comparison {
     if cut(job.right, a) is :made(_) and cut(job.left, b) is :made(_) {
-      if comparison.cheapest() returns found {
-        found is some(cheapest) and cheapest.price() <= a.price + b.price
+      if comparison.advice.cheapest() returns found {
+        found is some(cheapest)
+          and is_among(cheapest, comparison.offers)
+          and cheapest.price <= a.price + b.price
       }
     }
   }
@@ -250,13 +193,13 @@ pub proof fn no_allowed_pair_beats_the_advice(
   if compare_pairs(job, blanks, visible) returns comparison {
     if cut(job.right, a) is :made(right) and cut(job.left, b) is :made(left) {
       thickest = max(right.thickest(), left.thickest())
-      found = comparison.candidates.first_where(entry => {
+      found = comparison.advice.candidates.first_where(entry => {
         entry.material == a.material
           and entry.thickest == thickest
           and entry.price <= a.price + b.price
       })
 
-      prove found is some(entry) and comparison.candidates.has(entry)
+      prove found is some(entry) and comparison.advice.candidates.has(entry)
     }
   }
 }
@@ -273,10 +216,10 @@ pub proof fn no_unseen_saving_on_a_pair_is_missed(
   require blanks.has(a), blanks.has(b), is_allowed(a, b, job.tolerance)
   claim if compare_pairs(job, blanks, visible) returns comparison {
     if cut(job.right, a) is :made(right) and cut(job.left, b) is :made(left) {
-      if comparison.best_value() is some(best)
+      if comparison.advice.best_value() is some(best)
           and a.price + b.price < best.price
           and not looks_thinner(best.thickest, max(right.thickest(), left.thickest()), visible) {
-        if comparison.costs_less() returns found {
+        if comparison.advice.costs_less() returns found {
           found is some(named) and named.price <= a.price + b.price
         }
       }

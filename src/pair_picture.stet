@@ -34,10 +34,10 @@ fn Layout.room_for_figures(self, eye: Eye) -> Area {
   Area.around(middle, @middle() - 2.0 * ring_reach, figures_height)
 }
 
-fn Layout.of(job: PairJob, offers: [Pair]) -> Layout {
+fn Layout.of(job: PairJob, offers: [Pair], summaries: [Summary]) -> Layout {
   var thickest_edge_of_all: Mm = 0, depth = 0.0, name_rows = 1, caption_rows = 0
-  for pair in offers {
-    name_rows = max(name_rows, wrapped_name(pair_name(pair, offers)).size)
+  for at, pair in offers {
+    name_rows = max(name_rows, wrapped_name(summaries[at].name).size)
     for eye in Eye.all {
       lens = pair.lens(eye)
       frame = job.for_eye(eye).frame
@@ -62,17 +62,19 @@ fn Layout.of(job: PairJob, offers: [Pair]) -> Layout {
 
 // Returns none if there's no pair to draw.
 pub fn pair_picture(job: PairJob, comparison: PairComparison) -> Text? {
-  cheapest = try comparison.cheapest()
   offers = comparison.offers[..]
-  layout = Layout.of(job, offers)
+  if offers.is_empty() { return none }
+
+  summaries = pair_summaries(job, comparison)
+  layout = Layout.of(job, offers, summaries)
   width = 2.0 * layout.middle()
   height = layout.caption_top() + line_height * F64(layout.caption_rows) + 6.0
-  baseline = pair_summary(cheapest, offers, job)
+  cheapest = baseline(summaries)
   note = mount_note(job.right, pair_header_height)  // Both eyes have the same mount.
   var panels = List<Html>()
   for index, pair in offers {
-    summary = pair_summary(pair, offers, job)
-    judged = judgment(summary, baseline, pair.blanks() == cheapest.blanks(), comparison.visible)
+    summary = summaries[index]
+    judged = judgment(summary, cheapest, comparison.advice.visible)
     contents: Html = """
       {title(wrapped_name(summary.name), summary, judged, layout.middle(), layout.drop)}
       {half_panel(pair.right, job.right.frame, :right, layout)}

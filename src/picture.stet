@@ -13,8 +13,8 @@ import ./measures { edge_toward, thickest_edge }
 import ./millimeters { Mm }
 import ./placement { Area, Line, Pixel }
 import ./wording {
-  Summary, has_even_edge, hundredths, lens_name, lens_summary, pair_name, pair_summary,
-  thickness_change, verdict, where_thickest,
+  Summary, baseline, has_even_edge, hundredths, lens_summaries, pair_summaries, thickness_change,
+  verdict, where_thickest,
 }
 
 // Sizes are in pixels.
@@ -38,9 +38,11 @@ type Scale { bounds: Bounds, middle: Pixel, pixels_per_mm: F64, thickest_edge: M
 
 // Returns none if there's no lens to draw.
 pub fn picture(job: Job, comparison: Comparison, eye: Eye) -> Text? {
-  cheapest = try comparison.cheapest()
   offers = comparison.offers[..]
-  names = offers.map(lens => Style.title.wrap(lens_name(lens, offers), caption_width))
+  if offers.is_empty() { return none }
+
+  summaries = lens_summaries(job, comparison)
+  names = summaries.map(summary => Style.title.wrap(summary.name, caption_width))
   captions = offers.map(lens => wrapped_caption(lens, job.frame, eye))
   drop = name_line_height * F64(most_rows(names) - 1)
   bounds = job.frame.bounds()
@@ -57,14 +59,14 @@ pub fn picture(job: Job, comparison: Comparison, eye: Eye) -> Text? {
     else panic("a lens reaches its own center")
   caption_top = drop + section_top + depth * scale.pixels_per_mm + 28.0
   panel_height = caption_top + line_height * F64(most_rows(captions)) + 6.0
-  baseline = lens_summary(cheapest, offers, job.frame)
+  cheapest = baseline(summaries)
   note = mount_note(job, header_height)
   var panels = List<Html>()
   for index, lens in offers {
     x = panel_width * F64(index % columns)
     y = note.bottom + panel_height * F64(index / columns)
-    summary = lens_summary(lens, offers, job.frame)
-    judged = judgment(summary, baseline, lens.blank == cheapest.blank, comparison.visible)
+    summary = summaries[index]
+    judged = judgment(summary, cheapest, comparison.advice.visible)
     panels.push(panel(Pixel { x, y }, panel_width, panel_height, """
       {title(names[index], summary, judged, panel_width / 2.0, drop)}
       {face(lens, job.frame, scale)}
@@ -129,8 +131,8 @@ fn panel(corner: Pixel, width: F64, height: F64, contents: Html) -> Html {
 
 fn px(length: F64) -> Text { length.to_fixed(1) }
 
-fn judgment(offer: Summary, cheapest: Summary, is_cheapest: Bool, visible: Visible) -> Text {
-  if is_cheapest { return "The cheapest of these" }
+fn judgment(offer: Summary, cheapest: Summary, visible: Visible) -> Text {
+  if offer.is_cheapest { return "The cheapest of these" }
   "{thickness_change(offer, cheapest)}: {verdict(offer, cheapest, visible)}"
 }
 

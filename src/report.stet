@@ -2,7 +2,7 @@
 part pair_report
 
 import unicode
-import ./advice { Candidate, Visible, cheapest_thinner_than }
+import ./advice { Advice, Candidate, Visible, cheapest_thinner_than }
 import ./catalog { one_diopter_radius }
 import ./comparison { Comparison }
 import ./eye { Eye }
@@ -10,28 +10,24 @@ import ./frame { Frame }
 import ./glasses { Pair, PairComparison, PairJob, Unpaired }
 import ./lens { Job, Lens }
 import ./measures { edge_toward, thickest_edge, thinnest_edge }
-import ./pairing { Blanks }
 import ./prescription { across }
 import ./sketch { sketch }
 import ./trial { Refused }
 import ./wording {
-  Summary, exactly, hundredths, lens_name, lens_summary, pair_name, pair_shares_material,
-  pair_summary, shares_material, thickness_change, verdict, weight, weight_change, where_thickest,
+  Source, Summary, baseline, exactly, hundredths, lens_summaries, offer_names, pair_summaries,
+  shares_material, thickness_change, verdict, weight, weight_change, where_thickest,
 }
 
 pub fn report(job: Job, comparison: Comparison, eye: Eye) -> Text {
-  offers = comparison.offers[..]
-  var sections: List<Text> = [heading(job, outline_line(eye)) + advice_lines(comparison)]
-  if comparison.cheapest() is some(cheapest) {
-    shown = offers.map(lens => Named { name: lens_name(lens, offers), lens })
-    title = offers_title("lens", offers.any(lens => shares_material(lens, offers)))
-    sections.push(materials(title, job.frame, shown))
-    if offers.size > 1 {
-      others = offers.filter_map(lens => {
-        if lens.blank == cheapest.blank { none } else { lens_summary(lens, offers, job.frame) }
-      })
+  advice = comparison.advice
+  var sections: List<Text> = [heading(job, outline_line(eye)) + advice_lines(advice)]
+  if not advice.shown.is_empty() {
+    var shown = List<Named>()
+    for at, name in offer_names(advice) { shown.push(Named { name, lens: comparison.offers[at] }) }
 
-      sections.push(verdicts(others, lens_summary(cheapest, offers, job.frame), comparison.visible))
+    sections.push(materials(offers_title(advice), job.frame, shown))
+    if shown.size > 1 {
+      sections.push(verdicts(lens_summaries(job, comparison), advice.visible))
     }
 
     sections.append(details(job, shown, eye))
@@ -71,49 +67,42 @@ fn heading(job: Job, about_outline: Str = "") -> Text {
   text
 }
 
-fn advice_lines(comparison: Comparison) -> Text {
+fn advice_lines<S: Source>(advice: Advice<S>) -> Text {
   var text = ""
-  if comparison.offers.first() is some(lens) {
-    text += "Thinnest lens  {lens.blank.material}, from blank {lens.blank.name}: "
-    text += "{hundredths(lens.thickest())} mm at its thickest\n"
+  if advice.shown.first() is some(thinnest) {
+    text += "Thinnest {S.noun}  {describe(thinnest)} at its thickest\n"
   }
 
-  if comparison.best_value() is some(best) {
-    text += "Best value     {best.material}, from blank {best.source.name}: "
-    text += why_best("lens", best, comparison.candidates, comparison.visible)
+  if advice.best_value() is some(best) {
+    text += "Best value     {describe(best)} for {best.price}, {why_best(best, advice)}\n"
   }
 
-  if comparison.costs_less() is some(cheaper) {
-    text += "Costs less     {cheaper.material}, from blank {cheaper.source.name}: "
-    text += why_cheaper(cheaper)
+  if advice.costs_less() is some(cheaper) {
+    reason = "the cheapest that looks as thin as the best value"
+    text += "Costs less     {describe(cheaper)} for {cheaper.price}, {reason}\n"
   }
 
   text
 }
 
-// Here and below, the noun is "lens" or "pair".
-fn why_best<S: Key + Copy>(
-  noun: Str,
-  best: Candidate<S>,
-  candidates: [Candidate<S>],
-  visible: Visible,
-) -> Text {
-  reason: Text = match cheapest_thinner_than(best, candidates, visible) {
-    some(thinner) => "the cheapest; a visibly thinner {noun} costs {thinner.price}"
+// Words such as "CR-39, from blank CR-2: 6.42 mm".
+fn describe<S: Source>(choice: Candidate<S>) -> Text {
+  names = choice.source.blank_names()
+  noun = if names.size == 1 { "blank" } else { "blanks" }
+  "{choice.material}, from {noun} {names.join(" and ")}: {hundredths(choice.thickest)} mm"
+}
+
+fn why_best<S: Source>(best: Candidate<S>, advice: Advice<S>) -> Text {
+  match cheapest_thinner_than(best, advice.candidates, advice.visible) {
+    some(thinner) => "the cheapest; a visibly thinner {S.noun} costs {thinner.price}"
     none => "the cheapest that looks as thin"
   }
-
-  "{hundredths(best.thickest)} mm for {best.price}, {reason}\n"
 }
 
-fn why_cheaper<S: Key + Copy>(cheaper: Candidate<S>) -> Text {
-  reason = "the cheapest that looks as thin as the best value"
-  "{hundredths(cheaper.thickest)} mm for {cheaper.price}, {reason}\n"
-}
-
-fn offers_title(noun: Str, repeats_material: Bool) -> Text {
+fn offers_title<S: Source>(advice: Advice<S>) -> Text {
+  repeats_material = advice.shown.any(offer => shares_material(offer, advice))
   extras = if repeats_material { ", with the cheapest and the best value" } else { "" }
-  "The thinnest {noun} in each material{extras} (mm)"
+  "The thinnest {S.noun} in each material{extras} (mm)"
 }
 
 // A table under a title. Its first columns hold words, and the rest hold numbers.
@@ -145,9 +134,11 @@ fn materials(title: Str, frame: Frame, shown: [Named]) -> Text {
   section(title, rows, 2)
 }
 
-fn verdicts(others: [Summary], cheapest: Summary, visible: Visible) -> Text {
+fn verdicts(offers: [Summary], visible: Visible) -> Text {
+  cheapest = baseline(offers)
   var rows = List<List<Text>>()
-  for offer in others {
+  for offer in offers {
+    if offer.is_cheapest { continue }
     rows.push([
       offer.name,
       verdict(offer, cheapest, visible),

@@ -1,25 +1,47 @@
 // How figures and verdicts are put, in the report and in the picture.
-import ./advice { Thickness, Visible, difference, looks_thinner, thickness_saved }
-import ./catalog { Money }
+import ./advice {
+  Advice, Candidate, Thickness, Visible, difference, looks_thinner, thickness_saved,
+}
+import ./catalog { Blank, Money }
+import ./comparison { Comparison }
 import ./eye { Eye }
 import ./frame { Frame }
-import ./glasses { Pair, PairJob }
-import ./lens { Lens }
+import ./glasses { PairComparison, PairJob }
+import ./lens { Job, Lens }
 import ./measures { grams, thickest_edge, thinnest_edge }
 import ./millimeters { Mm, as_shown }
+import ./pairing { Blanks }
 
 pub fn hundredths(length: Mm) -> Text { F64(as_shown(length)).to_fixed(2) }
 
 pub fn exactly(length: Mm) -> Text { length.text().without_trailing_zeros() }
 
-pub fn shares_material(lens: Lens, offers: [Lens]) -> Bool {
-  offers.count(offer => offer.blank.material == lens.blank.material) > 1
+// What a lens or a pair is cut from. It's all that differs in how the two are named.
+pub trait Source: Key + Copy {
+  const noun: Str
+  blank_names(self) -> List<Text>
 }
 
-// What tells one of the offers from the others.
-pub fn lens_name(lens: Lens, offers: [Lens]) -> Text {
-  if not shares_material(lens, offers) { return lens.blank.material }
-  "{lens.blank.material} ({lens.blank.name})"
+pub Blank is Source {
+  noun = "lens"
+  fn blank_names(self) -> List<Text> { [@name] }
+}
+
+pub Blanks is Source {
+  noun = "pair"
+  fn blank_names(self) -> List<Text> { [@right.name, @left.name] }
+}
+
+pub fn shares_material<S: Source>(offer: Candidate<S>, advice: Advice<S>) -> Bool {
+  advice.shown.count(other => other.material == offer.material) > 1
+}
+
+// What tells each of the offers from the others.
+pub fn offer_names<S: Source>(advice: Advice<S>) -> List<Text> {
+  advice.shown.map(offer => {
+    if not shares_material(offer, advice) { return offer.material }
+    "{offer.material} ({offer.source.blank_names().join(", ")})"
+  })
 }
 
 pub type Grams = Decimal(1)
@@ -29,37 +51,45 @@ pub fn weight(lens: Lens, frame: Frame) -> Grams {
 }
 
 // What a verdict compares, of a lens or of a pair.
-pub data Summary { name: Text, thickest: Thickness, weight: Grams, price: Money }
+pub data Summary { name: Text, thickest: Thickness, weight: Grams, price: Money, is_cheapest: Bool }
 
-pub fn lens_summary(lens: Lens, offers: [Lens], frame: Frame) -> Summary {
-  claim result.thickest == lens.thickest()
+pub fn lens_summaries(job: Job, comparison: Comparison) -> List<Summary> {
+  claim result.size == comparison.offers.size
+  claim every at, lens in comparison.offers { result[at].thickest == lens.thickest() }
 
-  Summary {
-    name: lens_name(lens, offers),
-    thickest: lens.thickest(),
-    weight: weight(lens, frame),
-    price: lens.blank.price,
+  summaries(comparison.advice, comparison.offers.map(lens => weight(lens, job.frame)))
+}
+
+pub fn pair_summaries(job: PairJob, comparison: PairComparison) -> List<Summary> {
+  claim result.size == comparison.offers.size
+  claim every at, pair in comparison.offers {
+    result[at].thickest == max(pair.right.thickest(), pair.left.thickest())
   }
+
+  weights = comparison.offers.map(pair => {
+    weight(pair.right, job.right.frame) + weight(pair.left, job.left.frame)
+  })
+
+  summaries(comparison.advice, weights)
 }
 
-pub fn pair_shares_material(pair: Pair, offers: [Pair]) -> Bool {
-  offers.count(offer => offer.material() == pair.material()) > 1
+fn summaries<S: Source>(advice: Advice<S>, weights: [Grams]) -> List<Summary> {
+  require weights.size == advice.shown.size
+
+  names = offer_names(advice)
+  cheapest = advice.cheapest()
+  List.filled_by(advice.shown.size, at => Summary {
+    name: names[at],
+    thickest: advice.shown[at].thickest,
+    weight: weights[at],
+    price: advice.shown[at].price,
+    is_cheapest: advice.shown[at] == cheapest,
+  })
 }
 
-pub fn pair_name(pair: Pair, offers: [Pair]) -> Text {
-  if not pair_shares_material(pair, offers) { return pair.material() }
-  "{pair.material()} ({pair.right.blank.name}, {pair.left.blank.name})"
-}
-
-pub fn pair_summary(pair: Pair, offers: [Pair], job: PairJob) -> Summary {
-  claim result.thickest == max(pair.right.thickest(), pair.left.thickest())
-
-  Summary {
-    name: pair_name(pair, offers),
-    thickest: pair.thickest(),
-    weight: weight(pair.right, job.right.frame) + weight(pair.left, job.left.frame),
-    price: pair.price(),
-  }
+// The offer that the others are judged against.
+pub fn baseline(offers: [Summary]) -> read Summary {
+  offers.first_where(offer => offer.is_cheapest) else panic("the cheapest is always shown")
 }
 
 // Whether the edge varies by less than the hundredth that thicknesses are shown to.
