@@ -114,30 +114,8 @@ fn half_panel(lens: Lens, frame: Frame, eye: Eye, layout: Layout) -> Html {
 
   x = layout.outward(eye, layout.column())
   """
-    {face_within(layout.room_for_figures(eye), lens, frame, scale)}
+    {front_view(:in_pair, layout.room_for_figures(eye), lens, frame, scale)}
     {side_view(cross_section(lens, frame), scale, Pixel { x, y: layout.drop + section_top })}
     {paragraph(wrapped_caption(lens, frame, eye), Pixel { x, y: layout.caption_top() })}
     """
-}
-
-// The front view, with its figures kept in the room.
-fn face_within(room: Area, lens: Lens, frame: Frame, scale: Scale) -> Html {
-  points = rim_points(lens, frame, scale)
-  pupil = scale.place(Spot { x: 0.0, y: 0.0 })
-  var parts: List<Html> = [rimmed_outline(points, scale), cross(pupil)]
-  if ring_place(lens, frame, scale) is some(at) { parts.push(ring(at)) }
-
-  var taken = points.map(point => Area.around(point.pixel, widest_rim, widest_rim))
-  taken.push(Area.around(pupil, 16.0, 16.0))
-  for label in placed_labels(room, taken, lens, frame, scale) {
-    if label.leader is some(line) { parts.push(leader(line)) }
-    parts.push(figure(label.thickness, label.area.middle()))
-  }
-
-  Html.join(parts)
-}
-
-// A pupil's mark can't move out of the other's way, so it's drawn and isn't text.
-fn cross(at: Pixel) -> Html {
-  "<path d='M{px(at.x)},{px(at.y)} m-6,0 h12 m-6,-6 v12' stroke='#1d2730' stroke-width='1.7'/>"
 }

@@ -1,5 +1,5 @@
 // An SVG picture to show the patient: each offered lens from the front and in cross section.
-part pair_picture
+part pair_picture, views
 
 import markup
 import ./advice { Visible }
@@ -29,12 +29,6 @@ const section_top = 372.0
 const line_height = 18.0
 const name_line_height = 22.0
 const caption_width = 350.0
-const widest_rim = 18.0
-const ring_reach = 15.0
-
-// What the panels share, so that they can be compared by eye. The box around the outline is
-// centered on `middle`.
-type Scale { bounds: Bounds, middle: Pixel, pixels_per_mm: F64, thickest_edge: Mm }
 
 // Returns none if there's no lens to draw.
 pub fn picture(job: Job, comparison: Comparison, eye: Eye) -> Text? {
@@ -54,6 +48,7 @@ pub fn picture(job: Job, comparison: Comparison, eye: Eye) -> Text? {
     thickest_edge: thickest_edges.max() else panic("there's an offer"),
   }
 
+  room = Area.around(scale.middle, panel_width - 16.0, figures_height)
   sections = offers.map(lens => cross_section(lens, job.frame))
   depth = sections.flat_map(section => section.map(point => point.y)).max()
     else panic("a lens reaches its own center")
@@ -69,7 +64,7 @@ pub fn picture(job: Job, comparison: Comparison, eye: Eye) -> Text? {
     judged = judgment(summary, cheapest, comparison.advice.visible)
     panels.push(panel(Pixel { x, y }, panel_width, panel_height, """
       {title(names[index], summary, judged, panel_width / 2.0, drop)}
-      {face(lens, job.frame, scale)}
+      {front_view(:alone, room, lens, job.frame, scale)}
       {side_view(sections[index], scale, Pixel { x: panel_width / 2.0, y: drop + section_top })}
       {paragraph(captions[index], Pixel { x: panel_width / 2.0, y: caption_top })}
       """))
@@ -172,165 +167,4 @@ fn paragraph(lines: [Text], start: Pixel) -> Html {
   }
 
   Html.join(parts)
-}
-
-fn Scale.place(self, spot: Spot) -> Pixel {
-  Pixel {
-    x: @middle.x + (spot.x - (@bounds.left + @bounds.right) / 2.0) * @pixels_per_mm,
-    y: @middle.y - (spot.y - (@bounds.bottom + @bounds.top) / 2.0) * @pixels_per_mm,
-  }
-}
-
-// The thickness as a part of the greatest in the picture.
-fn Scale.share_of(self, thickness: Mm) -> F64 { F64(thickness) / F64(@thickest_edge) }
-
-fn polygon(corners: [Pixel]) -> Html {
-  points = corners.map(corner => "{px(corner.x)},{px(corner.y)}").join(" ")
-  "<polygon points='{points}' fill='#dcecf7' stroke='#34566f'/>"
-}
-
-data RimPoint { pixel: Pixel, thickness: Mm }
-
-// The spots are far finer than a screen, so this keeps one every three pixels.
-fn rim_points(lens: Lens, frame: Frame, scale: Scale) -> List<RimPoint> {
-  var points = List<RimPoint>()
-  for index, spot in frame.edge {
-    pixel = scale.place(spot)
-    if points.last() is some(last) and pixel.distance_to(last.pixel) < 3.0 { continue }
-    points.push(RimPoint { pixel, thickness: lens.edge[index] })
-  }
-
-  points
-}
-
-fn rimmed_outline(points: [RimPoint], scale: Scale) -> Html {
-  var parts: List<Html> = [polygon(points.map(point => point.pixel))]
-  for index, start in points {
-    end = points[(index + 1) % points.size]
-    parts.push(rim(start.pixel, end.pixel, scale.share_of(start.thickness)))
-  }
-
-  Html.join(parts)
-}
-
-// Where the middle of a figure goes, in this direction from a place on the edge.
-fn beside(edge: Pixel, degrees: Int) -> Pixel {
-  angle = F64(degrees).to_radians()
-  Pixel { x: edge.x + 32.0 * angle.cos(), y: edge.y - 24.0 * angle.sin() }
-}
-
-fn figure(thickness: Mm, middle: Pixel) -> Html {
-  "<text x='{px(middle.x)}' y='{px(middle.y + 4.0)}'>{hundredths(thickness)}</text>"
-}
-
-fn ring(at: Pixel) -> Html {
-  "<circle cx='{px(at.x)}' cy='{px(at.y)}' r='13' fill='none' stroke='#1d2730' stroke-width='2.5'/>"
-}
-
-// An edge that's even has no ring.
-fn ring_place(lens: Lens, frame: Frame, scale: Scale) -> Pixel? {
-  if has_even_edge(lens, frame) { return none }
-  scale.place(thickest_edge(lens, frame).spot)
-}
-
-fn leader(line: Line) -> Html {
-  Line { start, end } = line
-  "<path d='M{px(start.x)},{px(start.y)} L{px(end.x)},{px(end.y)}' stroke='#34566f'/>"
-}
-
-// A figure and its place. One that has moved far has a line from its edge.
-data Label { thickness: Mm, area: Area, leader: Line? }
-
-// The eight figures, kept in the room, and off what's drawn, the ring and each other.
-fn placed_labels(room: Area, drawn: [Area], lens: Lens, frame: Frame, scale: Scale) -> List<Label> {
-  var taken = copy drawn
-  if ring_place(lens, frame, scale) is some(at) {
-    taken.push(Area.around(at, 2.0 * ring_reach, 2.0 * ring_reach))
-  }
-
-  var labels = List<Label>()
-  for degrees in 0..360 by 45 {
-    place = edge_toward(lens, frame, F64(degrees))
-    edge = scale.place(place.spot)
-    width = Style.plain.width("{hundredths(place.thickness)} ")
-    outside = Area.around(beside(edge, degrees), width, line_height)
-    inside = Area.around(beside(edge, degrees + 180), width, line_height)
-    wanted = if room.holds(outside) { outside } else { inside }
-    area = wanted.moved_clear(room, taken) else panic("the room around a lens holds eight figures")
-    is_far = area.middle().distance_to(outside.middle()) > line_height
-    labels.push(Label {
-      thickness: place.thickness,
-      area,
-      leader: if is_far { Line { start: edge, end: area.nearest_to(edge) } } else { none },
-    })
-
-    taken.push(area)
-  }
-
-  labels
-}
-
-// The front view of a lens that has its panel to itself.
-fn face(lens: Lens, frame: Frame, scale: Scale) -> Html {
-  room = Area.around(scale.middle, panel_width - 16.0, figures_height)
-  points = rim_points(lens, frame, scale)
-  pupil = scale.place(Spot { x: 0.0, y: 0.0 })
-
-  // The rim counts only for its own width, so a figure that's clear of it stays where it is.
-  rim_areas = points.map(point => {
-    width = widest_rim * scale.share_of(point.thickness)
-    Area.around(point.pixel, width, width)
-  })
-
-  labels = placed_labels(room, rim_areas + [Area.around(pupil, 18.0, 26.0)], lens, frame, scale)
-  areas = labels.map(label => label.area)
-  var parts: List<Html> = [rimmed_outline(points, scale)]
-  for label in labels {
-    // A line breaks off where it would strike out another figure.
-    if label.leader is some(line) { parts.append(line.parts_outside(areas).map(leader)) }
-    parts.push(figure(label.thickness, label.area.middle()))
-  }
-
-  parts.push("<text x='{px(pupil.x)}' y='{px(pupil.y + 6.0)}' font-size='20'>+</text>")
-  if ring_place(lens, frame, scale) is some(at) { parts.push(ring(at)) }
-  Html.join(parts)
-}
-
-// Yellow darkens to red with the share of the greatest thickness.
-fn rim(start: Pixel, end: Pixel, share: F64) -> Html {
-  red = (255.0 - 85.0 * share * share).to_int_clamped(0, 255)
-  green = (245.0 - 225.0 * share * share).to_int_clamped(0, 255)
-  blue = (140.0 - 110.0 * share).to_int_clamped(0, 255)
-  color = "#{red.hex(2)}{green.hex(2)}{blue.hex(2)}"
-  """
-    <line x1="{px(start.x)}" y1="{px(start.y)}" x2="{px(end.x)}" y2="{px(end.y)}" stroke="{color}" stroke-width="{px(widest_rim * share)}" stroke-linecap="round"/>
-    """
-}
-
-// The outline of a cut through the pupil and the thickest edge, in millimeters. x runs along the
-// cut from its middle, in the same sense as in the front view, and y runs back from the front
-// vertex.
-fn cross_section(lens: Lens, frame: Frame) -> List<Spot> {
-  thickest = thickest_edge(lens, frame).spot
-  opposite = edge_toward(lens, frame, thickest.y.atan2(thickest.x).to_degrees() + 180.0).spot
-  (left, right) = if thickest.x < opposite.x { (thickest, opposite) } else { (opposite, thickest) }
-  var front = List<Spot>(), back = List<Spot>()
-  for step in 0..=60 {
-    part = F64(step) / 60.0
-
-    // A back that only just reaches the spots may fall short at an end, which lies between two.
-    sags = lens.surfaces.sags_at(left.toward(right, part)) else continue
-    x = (part - 0.5) * (left.radius() + right.radius())
-    front.push(Spot { x, y: sags.front })
-    back.push(Spot { x, y: F64(lens.surfaces.center) + sags.back })
-  }
-
-  front + back.reversed()
-}
-
-fn side_view(section: [Spot], scale: Scale, top: Pixel) -> Html {
-  polygon(section.map(point => Pixel {
-    x: top.x + point.x * scale.pixels_per_mm,
-    y: top.y + point.y * scale.pixels_per_mm,
-  }))
 }
