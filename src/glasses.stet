@@ -12,10 +12,6 @@ import ./trial { Refused, Trial, cut_again, try_blanks }
 // have to be.
 pub data PairJob { right: Job, left: Job, bridge: Measurement, tolerance: Tolerance }
 
-pub fn PairJob.for_eye(self, eye: Eye) -> read Job {
-  if eye is :right { @right } else { @left }
-}
-
 pub data Pair { right: Lens, left: Lens }
 
 pub fn Pair.lens(self, eye: Eye) -> read Lens {

@@ -1,12 +1,15 @@
-// An SVG picture to show the patient: each offered lens from the front and in cross section.
-part pair_picture, views
+// An SVG picture to show the patient: a header, and a panel for each offered lens or pair. This
+// file has the layout that both pictures share. Sizes are in pixels, and text is placed by its
+// baseline.
+part lens_picture, pair_picture, views
 
 import markup
 import ./advice { Visible }
+import ./catalog { Minimum }
 import ./comparison { Comparison }
 import ./eye { Eye }
 import ./frame { Bounds, Frame, Spot }
-import ./glasses { Pair, PairComparison, PairJob }
+import ./glasses { PairComparison, PairJob }
 import ./lens { Job, Lens }
 import ./lettering { Style }
 import ./measures { edge_toward, thickest_edge }
@@ -17,134 +20,62 @@ import ./wording {
   verdict, where_thickest,
 }
 
-// Sizes are in pixels.
-const columns = 3
-const header_height = 84.0
-const panel_width = 400.0
-const face_width = 270.0
-const face_height = 200.0
-const face_top = 120.0
-const figures_height = face_height + 84.0  // from the title to the cross section
-const section_top = 372.0
-const line_height = 18.0
+const line_height = 18.0  // of plain text
+
+// The header has a heading for each eye, and then some notes.
+const header_left = 16.0
+const first_heading = 32.0
+const heading_height = 26.0
+const gap_above_notes = 23.0
+const gap_below_notes = 11.0
+
+// A panel has a title, front views, cross sections and captions, from the top down.
+const panel_margin = 8.0  // outside its border
+const first_name_line = 34.0
 const name_line_height = 22.0
+const price_line = 54.0
+const face_top = 120.0
+const section_top = 372.0
+const gap_above_caption = 28.0
+const gap_below_caption = 6.0
 const caption_width = 350.0
 
-// Returns none if there's no lens to draw.
-pub fn picture(job: Job, comparison: Comparison, eye: Eye) -> Text? {
-  offers = comparison.offers[..]
-  if offers.is_empty() { return none }
+// An outline is magnified to fit this box, but no more than the limit.
+const face_width = 270.0
+const face_height = 200.0
+const max_pixels_per_mm = 5.5
 
-  summaries = lens_summaries(job, comparison)
-  names = summaries.map(summary => Style.title.wrap(summary.name, caption_width))
-  captions = offers.map(lens => wrapped_caption(lens, job.frame, eye))
-  drop = name_line_height * F64(most_rows(names) - 1)
-  bounds = job.frame.bounds()
-  thickest_edges = offers.map(lens => thickest_edge(lens, job.frame).thickness)
-  scale = Scale {
-    bounds,
-    middle: Pixel { x: panel_width / 2.0, y: drop + face_top + face_height / 2.0 },
-    pixels_per_mm: magnification(bounds),
-    thickest_edge: thickest_edges.max() else panic("there's an offer"),
-  }
+// The figures may go this far above and below that box, and still clear the title and the cross
+// section.
+const figure_margin = 42.0
 
-  room = Area.around(scale.middle, panel_width - 16.0, figures_height)
-  sections = offers.map(lens => cross_section(lens, job.frame))
-  depth = sections.flat_map(section => section.map(point => point.y)).max()
-    else panic("a lens reaches its own center")
-  caption_top = drop + section_top + depth * scale.pixels_per_mm + 28.0
-  panel_height = caption_top + line_height * F64(most_rows(captions)) + 6.0
-  cheapest = baseline(summaries)
-  note = mount_note(job, header_height)
-  var panels = List<Html>()
-  for index, lens in offers {
-    x = panel_width * F64(index % columns)
-    y = note.bottom + panel_height * F64(index / columns)
-    summary = summaries[index]
-    judged = judgment(summary, cheapest, comparison.advice.visible)
-    panels.push(panel(Pixel { x, y }, panel_width, panel_height, """
-      {title(names[index], summary, judged, panel_width / 2.0, drop)}
-      {front_view(:alone, room, lens, job.frame, scale)}
-      {side_view(sections[index], scale, Pixel { x: panel_width / 2.0, y: drop + section_top })}
-      {paragraph(captions[index], Pixel { x: panel_width / 2.0, y: caption_top })}
-      """))
-  }
+// What's written at the top of a panel.
+data Title { name: List<Text>, weight_and_price: Text, judgment: Text }
 
-  width = panel_width * F64(offers.size.clamp(2, columns))
-  height = note.bottom + panel_height * F64(offers.size.ceil_div(columns))
-  header: Html = """
-    <text x="16" y="32" font-size="20" text-anchor="start">The {eye.name} eye: {job.prescription.text()}</text>
-    <text x="16" y="55" text-anchor="start">Facing the wearer, with the {eye.rightward} side on the right. A wider, redder rim is a thicker edge, in mm.</text>
-    <text x="16" y="73" text-anchor="start">Below each lens is a cut through its pupil (+) and its thickest edge, to the same scale.</text>{note.line}
-    """
-  sheet(width, height, header, panels)
+fn titles_of(offers: [Summary], visible: Visible, width: F64) -> List<Title> {
+  cheapest = baseline(offers)
+  offers.map(offer => Title {
+    name: Style.title.wrap(offer.name, width),
+    weight_and_price: "{offer.weight} g, price {offer.price}",
+    judgment: judgment(offer, cheapest, visible),
+  })
 }
-
-// Every panel has room for the longest, so that the lenses line up.
-fn most_rows(paragraphs: [List<Text>]) -> Int {
-  paragraphs.map(lines => lines.size).max() else panic("there's an offer")
-}
-
-// The last line of a header. The panels begin at its bottom.
-data MountNote { line: Html, bottom: F64 }
-
-// It's empty, and takes no room, if the job has no mount.
-fn mount_note(job: Job, top: F64) -> MountNote {
-  needed = job.mount_edge else return MountNote { line: "", bottom: top }
-  line: Html = """
-
-    <text x="16" y="{px(top + 7.0)}" text-anchor="start">The mount needs an edge of at least {hundredths(needed)} mm.</text>
-    """
-  MountNote { line, bottom: top + line_height }
-}
-
-// In pixels per millimeter.
-fn magnification(bounds: Bounds) -> F64 {
-  min(5.5, min(face_width / bounds.width(), face_height / bounds.height()))
-}
-
-fn sheet(width: F64, height: F64, header: Html, panels: [Html]) -> Text {
-  svg: Html = """
-    <svg xmlns="http://www.w3.org/2000/svg" viewBox="0 0 {px(width)} {px(height)}" width="{px(width)}" height="{px(height)}" font-family="sans-serif" font-size="13" fill="#1d2730" text-anchor="middle">
-    <rect width="{px(width)}" height="{px(height)}" fill="#f1f4f7"/>
-    {header}
-    {panels}</svg>
-
-    """
-  svg.xml()
-}
-
-fn panel(corner: Pixel, width: F64, height: F64, contents: Html) -> Html {
-  """
-    <g transform="translate({px(corner.x)} {px(corner.y)})">
-    <rect x="8" y="8" width="{px(width - 16.0)}" height="{px(height - 16.0)}" rx="10" fill="#ffffff" stroke="#d5dbe1"/>
-    {contents}
-    </g>
-
-    """
-}
-
-fn px(length: F64) -> Text { length.to_fixed(1) }
 
 fn judgment(offer: Summary, cheapest: Summary, visible: Visible) -> Text {
   if offer.is_cheapest { return "The cheapest of these" }
   "{thickness_change(offer, cheapest)}: {verdict(offer, cheapest, visible)}"
 }
 
-// `drop` is the room for the longest name's extra lines.
-fn title(name_lines: [Text], offer: Summary, judged: Str, middle: F64, drop: F64) -> Html {
-  x = px(middle)
-  var name = List<Html>()
-  for index, line in name_lines {
-    y = px(34.0 + name_line_height * F64(index))
-    name.push("<text x='{x}' y='{y}' font-size='17' font-weight='bold'>{line}</text>")
-  }
+// A lens to draw, with what the layout has to know of it.
+data Subject { lens: read Lens, frame: read Frame, section: List<Spot>, caption: List<Text> }
 
-  """
-    {name}
-    <text x="{x}" y="{px(drop + 54.0)}">{offer.weight.text()} g, price {offer.price.text()}</text>
-    <text x="{x}" y="{px(drop + 72.0)}">{judged}</text>
-    """
+fn Subject.of(lens: Lens, frame: Frame, eye: Eye) -> Subject {
+  Subject {
+    lens,
+    frame,
+    section: cross_section(lens, frame),
+    caption: wrapped_caption(lens, frame, eye),
+  }
 }
 
 fn wrapped_caption(lens: Lens, frame: Frame, eye: Eye) -> List<Text> {
@@ -154,6 +85,78 @@ fn wrapped_caption(lens: Lens, frame: Frame, eye: Eye) -> List<Text> {
     "Center {hundredths(lens.surfaces.center)} mm, blank {lens.blank.name}",
   ]
   lines.flat_map(line => Style.plain.wrap(line, caption_width))
+}
+
+// What all the panels share, so that they can be compared by eye. Each has room for the longest
+// name, the deepest cross section and the longest caption.
+type Layout {
+  pixels_per_mm: F64,
+  thickest_edge: Mm,
+  drop: F64,  // how far a name's extra lines move the rest down
+  section_height: F64,
+  caption_height: F64,
+}
+
+fn Layout.of(titles: [Title], subjects: [Subject], bounds: Bounds) -> Layout {
+  var name_rows = 1, caption_rows = 0, thickest: Mm = 0, depth = 0.0
+  for title in titles { name_rows = max(name_rows, title.name.size) }
+  for subject in subjects {
+    caption_rows = max(caption_rows, subject.caption.size)
+    thickest = max(thickest, thickest_edge(subject.lens, subject.frame).thickness)
+    for point in subject.section { depth = max(depth, point.y) }
+  }
+
+  to_fit = min(face_width / bounds.width(), face_height / bounds.height())
+  pixels_per_mm = min(max_pixels_per_mm, to_fit)
+  Layout {
+    pixels_per_mm,
+    thickest_edge: thickest,
+    drop: name_line_height * F64(name_rows - 1),
+    section_height: depth * pixels_per_mm,
+    caption_height: line_height * F64(caption_rows),
+  }
+}
+
+fn Layout.face_middle(self, x: F64) -> Pixel {
+  Pixel { x, y: @drop + face_top + face_height / 2.0 }
+}
+
+fn Layout.caption_top(self) -> F64 { @drop + section_top + @section_height + gap_above_caption }
+fn Layout.panel_height(self) -> F64 { @caption_top() + @caption_height + gap_below_caption }
+
+// Here and below, `x` is where the thing is centered in its panel.
+fn Layout.scale(self, bounds: Bounds, x: F64) -> Scale {
+  Scale {
+    bounds,
+    middle: @face_middle(x),
+    pixels_per_mm: @pixels_per_mm,
+    thickest_edge: @thickest_edge,
+  }
+}
+
+fn Layout.room_for_figures(self, width: F64, x: F64) -> Area {
+  Area.around(@face_middle(x), width, face_height + 2.0 * figure_margin)
+}
+
+fn Layout.title(self, title: Title, x: F64) -> Html {
+  var name = List<Html>()
+  for index, line in title.name {
+    y = first_name_line + name_line_height * F64(index)
+    name.push("<text x='{px(x)}' y='{px(y)}' font-size='17' font-weight='bold'>{line}</text>")
+  }
+
+  """
+    {name}
+    <text x="{px(x)}" y="{px(@drop + price_line)}">{title.weight_and_price}</text>
+    <text x="{px(x)}" y="{px(@drop + price_line + line_height)}">{title.judgment}</text>
+    """
+}
+
+fn Layout.captioned_section(self, subject: Subject, x: F64) -> Html {
+  """
+    {side_view(subject.section, @pixels_per_mm, Pixel { x, y: @drop + section_top })}
+    {paragraph(subject.caption, Pixel { x, y: @caption_top() })}
+    """
 }
 
 // `start` is the middle of the first line's baseline.
@@ -168,3 +171,72 @@ fn paragraph(lines: [Text], start: Pixel) -> Html {
 
   Html.join(parts)
 }
+
+// The panels begin at its bottom.
+data Header { lines: Html, bottom: F64 }
+
+// `sides` says which way round the wearer is.
+fn Header.of(headings: [Text], sides: Str, mount_edge: Minimum?) -> Header {
+  var lines = List<Html>(), y = first_heading
+  for index, heading in headings {
+    if index > 0 { y += heading_height }
+    lines.push("""
+      <text x="{header_left}" y="{y}" font-size="20" text-anchor="start">{heading}</text>
+
+      """)
+  }
+
+  y += gap_above_notes
+  lines.push("""
+    <text x="{header_left}" y="{y}" text-anchor="start">Facing the wearer, with {sides}. A wider, redder rim is a thicker edge, in mm.</text>
+    <text x="{header_left}" y="{y + line_height}" text-anchor="start">Below each lens is a cut through its pupil (+) and its thickest edge, to the same scale.</text>
+    """)
+  y += line_height
+  if mount_edge is some(needed) {
+    y += line_height
+    lines.push("""
+
+      <text x="{header_left}" y="{px(y)}" text-anchor="start">The mount needs an edge of at least {hundredths(needed)} mm.</text>
+      """)
+  }
+
+  Header { lines: Html.join(lines), bottom: y + gap_below_notes }
+}
+
+// The panels fill its rows in turn, from the left.
+data Grid { count: Int, columns: Int, panel_width: F64, panel_height: F64 }
+
+// The whole picture. `contents` draws what's in the panel at an index.
+fn sheet(header: Header, grid: Grid, contents: fn(Int) -> Html) -> Text {
+  panels = List.filled_by(grid.count, index => {
+    corner = Pixel {
+      x: grid.panel_width * F64(index % grid.columns),
+      y: header.bottom + grid.panel_height * F64(index / grid.columns),
+    }
+
+    panel(corner, grid.panel_width, grid.panel_height, contents(index))
+  })
+
+  width = grid.panel_width * F64(grid.columns)
+  height = header.bottom + grid.panel_height * F64(grid.count.ceil_div(grid.columns))
+  svg: Html = """
+    <svg xmlns="http://www.w3.org/2000/svg" viewBox="0 0 {px(width)} {px(height)}" width="{px(width)}" height="{px(height)}" font-family="sans-serif" font-size="13" fill="#1d2730" text-anchor="middle">
+    <rect width="{px(width)}" height="{px(height)}" fill="#f1f4f7"/>
+    {header.lines}
+    {panels}</svg>
+
+    """
+  svg.xml()
+}
+
+fn panel(corner: Pixel, width: F64, height: F64, contents: Html) -> Html {
+  """
+    <g transform="translate({px(corner.x)} {px(corner.y)})">
+    <rect x="{panel_margin}" y="{panel_margin}" width="{px(width - 2.0 * panel_margin)}" height="{px(height - 2.0 * panel_margin)}" rx="10" fill="#ffffff" stroke="#d5dbe1"/>
+    {contents}
+    </g>
+
+    """
+}
+
+fn px(length: F64) -> Text { length.to_fixed(1) }

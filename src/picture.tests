@@ -1,5 +1,5 @@
 import random
-import ./catalog { Blank, Minimum, RefractiveIndex, read_blanks }
+import ./catalog { Blank, RefractiveIndex, read_blanks }
 import ./comparison { compare }
 import ./fitting { Fitting, Measurement }
 import ./glasses { compare_pairs }

@@ -215,9 +215,9 @@ fn cross_section(lens: Lens, frame: Frame) -> List<Spot> {
   front + back.reversed()
 }
 
-fn side_view(section: [Spot], scale: Scale, top: Pixel) -> Html {
+fn side_view(section: [Spot], pixels_per_mm: F64, top: Pixel) -> Html {
   polygon(section.map(point => Pixel {
-    x: top.x + point.x * scale.pixels_per_mm,
-    y: top.y + point.y * scale.pixels_per_mm,
+    x: top.x + point.x * pixels_per_mm,
+    y: top.y + point.y * pixels_per_mm,
   }))
 }
