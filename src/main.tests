@@ -1,5 +1,8 @@
 // These tests run the real main on a simulated machine.
 import server/scenarios { CommandResult, read_file, run_command, write_file }
+import ./eye { Eye }
+import ./options { MountEdge }
+import ./prescription { Axis }
 import ./samples { cat_eye, long_named_blanks }
 
 const box = "x,y\n-24,-18\n24,-18\n24,18\n-24,18\n"
