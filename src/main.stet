@@ -32,18 +32,19 @@ fn print(text: Str) {
   }
 }
 
-fn save_picture(path: Path, svg: Str) {
-  io.save_or_print(path, add => add(svg)) catch e { fail Failure.write_failed("{e}") }
+// It draws only if --svg asks for a picture. With nothing to draw, the file is left alone.
+fn save_picture(options: Options, draw: fn() -> Text?) {
+  file = options.svg else return
+  refuse_to_overwrite(file.path(), options.frame.path())
+  refuse_to_overwrite(file.path(), options.catalog.path())
+
+  svg = draw() else return
+  io.save_or_print(file.path(), add => add(svg)) catch e { fail Failure.write_failed("{e}") }
 }
 
 fn refuse_to_overwrite(output: Path, input: Path) {
   is_same = io.is_same_file(output, input) catch e { fail Failure.write_failed("{e}") }
   if is_same { fail Failure.bad_input("--svg would overwrite an input") }
-}
-
-fn refuse_to_overwrite_inputs(output: Path, options: Options) {
-  refuse_to_overwrite(output, options.frame.path())
-  refuse_to_overwrite(output, options.catalog.path())
 }
 
 fn advise_on_lens(options: Options) {
@@ -55,11 +56,7 @@ fn advise_on_lens(options: Options) {
   job = options.lens_job(() => read_outline(options))
   eye = options.eye else :right
   comparison = compare(job, read_catalog(options), options.visible)
-  if options.svg is some(file) {
-    refuse_to_overwrite_inputs(file.path(), options)
-    if picture(job, comparison, eye) is some(svg) { save_picture(file.path(), svg) }
-  }
-
+  save_picture(options, () => picture(job, comparison, eye))
   print(report(job, comparison, eye))
   if comparison.offers.is_empty() { fail Failure.no_lens }
 }
@@ -78,11 +75,7 @@ fn advise_on_pair(options: Options, left_sphere: Power) {
 
   job = options.pair_job(left_sphere, () => read_outline(options))
   comparison = compare_pairs(job, read_catalog(options), options.visible)
-  if options.svg is some(file) {
-    refuse_to_overwrite_inputs(file.path(), options)
-    if pair_picture(job, comparison) is some(svg) { save_picture(file.path(), svg) }
-  }
-
+  save_picture(options, () => pair_picture(job, comparison))
   print(pair_report(job, comparison))
   if comparison.offers.is_empty() { fail Failure.no_pair }
 }
