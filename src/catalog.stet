@@ -1,6 +1,6 @@
 // The blanks that a lens may be cut from. The ranges are wider than any real blank's.
 import csv
-import ./millimeters { Mm }
+import ./millimeters { Hundredths, Mm }
 
 pub type Name = Text
   where not it.is_empty() and not it.chars.any(c => c.is_unsafe_to_print()),
@@ -13,8 +13,16 @@ pub type BaseCurve = Decimal(2) where 0 <= it <= 25
 pub type Money = Decimal(2)
 pub type Price = Money where 0 <= it <= 1_000_000_000
 
+const least_minimum = 0.01
+const greatest_minimum = 20
+
 pub type Minimum = Mm
-  where 0 < it <= 20 and it.units % 10 == 0, "must be 0.01 to 20, in steps of 0.01"
+  where least_minimum <= it <= greatest_minimum and it.units % 10 == 0,
+    "must be 0.01 to 20, in steps of 0.01"
+
+// A Minimum as an option gives it. --help and the option's messages are made from its places and
+// its range.
+pub type MountEdge = Hundredths where least_minimum <= it <= greatest_minimum
 
 // By custom, a curve is named for the power that it would have at an index of 1.530, whatever the
 // material. So a curve of 1 diopter has this radius, in millimeters.

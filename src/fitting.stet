@@ -1,10 +1,9 @@
 // Places the pupils in a pair of outlines, from the optometrist's measurements.
 import ./eye { Eye }
 import ./frame { Frame }
-import ./millimeters { Mm }
+import ./millimeters { Hundredths, Mm, as_mm }
 import ./outline { Coordinate, Outline, Point }
 
-pub type Hundredths = Decimal(2)
 pub type Measurement = Hundredths where 0 < it <= 100  // in millimeters
 
 // A measurement as it's written: one number, or one for each eye.
@@ -33,20 +32,20 @@ fn read_measurement(text: Str) -> Measurement? { Measurement.of(try Hundredths.r
 // and `height` is theirs above the outline's lowest point.
 pub data Fitting { bridge: Measurement, pd: Reading, height: Reading }
 
-fn whole(length: Measurement) -> Mm { Mm.units(10 * length.units) }
+// It's exact, since half of a hundredth is five thousandths.
 fn half(length: Measurement) -> Mm { Mm.units(5 * length.units) }
 
 fn Fitting.pd_of(self, eye: Eye) -> Mm {
   match @pd {
     :single(total) => half(total)
-    :separate(right, left) => whole(if eye is :right { right } else { left })
+    :separate(right, left) => as_mm(if eye is :right { right } else { left })
   }
 }
 
 fn Fitting.height_of(self, eye: Eye) -> Mm {
   match @height {
-    :single(both) => whole(both)
-    :separate(right, left) => whole(if eye is :right { right } else { left })
+    :single(both) => as_mm(both)
+    :separate(right, left) => as_mm(if eye is :right { right } else { left })
   }
 }
 

@@ -1,7 +1,7 @@
 // These tests run the real main on a simulated machine.
 import server/scenarios { CommandResult, read_file, run_command, write_file }
+import ./catalog { MountEdge }
 import ./eye { Eye }
-import ./options { MountEdge }
 import ./prescription { Axis }
 import ./samples { cat_eye, long_named_blanks }
 

@@ -2,6 +2,12 @@
 
 pub type Mm = Decimal(3)
 
+// A length in millimeters that's entered to at most two places.
+pub type Hundredths = Decimal(2)
+
+// It's the same length, since a hundredth is ten of Mm's thousandths.
+pub fn as_mm(length: Hundredths) -> Mm { Mm.units(10 * length.units) }
+
 // Thicknesses are shown to a hundredth.
 pub fn as_shown(length: Mm) -> Mm {
   claim if length >= 0 { result.units == shown_units(length) }

@@ -1,18 +1,17 @@
 // The command line, and the job that it asks for.
 import cli
 import ./advice { Visible }
-import ./catalog { Minimum }
+import ./catalog { MountEdge }
 import ./eye { Eye }
 import ./failure { Failure }
-import ./fitting { Fitting, Hundredths, Measurement, Reading }
+import ./fitting { Fitting, Measurement, Reading }
 import ./frame { Frame }
 import ./glasses { PairJob }
 import ./lens { Job }
+import ./millimeters { as_mm }
 import ./outline { Outline, Point }
 import ./pairing { Tolerance }
 import ./prescription { Axis, Form, Power, Prescription }
-
-pub type MountEdge = Hundredths where 0.01 <= it <= 20  // in millimeters
 
 // Finds the thinnest lens, or pair of lenses, for a prescription and a frame, and compares
 // materials. Lengths are in millimeters, as seen facing the wearer, with x to the right and y
@@ -64,9 +63,8 @@ Options is cli.Cli {
   tolerance as "--match D"
 }
 
-fn Options.mount_edge(self) -> Minimum? { @min_edge.map(edge => Minimum.units(10 * edge.units)) }
-
-// Whether the job asks for just the edge that was entered, or for none if none was.
+// Whether the job asks for just the edge that was entered, or for none if none was. The job counts
+// in thousandths, and the option in hundredths.
 pub spec fn has_entered_edge(job: Job, options: Options) -> Bool {
   match options.min_edge {
     some(entered) => job.mount_edge is some(needed) and needed.units == 10 * entered.units
@@ -126,7 +124,7 @@ pub fn Options.pair_job(
 fn Options.job_for(self, form: Form, whose: Str, frame: fn() -> Frame fails Failure) -> Job {
   prescription = Prescription.of(form)
     else fail Failure.bad_input("{whose}no meridian may be stronger than 40 diopters")
-  Job { prescription, frame: frame(), mount_edge: @mount_edge() }
+  Job { prescription, frame: frame(), mount_edge: @min_edge.map(edge => as_mm(edge)) }
 }
 
 fn fitted_frame(outline: Outline, fitting: Fitting, eye: Eye) -> Frame {
