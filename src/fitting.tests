@@ -1,11 +1,10 @@
+import ./samples { traced }
+
 fn reading(text: Str) -> Reading { Reading.read(text) else panic("the sample is a reading") }
 
 fn fitting(bridge: Measurement, pd: Str, height: Str) -> Fitting {
   Fitting { bridge, pd: reading(pd), height: reading(height) }
 }
-
-// Its box runs from 10,5 to 62,43.
-const traced = "x,y\n62,26\n60,41\n37,43\n12,42\n10,27\n16,9\n35,5\n53,10\n"
 
 fn pupils(measured: Fitting, text: Str = traced) -> Text {
   outline = Outline.read(text)

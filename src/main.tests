@@ -3,7 +3,7 @@ import server/scenarios { CommandResult, read_file, run_command, write_file }
 import ./catalog { MountEdge }
 import ./eye { Eye }
 import ./prescription { Axis }
-import ./samples { cat_eye, long_named_blanks }
+import ./samples { cat_eye, long_named_blanks, lopsided, rectangle, sample_blanks, traced }
 
 const box = "x,y\n-24,-18\n24,-18\n24,18\n-24,18\n"
 
@@ -35,8 +35,6 @@ test "the whole report" with scenarios {
     expect lens_for("--sphere -5") == CommandResult { stdout: box_report }
   })
 }
-
-const lopsided = "x,y\n-22,-16\n10,-19\n25,-4\n16,3\n23,15\n-26,18\n"
 
 const mixed_blanks = """
   name,material,index,density,diameter,base_curve,min_center,min_edge,price
@@ -152,8 +150,6 @@ test "a premium blank doesn't hide its material's cheaper one from the best valu
   })
 }
 
-const rectangle: Str = embed "../examples/rectangle.csv"
-const sample_blanks: Str = embed "../examples/catalog.csv"
 const octagon = "x,y\n20,-16\n25,-10\n25,12\n21,16\n-21,16\n-25,12\n-25,-10\n-20,-16\n"
 
 fn expect_report(outline: Str, catalog: Str, options: Str, expected: Str) {
@@ -276,8 +272,6 @@ test "a mistake in the pupil or a file is refused" with scenarios {
       == refused("box.csv: the side from 0,0 to 9,9 meets the side from 9,0 to 0,9")
   })
 }
-
-const traced = "x,y\n62,26\n60,41\n37,43\n12,42\n10,27\n16,9\n35,5\n53,10\n"
 
 const pair_minus_report: Str = embed "../test/pair_minus.out"
 

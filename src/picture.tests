@@ -8,7 +8,8 @@ import ./model { Order, Place, random_order }
 import ./outline { Outline, Point }
 import ./prescription { Form, Power, Prescription }
 import ./samples {
-  box_frame, cat_eye, frame_of, long_named_blanks, made, plain_blank, point_at, round_frame, rx,
+  box_frame, cat_eye, frame_of, long_named_blanks, lopsided, made, plain_blank, point_at, rectangle,
+  round_frame, rx, sample_blanks, traced,
 }
 
 fn drawn(job: Job, blank: Blank) -> Text? { picture(job, compare(job, [blank], 0.5), :right) }
@@ -62,10 +63,9 @@ test "a name that's wrapped inside a word loses no letter" {
 
 // The outline is 280.5 by 203.5 pixels at full scale, so it's shrunk to 270 pixels across.
 fn lopsided_order() -> Order {
-  corners = [(-22, -16), (10, -19), (25, -4), (16, 3), (23, 15), (-26, 18)]
   Order {
     form: Form { sphere: Power { quarters: 7 }, cylinder: Power { quarters: -25 }, axis: 35 },
-    corners: corners.map(((x, y)) => Point { x: Mm(x), y: Mm(y) }),
+    corners: Outline.read(lopsided).points,
     pupil: Point { x: -3, y: 1.5 },
   }
 }
@@ -235,7 +235,7 @@ fn pair_panels(job: PairJob, blanks: [Blank]) -> List<Text> {
 
 // These are the pairs of test/pair_hidden_cheapest.out. The outline is 52 mm wide.
 fn sample_pair_panels() -> List<Text> {
-  outline = Outline.read("x,y\n62,26\n60,41\n37,43\n12,42\n10,27\n16,9\n35,5\n53,10\n")
+  outline = Outline.read(traced)
   fitting = Fitting { bridge: 17, pd: :separate(30, 34.5), height: :separate(22, 21.5) }
   job = fitted(outline, fitting, rx("-3", "-0.5", 170), rx("-1.5"))
     else panic("the pupils are inside")
@@ -458,8 +458,6 @@ fn all_words(panel: Str) -> Text {
   elements(panel, "text").map(element => Text(words_in(element))).join("")
 }
 
-const rectangle: Str = embed "../examples/rectangle.csv"
-
 test "two long titles of one material can each be read, with their blanks" {
   frame = try Frame.of(Outline.read(rectangle), Point { x: 3, y: 2 })
   blanks = read_blanks(long_named_blanks)
@@ -583,8 +581,6 @@ fn check_figures_are_clear(panel: Str) {
   section_box = box_around(polygons(panel)[1])
   expect areas.all(area => area.bottom < section_box.top)
 }
-
-const sample_blanks: Str = embed "../examples/catalog.csv"
 
 test "in a cat-eye frame, the ring stays on the thickest edge and strikes out no figure" {
   frame = try Frame.of(Outline.read(cat_eye), Point { x: 2, y: 2 })

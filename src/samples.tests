@@ -57,6 +57,16 @@ pub fn box_frame(pupil: Point = Point { x: 0, y: 0 }) -> Frame {
   )
 }
 
+// The sample frame and catalog of README.md.
+pub const rectangle: Str = embed "../examples/rectangle.csv"
+pub const sample_blanks: Str = embed "../examples/catalog.csv"
+
+// A right lens that's far from the origin, as a tracer gives it. Its box runs from 10,5 to 62,43.
+pub const traced = "x,y\n62,26\n60,41\n37,43\n12,42\n10,27\n16,9\n35,5\n53,10\n"
+
+// It's concave, with no symmetry, and 51 by 37 mm.
+pub const lopsided = "x,y\n-22,-16\n10,-19\n25,-4\n16,3\n23,15\n-26,18\n"
+
 // A right lens, whose upper temporal corner is swept up to a point.
 pub const cat_eye = "x,y\n24,2\n17,10\n-5,13\n-24,19\n-24,2\n-16,-13\n0,-17\n17,-11\n"
 
