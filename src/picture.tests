@@ -1,76 +1,21 @@
-import random
-import ./catalog { Blank, RefractiveIndex, read_blanks }
+// Tests what the pictures show. legibility.tests tests that their text can be read.
+import ./catalog { Blank, RefractiveIndex }
 import ./comparison { compare }
-import ./fitting { Fitting, Measurement }
-import ./glasses { compare_pairs }
+import ./fitting { Fitting }
+import ./legibility { check_figures_are_clear }
 import ./lens { cut }
-import ./model { Order, Place, random_order }
+import ./model { Order, Place }
 import ./outline { Outline, Point }
 import ./prescription { Form, Power, Prescription }
 import ./samples {
-  box_frame, cat_eye, frame_of, long_named_blanks, lopsided, made, plain_blank, point_at, rectangle,
-  round_frame, rx, sample_blanks, traced,
+  box_frame, frame_of, lopsided, made, plain_blank, point_at, round_frame, rx, traced,
 }
-import ./svg_reader { CrossSection, Part, Sheet, box_around }
-
-fn lens_sheet(job: Job, blanks: [Blank], eye: Eye = :right) -> Sheet {
-  Sheet.read(picture(job, compare(job, blanks, 0.5), eye) else panic("there's a lens"))
-}
-
-fn pair_sheet(job: PairJob, blanks: [Blank]) -> Sheet {
-  Sheet.read(pair_picture(job, compare_pairs(job, blanks, 0.5)) else panic("there's a pair"))
-}
+import ./sheets { fitted, lens_sheet, pair_sheet, with_mount }
+import ./svg_reader { CrossSection, Part, Sheet }
 
 // The cross section before it's scaled.
 fn section_in_mm(lens: Lens, frame: Frame) -> CrossSection {
   CrossSection.of(cross_section(lens, frame).map(spot => Pixel { x: spot.x, y: spot.y }))
-}
-
-test "the ring is on the thickest corner, with y upward" {
-  // The outline is 264 by 198 pixels, centered on (200, 220). Its upper right corner is farthest.
-  job = Job { prescription: rx("-4"), frame: box_frame(Point { x: -3, y: -2 }) }
-  circle = lens_sheet(job, [plain_blank()]).panels[0].elements("circle")[0]
-  expect circle.pixel("cx", "cy") == Pixel { x: 332.0, y: 121.0 }
-}
-
-test "a material's name can't add markup" {
-  job = Job { prescription: rx("-4"), frame: box_frame() }
-  svg = lens_sheet(job, [Blank { ..plain_blank(), material: "<b>A&B" }]).svg
-  expect svg.contains("&lt;b&gt;A&amp;B") and not svg.contains("<b>")
-}
-
-test "the cross section is as thick as the lens, at its middle and its ends" {
-  frame = box_frame()
-  section = section_in_mm(made(rx("-5"), frame), frame)
-  expect section.left.x.is_near(-30.0, 1e-6) and section.right.x.is_near(30.0, 1e-6)
-  expect section.middle.thickness.is_near(2.0, 1e-6)
-  expect section.left.thickness.is_near(7.436, 0.001)
-}
-
-test "any lens that can be made can be drawn" (
-  prescription: Prescription,
-  blank: Blank,
-  mount_edge: Minimum?,
-) {
-  reach = F64(blank.diameter) / 2.0 - 0.001
-  frame = frame_of([point_at(reach, 0.0), point_at(reach / 2.0, 2.0), point_at(1.0, 4.0)])
-  job = Job { prescription, frame, mount_edge }
-  if cut(job, blank) is :refused(_) { return }
-
-  check_numbers_are_real(lens_sheet(job, [blank]), blank)
-}
-
-// Only a name may spell NaN, and it may be wrapped in the middle of that.
-fn check_numbers_are_real(drawn: Sheet, blank: Blank) {
-  expect drawn.svg.ends_with("</svg>\n")
-  expect not drawn.svg.split('<').any(element => element.cut('>').0.contains("NaN"))
-  expect drawn.all_words().count("NaN") == blank.name.count("NaN") + blank.material.count("NaN")
-}
-
-test "a name that's wrapped inside a word loses no letter" {
-  blank = Blank { ..plain_blank(), material: "aaNaNNaNNaNNaNNaNNaNNaN" }
-  job = Job { prescription: rx("-4"), frame: box_frame() }
-  check_numbers_are_real(lens_sheet(job, [blank]), blank)
 }
 
 // The outline is 280.5 by 203.5 pixels at full scale, so it's shrunk to 270 pixels across.
@@ -89,6 +34,79 @@ fn lopsided_place(x: F64, y: F64) -> Place {
   Place { x: (x - 200.0) / lopsided_scale + 2.5, y: (220.0 - y) / lopsided_scale - 2.0 }
 }
 
+// These are the pairs of test/reports/pair_hidden_cheapest.out. The outline is 52 mm wide.
+fn sample_pair_panels() -> List<Part> {
+  outline = Outline.read(traced)
+  fitting = Fitting { bridge: 17, pd: :separate(30, 34.5), height: :separate(22, 21.5) }
+  job = fitted(outline, fitting, rx("-3", "-0.5", 170), rx("-1.5"))
+    else panic("the pupils are inside")
+  cr = Blank { ..plain_blank(), material: "CR-39", index: 1.498, density: 1.32, base_curve: 4 }
+  pair_sheet(job, [
+    Blank { ..cr, name: "CR-A" },
+    Blank { ..cr, name: "CR-T", diameter: 60, base_curve: 3, price: 15 },
+    Blank { ..cr, name: "CR-B", base_curve: 2, price: 90 },
+    Blank {
+      ..cr,
+      name: "PC-A",
+      material: "Poly",
+      index: 1.586,
+      density: 1.2,
+      min_center: 1.5,
+      price: 45,
+    },
+  ]).panels
+}
+
+// These fill two rows of panels.
+fn four_materials() -> List<Blank> {
+  List.filled_by(4, number => Blank { ..plain_blank(), material: "M{number}" })
+}
+
+// Only a name may spell NaN, and it may be wrapped in the middle of that.
+fn check_numbers_are_real(drawn: Sheet, blank: Blank) {
+  expect drawn.svg.ends_with("</svg>\n")
+  expect not drawn.svg.split('<').any(element => element.cut('>').0.contains("NaN"))
+  expect drawn.all_words().count("NaN") == blank.name.count("NaN") + blank.material.count("NaN")
+}
+
+fn check_mount_note(drawn: Sheet, words: Str) {
+  [above, note] = drawn.header.elements("text").last_items(2) else panic("the header has two lines")
+  expect note.words() == words and drawn.svg.count("mount") == 1
+
+  // A line of 13 pixels reaches 12.1 above its baseline, and 3.2 below it.
+  expect above.number("y") + 3.2 < note.number("y") - 12.1
+  expect drawn.panels.size == 4
+  for panel in drawn.panels {
+    expect note.number("y") + 3.2 < panel.top()
+    expect panel.top() + panel.border().bottom < drawn.height()
+  }
+}
+
+test "any lens that can be made can be drawn" (
+  prescription: Prescription,
+  blank: Blank,
+  mount_edge: Minimum?,
+) {
+  reach = F64(blank.diameter) / 2.0 - 0.001
+  frame = frame_of([point_at(reach, 0.0), point_at(reach / 2.0, 2.0), point_at(1.0, 4.0)])
+  job = Job { prescription, frame, mount_edge }
+  if cut(job, blank) is :refused(_) { return }
+
+  check_numbers_are_real(lens_sheet(job, [blank]), blank)
+}
+
+test "a material's name can't add markup" {
+  job = Job { prescription: rx("-4"), frame: box_frame() }
+  svg = lens_sheet(job, [Blank { ..plain_blank(), material: "<b>A&B" }]).svg
+  expect svg.contains("&lt;b&gt;A&amp;B") and not svg.contains("<b>")
+}
+
+test "a name that's wrapped inside a word loses no letter" {
+  blank = Blank { ..plain_blank(), material: "aaNaNNaNNaNNaNNaNNaNNaN" }
+  job = Job { prescription: rx("-4"), frame: box_frame() }
+  check_numbers_are_real(lens_sheet(job, [blank]), blank)
+}
+
 test "each panel has its own material's words and figures" {
   job = lopsided_order().job()
   high = Blank {
@@ -103,7 +121,7 @@ test "each panel has its own material's words and figures" {
   blanks = [plain_blank(), Blank { ..high, base_curve: 4, min_center: 1.5 }]
   panels = lens_sheet(job, blanks, :left).panels.map(panel => panel.lines().join(" | "))
 
-  // These are the figures of test/lopsided.out.
+  // These are the figures of test/reports/lopsided.out.
   expect panels == [
     "High | 4.8 g, price 90.00 | 1.78 mm thinner: visibly thinner | "
       + "2.06 | 1.54 | 2.35 | 3.55 | 2.06 | 1.31 | 2.60 | 3.69 | + | "
@@ -134,6 +152,29 @@ test "panels of one material name their blanks, and only one is the cheapest" {
   ]
 }
 
+test "the panels fill rows of three, each with its own cross section, all to one scale" {
+  job = Job { prescription: rx("-5"), frame: box_frame() }
+  indexes: List<RefractiveIndex> = [1.5, 1.6, 1.7, 1.8]
+  blanks = indexes.map(index => Blank { ..plain_blank(), material: "M{index}", index })
+  comparison = compare(job, blanks, 0.5)
+  panels = lens_sheet(job, blanks).panels
+  expect panels.size == 4
+  for index, lens in comparison.offers {
+    panel = panels[index]
+    expect panel.svg.contains("translate({400 * (index % 3)}.0 ")
+    expect panel.svg.contains(".0 84.0)") == (index < 3)
+
+    // The cut runs from corner to corner, at 5.5 pixels to the millimeter, with the front on top.
+    section = CrossSection.of(panel.polygons()[1])
+    expect (section.right.x - section.left.x).is_near(5.5 * 60.0, 0.11)
+    expect section.left.thickness.is_near(5.5 * F64(lens.thickest()), 0.11)
+
+    // Of the four, the lowest index has the thickest edge, which is 7.435 mm.
+    widest = panel.elements("line").map(stroke => stroke.number("stroke-width")).max()
+    expect (widest else 0.0).is_near(18.0 * F64(lens.thickest()) / 7.435, 0.11)
+  }
+}
+
 test "each label is beside its edge, and the rim is as wide as the edge is thick" {
   order = lopsided_order()
   panel = lens_sheet(order.job(), [plain_blank()]).panels[0]
@@ -158,34 +199,11 @@ test "each label is beside its edge, and the rim is as wide as the edge is thick
   }
 }
 
-test "the cross section has the thickest edge on the side where the front view has it" {
-  frame = box_frame(Point { x: each(-3, 3), y: 2 })
-  section = section_in_mm(made(rx("-5"), frame), frame)
-  is_thicker_on_left = section.left.thickness > section.right.thickness
-  expect is_thicker_on_left == (frame.pupil.x > 0)
-}
-
-test "the panels fill rows of three, each with its own cross section, all to one scale" {
-  job = Job { prescription: rx("-5"), frame: box_frame() }
-  indexes: List<RefractiveIndex> = [1.5, 1.6, 1.7, 1.8]
-  blanks = indexes.map(index => Blank { ..plain_blank(), material: "M{index}", index })
-  comparison = compare(job, blanks, 0.5)
-  panels = lens_sheet(job, blanks).panels
-  expect panels.size == 4
-  for index, lens in comparison.offers {
-    panel = panels[index]
-    expect panel.svg.contains("translate({400 * (index % 3)}.0 ")
-    expect panel.svg.contains(".0 84.0)") == (index < 3)
-
-    // The cut runs from corner to corner, at 5.5 pixels to the millimeter, with the front on top.
-    section = CrossSection.of(panel.polygons()[1])
-    expect (section.right.x - section.left.x).is_near(5.5 * 60.0, 0.11)
-    expect section.left.thickness.is_near(5.5 * F64(lens.thickest()), 0.11)
-
-    // Of the four, the lowest index has the thickest edge, which is 7.435 mm.
-    widest = panel.elements("line").map(stroke => stroke.number("stroke-width")).max()
-    expect (widest else 0.0).is_near(18.0 * F64(lens.thickest()) / 7.435, 0.11)
-  }
+test "the ring is on the thickest corner, with y upward" {
+  // The outline is 264 by 198 pixels, centered on (200, 220). Its upper right corner is farthest.
+  job = Job { prescription: rx("-4"), frame: box_frame(Point { x: -3, y: -2 }) }
+  circle = lens_sheet(job, [plain_blank()]).panels[0].elements("circle")[0]
+  expect circle.pixel("cx", "cy") == Pixel { x: 332.0, y: 121.0 }
 }
 
 test "an even edge has no ring" {
@@ -193,40 +211,19 @@ test "an even edge has no ring" {
   expect svg.contains("all around") and not svg.contains("<circle")
 }
 
-fn fitted(outline: Outline, fitting: Fitting, right: Prescription, left: Prescription) -> PairJob? {
-  PairJob {
-    right: Job { prescription: right, frame: try fitting.frame(outline, :right) },
-    left: Job { prescription: left, frame: try fitting.frame(outline, :left) },
-    bridge: fitting.bridge,
-    tolerance: 1,
-  }
+test "the cross section is as thick as the lens, at its middle and its ends" {
+  frame = box_frame()
+  section = section_in_mm(made(rx("-5"), frame), frame)
+  expect section.left.x.is_near(-30.0, 1e-6) and section.right.x.is_near(30.0, 1e-6)
+  expect section.middle.thickness.is_near(2.0, 1e-6)
+  expect section.left.thickness.is_near(7.436, 0.001)
 }
 
-fn with_mount(job: PairJob, mount_edge: Minimum?) -> PairJob {
-  PairJob { ..job, right: Job { ..job.right, mount_edge }, left: Job { ..job.left, mount_edge } }
-}
-
-// These are the pairs of test/pair_hidden_cheapest.out. The outline is 52 mm wide.
-fn sample_pair_panels() -> List<Part> {
-  outline = Outline.read(traced)
-  fitting = Fitting { bridge: 17, pd: :separate(30, 34.5), height: :separate(22, 21.5) }
-  job = fitted(outline, fitting, rx("-3", "-0.5", 170), rx("-1.5"))
-    else panic("the pupils are inside")
-  cr = Blank { ..plain_blank(), material: "CR-39", index: 1.498, density: 1.32, base_curve: 4 }
-  pair_sheet(job, [
-    Blank { ..cr, name: "CR-A" },
-    Blank { ..cr, name: "CR-T", diameter: 60, base_curve: 3, price: 15 },
-    Blank { ..cr, name: "CR-B", base_curve: 2, price: 90 },
-    Blank {
-      ..cr,
-      name: "PC-A",
-      material: "Poly",
-      index: 1.586,
-      density: 1.2,
-      min_center: 1.5,
-      price: 45,
-    },
-  ]).panels
+test "the cross section has the thickest edge on the side where the front view has it" {
+  frame = box_frame(Point { x: each(-3, 3), y: 2 })
+  section = section_in_mm(made(rx("-5"), frame), frame)
+  is_thicker_on_left = section.left.thickness > section.right.thickness
+  expect is_thicker_on_left == (frame.pupil.x > 0)
 }
 
 test "a pair's panel has its name, weight, price and verdict, and each lens's figures" {
@@ -275,94 +272,6 @@ test "the right lens is on the left, the bridge apart, and every pair is at one 
   }
 }
 
-fn check_text_is_clear(panel: Part, figures: Int) {
-  expect panel.figures().size == figures
-  border = panel.border()
-  areas = panel.elements("text").map(text => text.text_area())
-  for at, a in areas {
-    expect border.left < a.left and a.right < border.right
-    expect border.top < a.top and a.bottom < border.bottom
-    for b in areas[..at] {
-      expect a.right <= b.left or b.right <= a.left or a.bottom <= b.top or b.bottom <= a.top
-    }
-  }
-}
-
-test "long names are given in full, and stay in their panel" {
-  name = each("W".repeat(150), "Photochromic gray with a hard coat, ".repeat(6) + "UV")
-  fitting = Fitting { bridge: 16, pd: :single(62), height: :single(20) }
-  job = try fitted(box_frame().outline, fitting, rx("-9"), rx("+2"))
-  long = Blank { ..plain_blank(), name, material: name }
-  panels = pair_sheet(job, [long, Blank { ..long, name: "thin", min_center: 1, price: 90 }]).panels
-  for panel in panels { check_text_is_clear(panel, figures: 16) }
-
-  words = panels[1].all_words()
-  expect words.starts_with("{name} ({name}, {name})") and words.count("blank {name}") == 2
-}
-
-test "no text overlaps at any bridge, even with the pupils in a corner" {
-  bridge: Measurement = each(0.02, 8, 18, 26, 100)
-  inset: Measurement = each(0.01, 24, 47.99)
-  pd = bridge.div(2, :down) + inset
-  fitting = Fitting { bridge, pd: :separate(pd, pd), height: :separate(0.01, each(18, 35.99)) }
-  job = try fitted(box_frame().outline, fitting, rx("-3"), rx("-1", "-1", 30))
-  wide = Blank { ..plain_blank(), diameter: 130, base_curve: 1 }
-  check_text_is_clear(pair_sheet(job, [wide]).panels[0], figures: 16)
-}
-
-const percents = [2, 20, 100, 100, 200]
-
-fn stretched_outline(edit rng: random.Rng, across: Int, up: Int) -> Outline {
-  Outline.of(random_order(edit rng).corners.map(corner => Point {
-    x: Mm.units(corner.x.units * across / 100),
-    y: Mm.units(corner.y.units * up / 100),
-  }))
-}
-
-test "no text overlaps or leaves its panel, whatever the outline's shape and size" (
-  seed: u64,
-  mount_edge: Minimum?,
-) {
-  var rng = random.new(seed)
-  (across, up) = (percents[rng.below(5)], percents[rng.below(5)])
-  outline = stretched_outline(edit rng, across, up)
-  loop {
-    gap = rng.between(1, 10 * percents[rng.below(5)])
-    pd = Measurement.units(min(10_000, gap + rng.between(1, 60 * across)))
-    height = Measurement.units(rng.between(1, 50 * up))
-    fitting = Fitting {
-      bridge: Measurement.units(2 * gap),
-      pd: :separate(pd, pd),
-      height: :single(height),
-    }
-
-    job = fitted(outline, fitting, rx("-2"), rx("0", "-1", 70)) else continue
-    wide = Blank { ..plain_blank(), diameter: 200, base_curve: 1 }
-    if job.right.frame.least_diameter() > wide.diameter { continue }
-
-    check_text_is_clear(pair_sheet(with_mount(job, mount_edge), [wide]).panels[0], figures: 16)
-    return
-  }
-}
-
-// These fill two rows of panels.
-fn four_materials() -> List<Blank> {
-  List.filled_by(4, number => Blank { ..plain_blank(), material: "M{number}" })
-}
-
-fn check_mount_note(drawn: Sheet, words: Str) {
-  [above, note] = drawn.header.elements("text").last_items(2) else panic("the header has two lines")
-  expect note.words() == words and drawn.svg.count("mount") == 1
-
-  // A line of 13 pixels reaches 12.1 above its baseline, and 3.2 below it.
-  expect above.number("y") + 3.2 < note.number("y") - 12.1
-  expect drawn.panels.size == 4
-  for panel in drawn.panels {
-    expect note.number("y") + 3.2 < panel.top()
-    expect panel.top() + panel.border().bottom < drawn.height()
-  }
-}
-
 test "a mount's need is said once, between the header and the lenses" {
   job = Job { prescription: rx("+4"), frame: box_frame(), mount_edge: 2 }
   drawn = lens_sheet(job, four_materials())
@@ -379,141 +288,4 @@ test "a mount's need is said once, between the header and the pairs" {
 
   without = pair_sheet(plain, four_materials()).svg
   expect without.contains("translate(0.0 110.0)") and not without.contains("mount")
-}
-
-test "two long titles of one material can each be read, with their blanks" {
-  frame = try Frame.of(Outline.read(rectangle), Point { x: 3, y: 2 })
-  blanks = read_blanks(long_named_blanks)
-  panels = lens_sheet(Job { prescription: rx("-4"), frame }, blanks).panels
-  expect panels.size == 2
-  for at, panel in panels {
-    check_text_is_clear(panel, figures: 8)
-    expect panel.all_words().starts_with("{blanks[at].material} ({blanks[at].name})")
-  }
-}
-
-// From one letter to several lines, in words of any length or as a single word.
-fn random_name(edit rng: random.Rng) -> Text {
-  letters = ["W", "mw@%", "il.,-", "abcdefghnorstuvxyz 0123456789 ", "ABCDGHMNOQ() "][rng.below(5)]
-  var name = "N"
-  for _ in 0..rng.below([20, 60, 200][rng.below(3)]) { name.push(letters[rng.below(letters.size)]) }
-  name
-}
-
-// The title is above the lens and its ring, and the caption is below the cross section.
-fn check_words_cover_no_drawing(panel: Part) {
-  [front, cut_through] =
-    panel.polygons().map(corners => box_around(corners)) else panic("a lens has two views")
-  expect front.bottom < cut_through.top
-  for text in panel.elements("text") {
-    if text.words() == "+" or text.is_figure() { continue }
-    expect text.text_area().bottom < front.top - 15.0 or cut_through.bottom < text.text_area().top
-  }
-}
-
-// Each panel is on the sheet, and below any that's in the row above.
-fn check_panels_fit(drawn: Sheet) {
-  panels = drawn.panels
-  for at, panel in panels {
-    bottom = panel.top() + panel.border().bottom
-    expect bottom < drawn.height()
-    if panels.get(at + 3) is some(below) { expect bottom < below.top() }
-  }
-}
-
-test "any name is given in full in one lens's panel, and covers nothing" (seed: u64) {
-  var rng = random.new(seed)
-  material = "{random_name(edit rng)}A"
-  blanks: List<Blank> = [
-    Blank { ..plain_blank(), name: "{random_name(edit rng)}a", material, min_center: 1, price: 90 },
-    Blank { ..plain_blank(), name: "{random_name(edit rng)}b", material, price: 10 },
-    Blank { ..plain_blank(), name: "{random_name(edit rng)}c", material: "Short", min_center: 3 },
-    Blank { ..plain_blank(), material: "{random_name(edit rng)}B", min_center: 4 },
-  ]
-  job = Job { prescription: rx("-{rng.between(1, 9)}"), frame: box_frame() }
-  drawn = lens_sheet(job, blanks)
-  check_panels_fit(drawn)
-  panels = drawn.panels
-  expect panels.size == 4
-  for at, panel in panels {
-    check_text_is_clear(panel, figures: 8)
-    check_words_cover_no_drawing(panel)
-    blank = blanks[at]
-    name: Text = if at < 2 { "{material} ({blank.name})" } else { blank.material }
-    expect panel.all_words().starts_with(name) and panel.all_words().ends_with("blank {blank.name}")
-  }
-}
-
-fn Area.gap_to(self, at: Pixel) -> F64 {
-  max(0.0, max(@left - at.x, at.x - @right)).hypot(max(0.0, max(@top - at.y, at.y - @bottom)))
-}
-
-// No figure touches other text, the pupil's mark, the ring, the rim, a line or the cross section.
-fn check_figures_are_clear(panel: Part) {
-  check_text_is_clear(panel, figures: 8)
-  areas = panel.figures().map(text => text.text_area())
-  for circle in panel.elements("circle") {
-    reach = circle.number("r") + circle.number("stroke-width") / 2.0
-    for area in areas { expect area.gap_to(circle.pixel("cx", "cy")) > reach }
-  }
-
-  // The strokes are about 3 pixels long, and each begins where the last ended.
-  for stroke in panel.elements("line") {
-    reach = stroke.number("stroke-width") / 2.0
-    start = stroke.pixel("x1", "y1")
-    for area in areas { expect area.gap_to(start) > reach }
-  }
-
-  for Line { start, end } in panel.leaders() {
-    for step in 0..=400 {
-      part = F64(step) / 400.0
-      at = Pixel { x: start.x + (end.x - start.x) * part, y: start.y + (end.y - start.y) * part }
-      expect areas.all(area => area.gap_to(at) > 0.0)
-    }
-  }
-
-  section_box = box_around(panel.polygons()[1])
-  expect areas.all(area => area.bottom < section_box.top)
-}
-
-test "in a cat-eye frame, the ring stays on the thickest edge and strikes out no figure" {
-  frame = try Frame.of(Outline.read(cat_eye), Point { x: 2, y: 2 })
-  job = Job { prescription: rx("+1", "-1", 50), frame }
-  panels = lens_sheet(job, read_blanks(sample_blanks)).panels
-
-  // CR-39 is thickest at 139°, on the upper side.
-  expect panels.size == 5
-  expect panels[4].elements("circle")[0].pixel("cx", "cy") == Pixel { x: 122.9, y: 138.3 }
-  for panel in panels { check_figures_are_clear(panel) }
-}
-
-test "no figure of one lens is covered, even with the pupil at the rim or in a corner" {
-  pupil = Point { x: each(-23.99, -21, 0, 23.99), y: each(-17.99, 0, 15, 17.99) }
-  job = Job { prescription: rx(each("-3", "+1"), "-1", 30), frame: box_frame(pupil) }
-  wide = Blank { ..plain_blank(), diameter: 130, base_curve: 2 }
-  check_figures_are_clear(lens_sheet(job, [wide]).panels[0])
-}
-
-test "no figure of one lens is covered, whatever the outline's shape and size" (
-  seed: u64,
-  mount_edge: Minimum?,
-) {
-  var rng = random.new(seed)
-  (across, up) = (percents[rng.below(5)], percents[rng.below(5)])
-  outline = stretched_outline(edit rng, across, up)
-  wide = Blank { ..plain_blank(), material: random_name(edit rng), diameter: 200, base_curve: 2 }
-  var checked = 0
-  while checked < 5 {
-    pupil = Point {
-      x: Mm.units(rng.between(-300 * across, 300 * across)),
-      y: Mm.units(rng.between(-300 * up, 300 * up)),
-    }
-
-    frame = Frame.of(outline, pupil) else continue
-    if frame.least_diameter() > wide.diameter { continue }
-
-    prescription = rx(["-1", "0", "+1"][rng.below(3)], "-1", rng.between(1, 180))
-    check_figures_are_clear(lens_sheet(Job { prescription, frame, mount_edge }, [wide]).panels[0])
-    checked += 1
-  }
 }
