@@ -1,10 +1,9 @@
 // Compares the pairs of lenses that are worth showing.
 import ./advice { Advice, Candidate, Visible, advise, looks_thinner }
-import ./catalog { Blank, Money, Name }
+import ./catalog { Blank, Name }
 import ./eye { Eye }
 import ./fitting { Measurement }
 import ./lens { Job, Lens, cut }
-import ./millimeters { Mm }
 import ./pairing { Blanks, Tolerance, contenders, is_allowed }
 import ./trial { Refused, Trial, cut_again, try_blanks }
 
@@ -19,8 +18,6 @@ pub fn Pair.lens(self, eye: Eye) -> read Lens {
 }
 
 pub fn Pair.material(self) -> Str { @right.blank.material }
-pub fn Pair.thickest(self) -> Mm { max(@right.thickest(), @left.thickest()) }
-pub fn Pair.price(self) -> Money { @right.blank.price + @left.blank.price }
 
 pub type Obstacle = no_lens | no_right_lens | no_left_lens | unlike_curves
 pub data Unpaired { material: Name, obstacle: Obstacle }
@@ -162,7 +159,7 @@ pub proof fn no_allowed_pair_beats_the_advice(
   claim if compare_pairs(job, blanks, visible) returns comparison {
     if cut(job.right, a) is :made(right) and cut(job.left, b) is :made(left) {
       comparison.offers.first() is some(thinnest)
-        and thinnest.thickest() <= max(right.thickest(), left.thickest())
+        and as_candidate(thinnest).thickest <= max(right.thickest(), left.thickest())
     }
   }
 
@@ -170,7 +167,7 @@ pub proof fn no_allowed_pair_beats_the_advice(
     if cut(job.right, a) is :made(right) and cut(job.left, b) is :made(left) {
       any offer in comparison.offers {
         offer.right.blank.material == a.material
-          and offer.thickest() <= max(right.thickest(), left.thickest())
+          and as_candidate(offer).thickest <= max(right.thickest(), left.thickest())
       }
     }
   }

@@ -26,8 +26,9 @@ test "each lens is cut for its own eye, and the pair is as thick as the thicker"
   pair = comparison.offers[0]
   expect pair.right.edge == made(job.right.prescription, job.right.frame).edge
   expect pair.left.edge == made(job.left.prescription, job.left.frame).edge
-  expect pair.thickest() == pair.right.thickest() and pair.thickest() > pair.left.thickest()
-  expect pair.price() == 2_000_000_000
+  shown = comparison.advice.shown[0]
+  expect shown.thickest == pair.right.thickest() and shown.thickest > pair.left.thickest()
+  expect shown.price == 2_000_000_000
 }
 
 test "a material with no pair is listed once, where it first appears, with the reason" {

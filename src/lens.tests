@@ -169,7 +169,7 @@ test "any prescription on any blank ends in a lens or a refusal" (
   expect cut(Job { prescription, frame, mount_edge }, blank) is not :refused(:too_small)
 }
 
-fn thinnest_edge(order: Order, blank: Blank, center: Mm) -> F64 {
+fn model_thinnest_edge(order: Order, blank: Blank, center: Mm) -> F64 {
   order.edge(blank, F64(center)).min() else panic("an outline has an edge")
 }
 
@@ -208,10 +208,10 @@ test "the model finds enough edge everywhere, and too little with a thinner cent
       expect -1e-8 <= exact - F64(lens.edge[index]) <= 0.001 + 1e-8
     }
 
-    expect thinnest_edge(order, blank, center) >= order.least_edge(blank)
+    expect model_thinnest_edge(order, blank, center) >= order.least_edge(blank)
     if center > blank.min_center {
       thickened_count += 1
-      expect thinnest_edge(order, blank, center - 0.01) < order.least_edge(blank) + 0.001
+      expect model_thinnest_edge(order, blank, center - 0.01) < order.least_edge(blank) + 0.001
     }
   }
 
@@ -233,8 +233,8 @@ test "a back that's nearly a hemisphere keeps the minimum between the spots" {
   var blank = Blank { ..plain_blank(), base_curve: 0, min_center: 1 }
   if each(false, true) { order.mount_edge = 15 } else { blank.min_edge = 15 }
   :made(lens) = cut(order.job(), blank) else panic("the back reaches the corners")
-  expect thinnest_edge(order, blank, lens.surfaces.center) >= 15.0
-  expect thinnest_edge(order, blank, lens.surfaces.center - 0.01) < 15.001
+  expect model_thinnest_edge(order, blank, lens.surfaces.center) >= 15.0
+  expect model_thinnest_edge(order, blank, lens.surfaces.center - 0.01) < 15.001
 }
 
 test "a dip is found a quarter of the way between two spots" {

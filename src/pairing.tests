@@ -41,7 +41,8 @@ test "a tie goes to the thinner second lens, then to the first right blank, then
   expect shown(rights, [lens("c", 2.999), lens("d", 3, base_curve: 8)]) == "b+c"
 }
 
-// The slow way, from the ticket's words. It shares no code with `contenders`.
+// Every allowed pair, found the slow way, in the order that NOTES.md gives for ties. It shares no
+// code with `contenders`.
 fn every_pair(
   rights: [Candidate<Blank>],
   lefts: [Candidate<Blank>],

@@ -43,7 +43,7 @@ test "the threshold decides what's visible" with scenarios {
 }
 
 // High's thickest edge is 5.53 mm. Both of Middle's are shown as 5.80, but the premium's is
-// thinner. basic.
+// thinner.
 test "a premium blank doesn't hide its material's cheaper one from the best value" with scenarios {
   catalog = """
     name,material,index,density,diameter,base_curve,min_center,min_edge,price
