@@ -1,10 +1,18 @@
 # Spectacle Lens Thickness
 
-`lens` finds the thinnest lens for a prescription and a frame, and shows whether costlier material
-makes a visible difference. For each material it gives the back curves, the least center thickness,
-the weight and the edge thickness all the way around, and it draws where the thickest edge falls.
-It shows each material's thinnest lens, and also the catalog's cheapest lens and its best value.
-It also advises on [a whole pair](#a-pair-of-glasses).
+`lens` is a command for an optometrist who wants to show a patient whether a costlier lens material
+would make a visible difference. You give it a prescription, a frame's outline, the pupil's position
+and a catalog of blanks, which are the round pieces that lenses are cut from. It finds the thinnest
+lens in each material, with its curves, its weight and its edge thickness all the way around. It then
+names the best value, and draws where the thickest edge falls. It can do the same for
+[a pair of glasses](#a-pair-of-glasses).
+
+Before you rely on it, read [its limits](#limits) and
+[what's proved](#whats-proved-and-whats-only-tested).
+
+## A first run
+From the top of the project, build the command and run it on the sample frame and catalog. The first
+build takes a few minutes, since it also runs the proofs and the tests.
 
     stet release -o out/lens
     out/lens --sphere -4.00 --cylinder -1.25 --axis 20 --pupil 3,2 \
@@ -25,19 +33,11 @@ The report begins:
       Trivex           TX-2     1.50           2.80           5.63   5.5 g   70.00
       CR-39            CR-2     2.00           3.38           6.42   8.0 g   20.00
 
-The best value is the cheapest lens that looks as thin as the thinnest, so long as it's visibly
-thinner than the cheapest of all. Otherwise it's the cheapest of all, as for +3.00 -1.00 x 40:
+It goes on to say whether each lens is visibly thinner than the cheapest, and to give its edges and
+curves. Open out/lens.svg in a browser to see the picture.
 
-    Best value     CR-39, from blank CR-4: 3.64 mm for 20.00, the cheapest; a visibly thinner lens costs 120.00
-
-If any lens costs less than the best value, and the best value isn't visibly thinner than it, the next
-line names the cheapest such lens. The tables and the picture may not show it. For -3.00:
-
-    Best value     1.67 high index, from blank HI-2: 3.54 mm for 120.00, the cheapest that looks as thin
-    Costs less     Polycarbonate, from blank PC-2: 3.94 mm for 45.00, the cheapest that looks as thin as the best value
-
-`lens` exits with 0, or with 1 if no blank can make the lens or there's no pair, 2 for a mistake in
-the input, and 3 if it can't write its output. A closed pipe ends it quietly, with 141.
+`lens` exits with 0 if it succeeds, 1 if the catalog can't make the lens or the pair, 2 if there's a
+mistake in the input, and 3 if it can't write its output. A closed pipe ends it quietly, with 141.
 
 ## What to enter
 Lengths are in millimeters, to at most three places. Everything is seen facing the wearer: x is to
@@ -47,13 +47,13 @@ is refused, even if its values agree.
 | Option | Gives |
 |-|-|
 | `--sphere`, `--cylinder`, `--axis` | The prescription, in steps of 0.25 D and in either cylinder form. Leave out the last two for a sphere. |
-| `--frame` | A CSV file with the columns `x` and `y`: points in order around the outline, which straight sides join. One lens needs that eye's own outline, and a pair needs the right lens's. This isn't checked. |
+| `--frame` | A CSV file with the columns `x` and `y`: points in order around the outline, which straight sides join. One lens needs that eye's own outline, and a pair needs the right lens's. |
 | `--pupil X,Y` | The pupil, in the outline's coordinates. The sample frames are right lenses, centered on 0,0. |
 | `--catalog` | A CSV file of blanks, with the columns below. The sample's figures are only illustrations. |
 | `--eye` | `right` (the default) or `left`. It names the nasal and temporal sides, and mirrors nothing. A left lens's report says so under its prescription, even if there's no lens. |
-| `--visible` | The least difference in thickness that counts as visible, 0.5 by default. |
+| `--visible` | The least difference at the thickest point that counts as visible, 0.5 by default. |
 | `--min-edge MM` | The edge that [a grooved or drilled mount](#a-grooved-or-drilled-mount) needs: 0.01 to 20, in steps of 0.01. |
-| `--svg` | A file for a picture of each lens that's shown, from the front and in cross section. |
+| `--svg` | A file for a picture of each lens that's shown, from the front and in cross section. The file is replaced, unless it's one of the inputs. |
 
 | Column | Holds |
 |-|-|
@@ -64,16 +64,22 @@ is refused, even if its values agree.
 | `min_center`, `min_edge` | The least thicknesses allowed (0.01 to 20, in hundredths) |
 | `price` | In any one currency |
 
-The thinnest lens usually has the flattest base curve, so list only curves that you would dispense.
-"The thinnest that the catalog can make" is among lenses cut at their least center. No back is
-convex, and a lens is never thickened to make its back concave. If a blank is too flat, the remedy
-is a steeper one.
+## Reading the advice
+The thinnest lens is the one whose thickest point, at the center or on the edge, is least. One lens
+is visibly thinner than another if that point is thinner by at least `--visible`. Otherwise the other
+looks as thin. The tables and the picture show each material's thinnest lens, the cheapest lens that
+any blank can make, and the best value.
 
-The toric back is taken to be a circle in each meridian. A lab's true torus can differ between the
-principal meridians. In the sample rectangle, the thickest edge of -8.00 -4.00 x 160 in CR-39 moves
-by 0.16 mm for the tire form and 0.33 mm for the barrel form. On the samples, a thinnest edge could
-fall about 0.001 mm under its blank's minimum. That wasn't measured with `--min-edge`.
-NOTES.md has the model's other assumptions.
+The best value is the cheapest lens that looks as thin as the thinnest, so long as it's visibly
+thinner than the cheapest of all. Otherwise it's the cheapest of all, as for +3.00 -1.00 x 40:
+
+    Best value     CR-39, from blank CR-4: 3.64 mm for 20.00, the cheapest; a visibly thinner lens costs 120.00
+
+If any lens costs less than the best value, and the best value isn't visibly thinner than it, the next
+line names the cheapest such lens. The tables and the picture may not show it. For -3.00, the lines are:
+
+    Best value     1.67 high index, from blank HI-2: 3.54 mm for 120.00, the cheapest that looks as thin
+    Costs less     Polycarbonate, from blank PC-2: 3.94 mm for 45.00, the cheapest that looks as thin as the best value
 
 ## A pair of glasses
 `--left-sphere` asks for a pair: a right and a left lens of one material, with like base curves.
@@ -134,6 +140,41 @@ The picture gives the figure too. A blank's own minimums still apply, and a lens
 edge anyway, such as a strong minus, stays as it is. Everything else follows from the lenses cut this
 way, so the thinnest lens, the best value and the blanks that are turned down may change.
 
+## Limits
+**Some mistakes in the input get no warning.**
+- An outline that's cut short is closed by a straight side, so a blank may be advised that's too small
+  for the real frame. An outline in centimeters is read as millimeters.
+- Nothing checks which eye's outline you gave.
+- A comma always separates, so `--height 16,5` is two heights. Write 16.5 for one.
+- A catalog has no comments, so a row that begins with `#` counts.
+- Ditto marks can swallow a catalog's rows, since a lone `"` opens a cell that runs to the next one.
+
+**The advice goes only by thickness and price.**
+- Off-axis optics aren't judged. The thinnest lens usually has the flattest base curve, so list only
+  curves that you would dispense.
+- Every lens is cut at its least center. If its back would then be convex, its blank is turned down as
+  too flat, and you need a steeper one.
+- A pair's verdict goes by its thicker lens, so it can miss a visible gain in the other.
+
+**The picture can mislead in two ways.**
+- If there's no lens or pair, an earlier picture is left in place. It may be another patient's.
+- In a pair's picture, a moved figure's pointer line may cross another figure.
+
+**The toric back is taken to be a circle in each meridian,** by the sine-squared rule. A lab's true
+torus can differ between the principal meridians, and it differs more at high powers. This is how far
+the thickest edge moves for CR-39 in the sample rectangle:
+
+| Prescription | Tire form | Barrel form |
+|-|-|-|
+| -8.00 -4.00 x 160 | 0.16 mm | 0.33 mm |
+| -10.00 -6.00 x 160, whose thickest edge is 20.31 mm with the pupil at 3,2 | 0.9 mm | 3.2 mm |
+
+The minimums hold well on a true torus. On the samples, a thinnest edge could fall about 0.001 mm
+under its blank's minimum. On both sample frames, from -10 to +8 with cylinders to -6, no edge fell
+under `--min-edge 2`. The worst was 0.0003 mm under `--min-edge 3`, and 0.011 mm under `--min-edge 5`.
+
+NOTES.md has the model's other assumptions.
+
 ## What's proved, and what's only tested
 The rules below are proved for every input on which the command finishes. They all share these gaps,
 which are only tested:
@@ -165,7 +206,7 @@ which are only tested:
 The tests cover:
 - **The report.** Its thicknesses, angles, curves and weights are read back and compared with a
   textbook model, for generated prescriptions and mounts in lopsided frames. Its advice is worked out
-  again from its own figures. Twenty-six whole reports are compared exactly, eight on pairs. Each
+  again from its own figures. Whole reports, on lenses and on pairs, are compared exactly. Each
   half of a pair's report is compared with a run for that eye.
 - **The optics.** Rays are traced through the curves. Thicknesses and refusals are compared with the
   model, at 2,000 places on each side, and with cases worked by hand.
