@@ -75,6 +75,8 @@ pub spec fn has_entered_edge(job: Job, options: Options) -> Bool {
 // Here and for a pair, the outline is read only when it's needed, so that a mistake in the options
 // is reported ahead of one in the file.
 pub fn Options.lens_job(self, read_outline: fn() -> Outline fails Failure) -> Job {
+  claim if succeeds { has_entered_edge(result, self) }
+
   for (name, is_given) in [
     ("--left-cylinder", @left_cylinder is not none),
     ("--left-axis", @left_axis is not none),
@@ -99,6 +101,10 @@ pub fn Options.pair_job(
   left_sphere: Power,
   read_outline: fn() -> Outline fails Failure,
 ) -> PairJob {
+  claim if succeeds {
+    has_entered_edge(result.right, self) and has_entered_edge(result.left, self)
+  }
+
   if @pupil is not none { fail Failure.bad_input("--pupil can't be used for a pair") }
   if @eye is not none { fail Failure.bad_input("--eye can't be used for a pair") }
 
