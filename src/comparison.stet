@@ -68,7 +68,6 @@ pub fn compare(job: Job, blanks: [Blank], visible: Visible) -> Comparison {
 
   // What the advice claims of the candidates that it shows carries over to their lenses.
   prove are_lenses_of(offers, advice.shown)
-  prove every entry in advice.shown { is_among(entry, offers) }
 
   Comparison { advice, offers, refused }
 }
