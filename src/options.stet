@@ -72,8 +72,8 @@ pub spec fn has_entered_edge(job: Job, options: Options) -> Bool {
   }
 }
 
-// Here and for a pair, the outline is read only when it's needed, so that a mistake in the options
-// is reported ahead of one in the file.
+// Here and for a pair, the outline is read only when it's needed, so that a missing or misplaced
+// option is reported ahead of a mistake in the file.
 pub fn Options.lens_job(self, read_outline: fn() -> Outline fails Failure) -> Job {
   claim if succeeds { has_entered_edge(result, self) }
 
